@@ -1,0 +1,32 @@
+import ./species { Level, Species }
+import ./vector { Vector }
+
+// What an animal is. None of it changes in the animal's life.
+pub data Traits { species: Species, size: Level, glow: Level, richness: Level }
+
+// Where an animal is, and how it's moving.
+pub data Motion { position: Vector, velocity: Vector = Vector {} }
+
+// An eaten animal remembers which of the contest's gulps took it.
+pub type Fate = swimming | eaten(gulp: Size)
+
+pub data Animal { traits: Traits, motion: Motion, fate: Fate = :swimming }
+
+pub fn Animal.is_swimming(self) -> Bool { @fate is :swimming }
+
+// The points for eating it. Bigger, richer food is worth more.
+pub fn Traits.food(self) -> Size {
+  claim (result > 0) == @species.is_food
+
+  if @species.is_food { 1 + Int(@size) * Int(@richness) / 400 } else { 0 }
+}
+
+// The points that eating it costs. Bigger junk costs more, however rich it is.
+pub fn Traits.junk(self) -> Size {
+  claim (result > 0) == not @species.is_food
+
+  if @species.is_food { 0 } else { 1 + Int(@size) / 8 }
+}
+
+expect Traits { species: :shrimp, size: 50, glow: 20, richness: 80 }.food() == 11
+expect Traits { species: :jelly, size: 80, glow: 70, richness: 30 }.junk() == 11
