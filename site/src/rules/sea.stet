@@ -1,0 +1,57 @@
+// The sea holds every animal from the start of a contest to its end, and a record of every gulp.
+// Only this file can change an animal.
+import ./animal { Animal, Motion, Traits }
+import ./contestant { Contestant }
+import ./mouth { Haul, Mouth }
+
+pub data Gulp { eater: Contestant, mouth: Mouth, haul: Haul }
+
+pub type Sea { pub readonly animals: List<Animal>, pub readonly gulps: List<Gulp> }
+  // An animal is only ever eaten by a gulp that happened, and whose outline it was inside.
+  claim every animal in @animals {
+    if animal.fate is :eaten(number) {
+      number < @gulps.size and @gulps[number].mouth.covers(animal.motion.position)
+    }
+  }
+  // Each gulp is credited with exactly the animals that it ate, so none is scored twice.
+  claim every number, gulp in @gulps {
+    gulp.haul.food == @animals.sum(animal => food_for(number, animal))
+      and gulp.haul.junk == @animals.sum(animal => junk_for(number, animal))
+  }
+
+spec fn food_for(gulp: Int, animal: Animal) -> Int {
+  if animal.fate is :eaten(number) and number == gulp { animal.traits.food() } else { 0 }
+}
+
+spec fn junk_for(gulp: Int, animal: Animal) -> Int {
+  if animal.fate is :eaten(number) and number == gulp { animal.traits.junk() } else { 0 }
+}
+
+pub fn Sea.new(stock: [(Traits, Motion)]) -> Sea {
+  claim result.animals.size == stock.size and result.gulps.is_empty()
+
+  Sea { animals: stock.map(((traits, motion)) => Animal { traits, motion }), gulps: [] }
+}
+
+// A mouth snaps shut. It isn't told about the filter, so what's hidden is eaten like the rest.
+pub fn Sea.gulp(edit self, eater: Contestant, mouth: Mouth) {
+  spec before = old @animals
+  claim @animals.size == before.size
+  claim every id, animal in before {
+    if animal.fate is :swimming and mouth.covers(animal.motion.position) {
+      identical(@animals[id], Animal { ..animal, fate: :eaten(old @gulps.size) })
+    } else {
+      identical(@animals[id], animal)
+    }
+  }
+
+  claim identical(@gulps, old @gulps + [Gulp { eater, mouth, haul: mouth.appraise(before) }])
+
+  haul = mouth.appraise(@animals)
+  number = @gulps.size
+  for edit animal in @animals {
+    if mouth.catches(animal) { animal.fate = :eaten(number) }
+  }
+
+  @gulps.push(Gulp { eater, mouth, haul })
+}
