@@ -2,7 +2,10 @@
 // Only this file can change an animal.
 import ./animal { Animal, Motion, Traits }
 import ./contestant { Contestant }
+import ./filter { Filter }
 import ./mouth { Haul, Mouth }
+import ./swimming { Lamp, Step }
+import ./vector { Vector }
 
 pub data Gulp { eater: Contestant, mouth: Mouth, haul: Haul }
 
@@ -54,4 +57,38 @@ pub fn Sea.gulp(edit self, eater: Contestant, mouth: Mouth) {
   }
 
   @gulps.push(Gulp { eater, mouth, haul })
+}
+
+// The lamp that this filter makes, as strong as the number of animals that it shows allows.
+pub fn Sea.lamp(self, position: Vector, filter: Filter) -> Lamp {
+  claim identical(result.position, position) and result.filter == filter
+
+  var shown = 0, alive = 0
+  for animal in @animals {
+    if not animal.is_swimming() { continue }
+    alive += 1
+    shown += Int(filter.shows(animal.traits))
+  }
+
+  Lamp { position, filter, pull: swimming.pull_of(shown, alive) }
+}
+
+// Swimming changes nothing but an animal's motion, and the eaten stay where they were caught.
+pub fn Sea.swim(edit self, lamp: Lamp, step: Step) {
+  spec before = old @animals
+  claim @animals.size == before.size and identical(@gulps, old @gulps)
+  claim every id, animal in before {
+    if animal.fate is :swimming {
+      identical(@animals[id], Animal {
+        ..animal,
+        motion: swimming.next_motion(id, animal, lamp, step),
+      })
+    } else {
+      identical(@animals[id], animal)
+    }
+  }
+
+  for id, edit animal in @animals {
+    if animal.is_swimming() { animal.motion = swimming.next_motion(id, animal, lamp, step) }
+  }
 }

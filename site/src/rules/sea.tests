@@ -1,5 +1,4 @@
 import ./samples { placed, salp, shrimp }
-import ./vector { Vector }
 
 const mouth_at_origin = Mouth { center: Vector {}, radius: 50 }
 
@@ -33,4 +32,25 @@ test "the outline is a circle" (x: i8, y: i8, center_x: i8, center_y: i8, radius
   (across, down) = (Int(x) - center_x, Int(y) - center_y)
   expect outline.covers(Vector(F64(x), F64(y)))
     == (across * across + down * down <= radius * radius)
+}
+
+test "the lamp gathers what its filter shows, and leaves the rest and the eaten behind" {
+  var sea =
+    Sea([placed(shrimp, 400.0, 300.0), placed(salp, 400.0, 300.0), placed(shrimp, 0.0, 0.0)])
+  sea.gulp(:you, mouth_at_origin)
+  lamp = Lamp { position: Vector(400.0, 0.0), filter: Filter.around(:shrimp), pull: 1.0 }
+  for tenth in 0..150 {
+    sea.swim(lamp, Step { clock: F64(tenth) / 10.0, length: 0.1 })
+  }
+
+  distances = sea.animals.map(animal => animal.motion.position.distance_to(lamp.position))
+  expect distances[0] < swimming.crowd_radius
+  expect distances[1].is_near(300.0, 10.0)
+  expect distances[2] == 400.0
+}
+
+test "the lamp's strength goes by its share of the animals that are still swimming" {
+  var sea = Sea([placed(shrimp, 99.0, 0.0), placed(salp, 99.0, 0.0), placed(shrimp, 0.0, 0.0)])
+  sea.gulp(:you, mouth_at_origin)
+  expect sea.lamp(Vector {}, Filter.around(:shrimp)).pull.is_near(0.01 + 0.99 / 8.0, 1e-9)
 }
