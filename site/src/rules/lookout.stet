@@ -1,0 +1,95 @@
+// What a rival can see of the sea, and what it can work out from that. It sees only movement.
+import ./animal { Animal, Motion }
+import ./shoals { corner }
+import ./swimming { crowd_radius, hurrying_speed }
+import ./vector { Vector }
+
+// The sea is stocked in a random order, so its first animals are a fair sample of it.
+const sample_size = 2500
+
+pub fn sightings(animals: [Animal]) -> List<Motion> {
+  animals[..min(sample_size, animals.size)].filter_map(seen)
+}
+
+fn seen(animal: Animal) -> Motion? {
+  if animal.is_swimming() { animal.motion } else { none }
+}
+
+// If two seas move alike, a rival can't tell them apart, whatever their animals are.
+pub proof fn only_movement_is_seen(one: [Animal], other: [Animal]) {
+  require one.size == other.size
+  require every id, animal in one {
+    identical(animal.motion, other[id].motion) and animal.is_swimming() == other[id].is_swimming()
+  }
+
+  claim identical(sightings(one), sightings(other))
+
+  sampled = min(sample_size, one.size)
+  if sampled > 0 { only_movement_is_seen(one[..sampled - 1], other[..sampled - 1]) }
+}
+
+// Animals that are hurrying to one place. `clarity`, from 0 to 1, is how plain that is to see.
+pub data Stream { focus: Vector, clarity: F64, has_gathered: Bool }
+
+pub fn find_stream(sightings: [Motion]) -> Stream? {
+  hurriers = sightings.filter(motion => motion.velocity.length() > hurrying_speed)
+  focus = try crossing_point(hurriers)
+  arriving =
+    hurriers.count(motion => motion.velocity.unit().dot((focus - motion.position).unit()) > 0.8)
+  arrived = hurriers.count(motion => motion.position.distance_to(focus) < crowd_radius)
+  share = F64(arriving + arrived) / F64(sightings.size)
+  if share < 0.003 { return none }
+
+  Stream {
+    focus,
+    clarity: min((share / 0.06).sqrt(), 1.0),
+    has_gathered: arrived * 6 >= hurriers.size,
+  }
+}
+
+// The point that's nearest to all of these animals' courses, by least squares. It's none if they're
+// nearly parallel.
+fn crossing_point(movers: [Motion]) -> Vector? {
+  var xx = 0.0, xy = 0.0, yy = 0.0, sum = Vector {}
+  for motion in movers {
+    across = motion.velocity.unit().quarter_turn()
+    xx += across.x * across.x
+    xy += across.x * across.y
+    yy += across.y * across.y
+    sum += across * across.dot(motion.position)
+  }
+
+  determinant = xx * yy - xy * xy
+  if determinant < 1.0 { return none }
+  Vector(yy * sum.x - xy * sum.y, xx * sum.y - xy * sum.x) / determinant
+}
+
+const patch_size = 90.0
+const patch_columns = 16
+const patch_rows = 12
+
+// Food darts and most junk drifts, so a lively patch is a good bet. A nearer one is a better one.
+pub fn liveliest_patch(sightings: [Motion], near: Vector) -> Vector {
+  var liveliness = List.filled(patch_columns * patch_rows, 0.0)
+  for motion in sightings {
+    liveliness[patch_of(motion.position)] += if motion.velocity.length() > 2.5 { 1.0 } else { -1.0 }
+  }
+
+  var best = near, best_appeal = 0.0
+  for patch, level in liveliness {
+    appeal = level / (1.0 + center_of(patch).distance_to(near) / 300.0)
+    if appeal > best_appeal { (best, best_appeal) = (center_of(patch), appeal) }
+  }
+
+  best
+}
+
+fn patch_of(position: Vector) -> Int {
+  cell = (position + corner) / patch_size
+  cell.y.to_int_clamped(0, patch_rows - 1) * patch_columns
+    + cell.x.to_int_clamped(0, patch_columns - 1)
+}
+
+fn center_of(patch: Int) -> Vector {
+  Vector(F64(patch % patch_columns) + 0.5, F64(patch / patch_columns) + 0.5) * patch_size - corner
+}

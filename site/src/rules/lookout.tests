@@ -1,0 +1,27 @@
+fn hurrying_to(focus: Vector, count: Size) -> List<Motion> {
+  List.filled_by(count, i => {
+    // They're all on one side, so their middle is nowhere near the focus.
+    outward = Vector.at_angle(2.0 * F64(i) / F64(count))
+    Motion { position: focus + outward * 300.0, velocity: outward * -20.0 }
+  })
+}
+
+fn idling(x: F64, y: F64, speed: F64, count: Size) -> List<Motion> {
+  List.filled(count, Motion { position: Vector(x, y), velocity: Vector(speed, 0.0) })
+}
+
+test "a stream points at the place that it's hurrying to" {
+  focus = Vector(200.0, -100.0)
+  stream = find_stream(hurrying_to(focus, 15) + idling(0.0, 0.0, 5.0, 985)) else panic("no stream")
+  expect stream.focus.distance_to(focus) < 0.001
+  expect stream.clarity.is_near(0.5, 0.001) and not stream.has_gathered
+}
+
+test "there's no stream in a calm sea or an empty one" {
+  expect find_stream(idling(0.0, 0.0, 5.0, each(0, 100))) is none
+}
+
+test "the liveliest patch is one that darts, and not just one that's crowded" {
+  seen = idling(50.0, 50.0, 1.0, 90) + idling(-320.0, 130.0, 5.0, 10)
+  expect liveliest_patch(seen, Vector {}) == Vector(-315.0, 135.0)
+}

@@ -1,0 +1,72 @@
+// A rival's mind. It's given its own eel, the time and some sightings, and never the player's eel,
+// the filter or an animal's traits.
+import ./animal { Motion }
+import ./eel { Eel, Orders }
+import ./lookout { Stream }
+import ./mouth { Radius }
+import ./vector { Vector }
+
+// `patience` is how many seconds of a clear stream make it charge. If no stream tempts it, it gulps
+// what it can find every `hunger_ms`.
+pub data Temper { patience: F64, bite: Radius, hunger_ms: Int }
+
+// `hunch` is where it thinks that the animals are going, and `suspicion`, from 0 to 1, is how sure
+// it is.
+pub data Rival {
+  temper: Temper,
+  hunch: Vector = Vector {},
+  suspicion: F64 = 0.0,
+  is_charging: Bool = false,
+}
+
+// What a rival knows about itself and the clock.
+pub data Situation { eel: Eel, gulps_taken: Int, can_gulp: Bool, played_ms: Int, seconds: F64 }
+
+const seconds_to_forget = 4.0
+
+// If a stream's focus gets this far from a rival's hunch, the rival is losing the trail.
+const trail_width = 150.0
+
+pub fn Rival.decide(edit self, situation: Situation, sightings: [Motion]) -> Orders {
+  eel = situation.eel
+  if eel.jaw is :digesting(_) or not situation.can_gulp {
+    self = Rival { temper: @temper }
+    return Orders { target: eel.position + eel.position.quarter_turn().unit() * 12.0 }
+  }
+
+  stream = lookout.find_stream(sightings)
+  @ponder(stream, situation.seconds)
+  if eel.open_mouth() is some(mouth) {
+    return Orders { grip: if mouth.radius < @temper.bite { :held } else { :released } }
+  }
+
+  if @is_charging { return pounce(eel, @hunch, stream?.has_gathered else false) }
+
+  patch = lookout.liveliest_patch(sightings, eel.position)
+  if situation.played_ms >= (situation.gulps_taken + 1) * @temper.hunger_ms {
+    return pounce(eel, patch, true)
+  }
+
+  Orders {
+    target: patch + Vector.at_angle(F64(situation.played_ms) / 1800.0 + @temper.patience) * 110.0,
+  }
+}
+
+fn pounce(eel: Eel, spot: Vector, is_ripe: Bool) -> Orders {
+  has_arrived = eel.position.distance_to(spot) < 25.0
+  Orders { target: spot, grip: if has_arrived and is_ripe { :held } else { :released } }
+}
+
+// Suspicion grows for as long as a stream keeps pointing at one place, and otherwise fades.
+fn Rival.ponder(edit self, stream: Stream?, seconds: F64) {
+  var change = -seconds / seconds_to_forget
+  if stream is some(seen) {
+    @hunch = @hunch.toward(seen.focus, if @suspicion == 0.0 { 1.0 } else { seconds * 0.7 })
+    if @hunch.distance_to(seen.focus) < trail_width {
+      change = seconds * seen.clarity / @temper.patience
+    }
+  }
+
+  @suspicion = (@suspicion + change).clamp(0.0, 1.0)
+  @is_charging = @suspicion >= (if @is_charging { 0.7 } else { 1.0 })
+}
