@@ -25,7 +25,9 @@ pub proof fn only_movement_is_seen(one: [Animal], other: [Animal]) {
   claim identical(sightings(one), sightings(other))
 
   sampled = min(sample_size, one.size)
-  if sampled > 0 { only_movement_is_seen(one[..sampled - 1], other[..sampled - 1]) }
+  if sampled > 0 {
+    only_movement_is_seen(one[..sampled - 1], other[..sampled - 1])
+  }
 }
 
 // Animals that are hurrying to one place. `clarity`, from 0 to 1, is how plain that is to see.
