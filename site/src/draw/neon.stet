@@ -1,0 +1,60 @@
+// Puts the film of the animals on the canvas, with a glow round whatever is bright.
+import browser
+import ../rules/vector { Vector }
+
+// A larger film would cost too much of each frame, so on a big screen it's stretched.
+const most_film_pixels = 1_200_000.0
+
+type Layer { canvas: OffscreenCanvas, pen: OffscreenCanvasRenderingContext2D }
+
+// The first layer holds the film, and each of the others is half the size of the one before.
+// Shrinking a picture and stretching it again blurs it quickly in every browser.
+pub type Neon { layers: List<Layer> }
+
+pub fn film_size(frame: Vector, pixel_ratio: F64) -> Vector {
+  size = frame * min(pixel_ratio, (most_film_pixels / (frame.x * frame.y)).sqrt())
+  Vector(size.x.ceil(), size.y.ceil())
+}
+
+pub fn Neon.new() -> Neon {
+  var layers = List<Layer>()
+  for _ in 0..6 {
+    canvas = OffscreenCanvas(1, 1)
+    pen = canvas.get_context("2d") else panic("a new canvas has a 2D context")
+    layers.push(Layer { canvas, pen })
+  }
+
+  Neon { layers }
+}
+
+// Covers the whole `frame`.
+pub fn Neon.draw(self, pen: CanvasRenderingContext2D, frame: Vector, pixels: [u32], size: Vector) {
+  @resize(size)
+  bytes = Uint8ClampedArray(Uint32Array(pixels).buffer)
+  @layers[0].pen.put_image_data(ImageData(bytes, size.x, size.y), 0, 0)
+  for i in 1..@layers.size { @layers[i].cover_with(@layers[i - 1], :source_over) }
+  for i in reverse 2..@layers.size - 1 { @layers[i].cover_with(@layers[i + 1], :lighter) }
+
+  pen.save()
+  pen.fill_style = "#030514"
+  pen.fill_rect(0, 0, frame.x, frame.y)
+  pen.global_composite_operation = :lighter
+  pen.draw_image(@layers[0].canvas, 0, 0, frame.x, frame.y)
+  pen.global_alpha = 0.3
+  pen.draw_image(@layers[2].canvas, 0, 0, frame.x, frame.y)
+  pen.restore()
+}
+
+fn Neon.resize(self, size: Vector) {
+  film = @layers[0].canvas
+  if Vector(F64(film.width), F64(film.height)) == size { return }
+  for i, layer in @layers {
+    layer.canvas.width = (size.x / F64(1 << i)).ceil()
+    layer.canvas.height = (size.y / F64(1 << i)).ceil()
+  }
+}
+
+fn Layer.cover_with(self, other: Layer, blend: GlobalCompositeOperation) {
+  @pen.global_composite_operation = blend
+  @pen.draw_image(other.canvas, 0, 0, @canvas.width, @canvas.height)
+}

@@ -1,0 +1,26 @@
+// The page's way in to the rules. These functions run as Wasm, and the contest stays there, so its
+// hundred thousand animals are never copied.
+import ./camera { Camera }
+import ./light/exposure
+import ./rules/contest { Contest, longest_step_ms }
+import ./rules/eel { Orders }
+import ./rules/filter { Filter }
+import ./rules/sea { Sea }
+import ./rules/shoals
+
+pub unique type Engine { contest: Contest }
+  claim @contest.sea.animals.size == 100_000
+
+export fn Engine.new(seed: Int) -> Engine {
+  Engine { contest: Contest(Sea(shoals.stock(seed, 100_000))) }
+}
+
+export fn Engine.advance(edit self, orders: Orders, filter: Filter, ms: Size) {
+  for done in 0..ms by longest_step_ms {
+    @contest.advance(orders, filter, min(ms - done, longest_step_ms))
+  }
+}
+
+export fn Engine.pixels(self, filter: Filter, camera: Camera) -> List<u32> {
+  exposure.expose(@contest, filter, camera).pixels
+}
