@@ -21,6 +21,6 @@ export fn Engine.advance(edit self, orders: Orders, filter: Filter, ms: Size) {
   }
 }
 
-export fn Engine.pixels(self, filter: Filter, camera: Camera) -> List<u32> {
-  exposure.expose(@contest, filter, camera).pixels
+export fn Engine.pixels(self, filter: Filter, camera: Camera) -> List<u8> {
+  exposure.expose(@contest, filter, camera).bytes
 }

@@ -18,7 +18,7 @@ fn random_seed() -> Int { 1 + Random.below(9999) }
 
 pub fn run(canvas: HTMLCanvasElement) {
   pen = canvas.get_context("2d", alpha: false) else return
-  glow = Neon()
+  var glow = Neon()
   var engine = Engine(@seed)
   var last_frame = await next_frame_ms()
   loop {

@@ -3,13 +3,14 @@ import browser
 import ../rules/vector { Vector }
 
 // A larger film would cost too much of each frame, so on a big screen it's stretched.
-const most_film_pixels = 1_200_000.0
+const most_film_pixels = 1_000_000.0
 
 type Layer { canvas: OffscreenCanvas, pen: OffscreenCanvasRenderingContext2D }
 
 // The first layer holds the film, and each of the others is half the size of the one before.
-// Shrinking a picture and stretching it again blurs it quickly in every browser.
-pub type Neon { layers: List<Layer> }
+// Shrinking a picture and stretching it again blurs it quickly in every browser. `image` is reused,
+// since a new one would cost milliseconds.
+pub type Neon { image: ImageData, layers: List<Layer> }
 
 pub fn film_size(frame: Vector, pixel_ratio: F64) -> Vector {
   size = frame * min(pixel_ratio, (most_film_pixels / (frame.x * frame.y)).sqrt())
@@ -24,14 +25,20 @@ pub fn Neon.new() -> Neon {
     layers.push(Layer { canvas, pen })
   }
 
-  Neon { layers }
+  Neon { image: ImageData(1, 1), layers }
 }
 
 // Covers the whole `frame`.
-pub fn Neon.draw(self, pen: CanvasRenderingContext2D, frame: Vector, pixels: [u32], size: Vector) {
+pub fn Neon.draw(
+  edit self,
+  pen: CanvasRenderingContext2D,
+  frame: Vector,
+  pixels: [u8],
+  size: Vector,
+) {
   @resize(size)
-  bytes = Uint8ClampedArray(Uint32Array(pixels).buffer)
-  @layers[0].pen.put_image_data(ImageData(bytes, size.x, size.y), 0, 0)
+  @image.data.update((edit bytes) => bytes.copy_from(pixels))
+  @layers[0].pen.put_image_data(@image, 0, 0)
   for i in 1..@layers.size { @layers[i].cover_with(@layers[i - 1], :source_over) }
   for i in reverse 2..@layers.size - 1 { @layers[i].cover_with(@layers[i + 1], :lighter) }
 
@@ -45,9 +52,9 @@ pub fn Neon.draw(self, pen: CanvasRenderingContext2D, frame: Vector, pixels: [u3
   pen.restore()
 }
 
-fn Neon.resize(self, size: Vector) {
-  film = @layers[0].canvas
-  if Vector(F64(film.width), F64(film.height)) == size { return }
+fn Neon.resize(edit self, size: Vector) {
+  if Vector(F64(@image.width), F64(@image.height)) == size { return }
+  @image = ImageData(size.x, size.y)
   for i, layer in @layers {
     layer.canvas.width = (size.x / F64(1 << i)).ceil()
     layer.canvas.height = (size.y / F64(1 << i)).ceil()

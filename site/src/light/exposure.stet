@@ -42,14 +42,14 @@ inline fn draw_swimmer(edit film: Film, shot: Shot, id: Int, animal: Animal) {
   twinkle = 1.0 + 0.35 * direction(phase + shot.clock * (0.4 + temper)).x
   strength = shot.gain * twinkle * (0.55 + F64(animal.traits.glow) * 0.006)
   color = colors.of_species(animal.traits.species)
-  film.shine(at, color, strength)
+  film.spark(at, color, strength)
 
   // A hurrying animal leaves a streak, so the player sees the same stream that the rivals do.
   velocity = animal.motion.velocity
   if velocity.dot(velocity) > hurrying_speed * hurrying_speed {
     back = (velocity * -0.06).capped(1.4)
     for step in 1..=4 {
-      film.shine(at + back * F64(step), color, strength * 0.1 * F64(5 - step))
+      film.spark(at + back * F64(step), color, strength * 0.1 * F64(5 - step))
     }
   }
 }

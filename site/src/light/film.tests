@@ -22,11 +22,12 @@ fn pixel_of(color: Color) -> u32 {
 test "a point between pixels is shared among them" {
   var film = Film(2, 2)
   film.shine(Vector(0.25, 0.5), Color(160, 0, 0), 1.0)
-  expect film.pixels.map(pixel => pixel - black) == [60, 20, 60, 20]
+  expect film.bytes == [60, 0, 0, 255, 20, 0, 0, 255, 60, 0, 0, 255, 20, 0, 0, 255]
 }
 
 test "a point may be anywhere, even off the film" (at: Vector, strength: F64) {
   var film = Film(3, 2)
   film.shine(at, Color(9, 9, 9), strength)
-  expect film.pixels.size == 6
+  film.spark(at, Color(9, 9, 9), strength)
+  expect film.bytes.size == 24
 }

@@ -4,11 +4,14 @@ import ./shoals { corner }
 import ./swimming { crowd_radius, hurrying_speed }
 import ./vector { Vector }
 
-// The sea is stocked in a random order, so its first animals are a fair sample of it.
 const sample_size = 2500
 
-pub fn sightings(animals: [Animal]) -> List<Motion> {
-  animals[..min(sample_size, animals.size)].filter_map(seen)
+pub fn sightings(animals: [Animal]) -> List<Motion> { sample(animals).filter_map(motion => motion) }
+
+// A rival can't watch every animal, so it watches an even spread of them.
+fn sample(animals: [Animal]) -> List<Motion?> {
+  stride = max(animals.size / sample_size, 1)
+  List.filled_by(animals.size / stride, i => seen(animals[i * stride]))
 }
 
 fn seen(animal: Animal) -> Motion? {
@@ -24,10 +27,7 @@ pub proof fn only_movement_is_seen(one: [Animal], other: [Animal]) {
 
   claim identical(sightings(one), sightings(other))
 
-  sampled = min(sample_size, one.size)
-  if sampled > 0 {
-    only_movement_is_seen(one[..sampled - 1], other[..sampled - 1])
-  }
+  prove identical(sample(one), sample(other))
 }
 
 // Animals that are hurrying to one place. `clarity`, from 0 to 1, is how plain that is to see.

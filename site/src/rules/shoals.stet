@@ -28,6 +28,11 @@ pub fn stock(seed: Int, population: Size) -> List<(Traits, Motion)> {
     animals.push((pick_traits(edit rng, species), Motion { position }))
   }
 
+  // Every pass over the sea is quicker if neighbors in the list are alike, and are drawn near each
+  // other.
+  animals.sort_by(
+    ((traits, motion)) => ((motion.position.y / 50.0).to_int_clamped(), Int(traits.species))
+  )
   animals
 }
 
