@@ -1,11 +1,8 @@
-import browser
 import site
-import ./session
+import ./views/stage { Stage }
 
 const config = site.Config { wasm: ["site/src/engine"] }
 
 view Page() {
-  <main>
-    <canvas role="img" aria-label="The sea" on.mount={await session.run(element)}></canvas>
-  </main>
+  <main class="dark"><Stage/></main>
 }

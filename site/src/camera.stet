@@ -15,3 +15,27 @@ pub fn Camera.to_screen(self, point: Vector) -> Vector {
 }
 
 pub fn Camera.to_sea(self, pixel: Vector) -> Vector { (pixel - @frame / 2.0) / @scale() + @center }
+
+// The further out the camera is, the nearer it has to stay to the middle of the sea.
+pub fn Camera.aimed_at(self, point: Vector, wanted_zoom: F64) -> Camera {
+  zoom = wanted_zoom.clamp(1.0, closest_zoom)
+  limit = corner * min(zoom - 1.0, 1.0)
+  Camera {
+    frame: @frame,
+    center: Vector(point.x.clamp(-limit.x, limit.x), point.y.clamp(-limit.y, limit.y)),
+    zoom,
+  }
+}
+
+// Follows a gesture that has moved by `shift` to `pixel`, and has grown by `factor`.
+pub fn Camera.moved(self, pixel: Vector, shift: Vector, factor: F64) -> Camera {
+  zoomed = @aimed_at(@center, @zoom * factor)
+  @aimed_at(zoomed.center + @to_sea(pixel - shift) - zoomed.to_sea(pixel), zoomed.zoom)
+}
+
+// This blends the width that's in view, and not the zoom, so the point that's zoomed on holds
+// still.
+pub fn Camera.toward(self, goal: Camera, fraction: F64) -> Camera {
+  zoom = 1.0 / ((1.0 - fraction) / @zoom + fraction / goal.zoom)
+  Camera { frame: goal.frame, center: @center.toward(goal.center, fraction), zoom }
+}

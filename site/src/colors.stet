@@ -8,9 +8,9 @@ pub fn Color.new(red: u8, green: u8, blue: u8) -> Color { Color { red, green, bl
 pub fn Color.css(self, opacity: F64 = 1.0) -> Text { "rgb({@red} {@green} {@blue} / {opacity})" }
 
 pub table of_species(species: Species) -> Color {
-  :copepod     => Color(255, 128, 36)
-  :krill       => Color(255, 52, 150)
-  :shrimp      => Color(255, 58, 48)
+  :copepod     => Color(255, 128, 24)
+  :krill       => Color(255, 56, 135)
+  :shrimp      => Color(255, 52, 36)
   :lanternfish => Color(255, 216, 64)
   :sparkle     => Color(24, 200, 230)
   :salp        => Color(50, 105, 255)

@@ -8,6 +8,7 @@ import ./engine { Engine }
 import ./rules/eel { Orders }
 import ./rules/filter { Filter }
 import ./rules/vector { Vector }
+import ./viewport
 
 // A hidden tab gets no frames, so a longer gap than this counts as a pause.
 const longest_frame_ms = 250
@@ -23,12 +24,14 @@ pub fn run(canvas: HTMLCanvasElement) {
   var last_frame = await next_frame_ms()
   loop {
     now = await next_frame_ms()
-    engine.advance(Orders {}, Filter {}, (now - last_frame).clamp(0, longest_frame_ms))
+    ms = (now - last_frame).clamp(0, longest_frame_ms)
+    engine.advance(Orders {}, Filter {}, ms)
     last_frame = now
 
     frame = fit(canvas, pen)
+    viewport.glide(frame, F64(ms) / 1000.0)
     size = neon.film_size(frame, pixel_ratio())
-    glow.draw(pen, frame, engine.pixels(Filter {}, Camera { frame: size }), size)
+    glow.draw(pen, frame, engine.pixels(Filter {}, Camera { ..viewport.shown, frame: size }), size)
     snow.draw(pen, frame, F64(now) / 1000.0)
   }
 }

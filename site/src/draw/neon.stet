@@ -47,7 +47,7 @@ pub fn Neon.draw(
   pen.fill_rect(0, 0, frame.x, frame.y)
   pen.global_composite_operation = :lighter
   pen.draw_image(@layers[0].canvas, 0, 0, frame.x, frame.y)
-  pen.global_alpha = 0.3
+  pen.global_alpha = 0.36
   pen.draw_image(@layers[2].canvas, 0, 0, frame.x, frame.y)
   pen.restore()
 }

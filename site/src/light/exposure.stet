@@ -7,7 +7,11 @@ import ../rules/filter { Filter }
 import ../rules/quirks { direction, quirks_of }
 import ../rules/swimming { hurrying_speed }
 import ../rules/vector { Vector }
+import ./bodies { bodies, points_per_body }
 import ./film { Film }
+
+// An animal that's fewer pixels long than this has no room for a shape.
+const shortest_body = 7.0
 
 // What's the same for every animal in one picture. `origin` is the pixel that the sea's origin is
 // at.
@@ -22,7 +26,7 @@ pub fn expose(contest: Contest, filter: Filter, camera: Camera) -> Film {
     clock: F64(contest.sea_ms) / 1000.0,
 
     // In a small picture more animals share each pixel, so each has to be dimmer.
-    gain: min(camera.scale() * 1.5, 1.5),
+    gain: min(camera.scale() * 1.8, 1.25),
   }
 
   for id, animal in contest.sea.animals {
@@ -38,18 +42,53 @@ fn side(pixels: F64) -> u16 { u16(pixels.to_int_clamped(1, 0xffff)) }
 
 inline fn draw_swimmer(edit film: Film, shot: Shot, id: Int, animal: Animal) {
   at = shot.origin + animal.motion.position * shot.scale
+  length = (0.8 + F64(animal.traits.size) * 0.038) * shot.scale
+  if not film.is_near(at, length) { return }
+
   (phase, temper) = quirks_of(id)
-  twinkle = 1.0 + 0.35 * direction(phase + shot.clock * (0.4 + temper)).x
-  strength = shot.gain * twinkle * (0.55 + F64(animal.traits.glow) * 0.006)
+  beat = direction(phase + shot.clock * (0.5 + temper)).x
+  strength = shot.gain * (1.0 + 0.4 * beat) * (0.5 + F64(animal.traits.glow) * 0.004)
+  if length < shortest_body {
+    draw_speck(edit film, animal, at, length, strength)
+  } else {
+    draw_body(edit film, animal, Pose { at, length, twitch: beat * beat * beat }, strength)
+  }
+}
+
+// From afar an animal is a dot or a dash. One that's hurrying leaves a streak, so the player sees
+// the same stream that the rivals do.
+inline fn draw_speck(edit film: Film, animal: Animal, at: Vector, length: F64, strength: F64) {
   color = colors.of_species(animal.traits.species)
   film.spark(at, color, strength)
 
-  // A hurrying animal leaves a streak, so the player sees the same stream that the rivals do.
   velocity = animal.motion.velocity
-  if velocity.dot(velocity) > hurrying_speed * hurrying_speed {
-    back = (velocity * -0.06).capped(1.4)
-    for step in 1..=4 {
-      film.spark(at + back * F64(step), color, strength * 0.1 * F64(5 - step))
-    }
+  is_hurrying = velocity.dot(velocity) > hurrying_speed * hurrying_speed
+  if length < 2.0 and not is_hurrying { return }
+
+  back = -velocity.unit()
+  pixels = length + (if is_hurrying { min(velocity.length() * 0.25, 5.0) } else { 0.0 })
+  for step in 1..pixels.to_int_clamped(0, 20) {
+    fading = if F64(step) < length { 1.0 } else { 0.6 * (1.0 - F64(step) / pixels) }
+    film.spark(at + back * F64(step), color, strength * fading)
+  }
+}
+
+// `length` is in pixels, and `twitch`, from -1 to 1, is how far the tail is flicked.
+type Pose { at: Vector, length: F64, twitch: F64 }
+
+// A small body gets only a few of its points, so a crowd stays quick and doesn't burn out to white.
+fn draw_body(edit film: Film, animal: Animal, pose: Pose, strength: F64) {
+  body = bodies[Int(animal.traits.species)]
+  color = colors.of_species(animal.traits.species)
+  forward = animal.motion.velocity.unit() * pose.length
+  down = forward.quarter_turn()
+  points_per_pixel = min(0.8 + pose.length / 7.0, body.ink * 1.4)
+  count = (pose.length * points_per_pixel).to_int_clamped(1, points_per_body)
+  stride = points_per_body * 256 / count
+  for i in 0..count {
+    point = body.points[(i * stride) >> 8]
+    behind = min(point.x - 0.1, 0.0)
+    flick = behind * behind * pose.twitch * 0.5
+    film.shine(pose.at + forward * point.x + down * (point.y + flick), color, strength)
   }
 }

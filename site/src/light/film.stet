@@ -13,6 +13,10 @@ pub fn Film.new(width: u16, height: u16) -> Film {
   Film { width, height, bytes: row.repeat(height) }
 }
 
+pub inline fn Film.is_near(self, at: Vector, margin: F64) -> Bool {
+  -margin < at.x < F64(@width) + margin and -margin < at.y < F64(@height) + margin
+}
+
 // Adds light to one pixel. At a `strength` of 1 or more, that's the whole of the color.
 pub inline fn Film.spark(edit self, at: Vector, color: Color, strength: F64) {
   if not (0.0 <= at.x < F64(@width) and 0.0 <= at.y < F64(@height)) { return }
