@@ -1,4 +1,5 @@
 // The colors that the canvas and the panels share. Food is warm, and junk is cool.
+import ./rules/contestant { Contestant }
 import ./rules/species { Species }
 
 pub data Color { red: u8, green: u8, blue: u8 }
@@ -6,6 +7,17 @@ pub data Color { red: u8, green: u8, blue: u8 }
 pub fn Color.new(red: u8, green: u8, blue: u8) -> Color { Color { red, green, blue } }
 
 pub fn Color.css(self, opacity: F64 = 1.0) -> Text { "rgb({@red} {@green} {@blue} / {opacity})" }
+
+pub const deep = Color(3, 5, 20)
+pub const white = Color(255, 255, 255)
+pub const lamp = Color(255, 80, 170)
+
+pub table of_eel(who: Contestant) -> Color {
+  :you    => Color(255, 165, 215)
+  :snap   => Color(200, 255, 70)
+  :morag  => Color(205, 160, 255)
+  :barrel => Color(110, 240, 225)
+}
 
 pub table of_species(species: Species) -> Color {
   :copepod     => Color(255, 128, 24)

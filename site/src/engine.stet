@@ -7,6 +7,7 @@ import ./rules/eel { Orders }
 import ./rules/filter { Filter }
 import ./rules/sea { Sea }
 import ./rules/shoals
+import ./scene { Scene }
 
 pub unique type Engine { contest: Contest }
   claim @contest.sea.animals.size == 100_000
@@ -20,6 +21,8 @@ export fn Engine.advance(edit self, orders: Orders, filter: Filter, ms: Size) {
     @contest.advance(orders, filter, min(ms - done, longest_step_ms))
   }
 }
+
+export fn Engine.scene(self) -> Scene { Scene.of(@contest) }
 
 export fn Engine.pixels(self, filter: Filter, camera: Camera) -> List<u8> {
   exposure.expose(@contest, filter, camera).bytes

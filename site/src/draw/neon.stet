@@ -1,5 +1,6 @@
 // Puts the film of the animals on the canvas, with a glow round whatever is bright.
 import browser
+import ../colors
 import ../rules/vector { Vector }
 
 // A larger film would cost too much of each frame, so on a big screen it's stretched.
@@ -43,7 +44,7 @@ pub fn Neon.draw(
   for i in reverse 2..@layers.size - 1 { @layers[i].cover_with(@layers[i + 1], :lighter) }
 
   pen.save()
-  pen.fill_style = "#030514"
+  pen.fill_style = colors.deep.css()
   pen.fill_rect(0, 0, frame.x, frame.y)
   pen.global_composite_operation = :lighter
   pen.draw_image(@layers[0].canvas, 0, 0, frame.x, frame.y)

@@ -51,7 +51,7 @@ pub proof fn hidden_animals_ignore_the_lamp(
 // shape.
 inline fn idle_velocity(id: Int, pace: F64, clock: F64) -> Vector {
   (phase, temper) = quirks_of(id)
-  turns_per_second = (temper - 0.5) * 0.2 + (if temper < 0.5 { -0.12 } else { 0.12 })
+  turns_per_second = (temper - 0.5) * 0.2 + (if temper < 0.5 { -0.2 } else { 0.2 })
   dart = 1.0 + 0.45 * direction(temper * 40.0 + clock * 1.3).x
   direction(phase + clock * turns_per_second) * (pace * dart)
 }
