@@ -1,0 +1,64 @@
+// One pixel is two units of the sea.
+const view = Camera { frame: Vector(720.0, 540.0) }
+
+fn Helm.after(edit self, ms: Int) -> Orders { @next_orders(Vector(5.0, 5.0), view, ms) }
+
+fn pressed() -> Helm {
+  var helm = Helm()
+  helm.press_sea(Vector(400.0, 270.0))
+  helm
+}
+
+test "a tap sends the eel there, and doesn't inflate it" {
+  var helm = pressed()
+  expect helm.after(249) == Orders {}
+  helm.lift_press(view)
+  expect helm.after(1000) == Orders { target: Vector(80.0, 0.0) }
+}
+
+test "a hold inflates the eel and steers it, until it's lifted" {
+  var helm = pressed()
+  expect helm.after(250) == Orders { target: Vector(80.0, 0.0), grip: :held }
+  helm.move_press(Vector(360.0, 300.0))
+  expect helm.after(16) == Orders { target: Vector(0.0, 60.0), grip: :held }
+  helm.lift_press(view)
+  expect helm.after(16) == Orders {}
+}
+
+test "a drag neither steers nor inflates, however long it lasts" {
+  var helm = pressed()
+  helm.move_press(Vector(300.0, 300.0))
+  expect helm.after(1000) == Orders {}
+  helm.lift_press(view)
+  expect helm.after(16) == Orders {}
+}
+
+test "the mouth stays open until the last thing that holds it is let go" {
+  var helm = Helm()
+  helm.pull(:gulp_key)
+  helm.pull(:gulp_button)
+  helm.let_go(:gulp_key)
+  expect helm.after(16).grip == :held
+  helm.let_go(:gulp_button)
+  expect helm.after(16).grip == :released
+}
+
+test "a cancel is reported once, even if the press is lifted before the next frame" {
+  var helm = pressed()
+  _ = helm.after(1000)
+  helm.cancel()
+  helm.lift_press(view)
+  expect helm.after(16).grip == :canceled
+  expect helm.after(16).grip == :released
+}
+
+test "the keys take over from a tap, and the eel stops when they're let go" {
+  var helm = pressed()
+  helm.lift_press(view)
+  helm.pull(:left)
+  helm.pull(:down)
+  expect helm.after(16).target == Vector(-95.0, 105.0)
+  helm.let_go(:left)
+  helm.let_go(:down)
+  expect helm.after(16).target is none
+}
