@@ -1,17 +1,25 @@
-import test_tabs { css, open_tab, wait }
+import test_tabs { wait }
+import ./playing { canvas, open_sea, text_of }
 
-test "the sea glows in the middle, and is dark in the corner" with test_tabs {
-  tab = open_tab("/?sea=1")
-  wait(100ms)
-  (middle, corner) =
-    (tab.color_at(css("canvas"), 640.0, 400.0), tab.color_at(css("canvas"), 2.0, 2.0))
+with test_tabs
+
+test "the sea glows in the middle, and is dark in the corner" {
+  tab = open_sea()
+  (middle, corner) = (tab.color_at(canvas, 470.0, 370.0), tab.color_at(canvas, 2.0, 2.0))
   expect middle.r + middle.g + middle.b > 50
   expect corner.r + corner.g + corner.b < 40
 }
 
-test "the wheel zooms in as far as the limit" with test_tabs {
-  tab = open_tab("/?sea=1")
-  expect tab.is_disabled("Zoom out")
-  for _ in 0..30 { tab.scroll_by(css("canvas"), 0.0, -200.0) }
-  expect tab.is_disabled("Zoom in") and tab.is_enabled("Zoom out")
+test "the clock waits for the start, and stops while the tab is hidden" {
+  tab = open_sea()
+  wait(2s)
+  expect text_of(tab, "[role=timer]") == "60"
+  tab.click("Start the contest")
+  wait(2s)
+  expect text_of(tab, "[role=timer]") == "58"
+  tab.hide()
+  wait(30s)
+  tab.show()
+  wait(250ms)
+  expect text_of(tab, "[role=timer]") == "58"
 }

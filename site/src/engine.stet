@@ -16,8 +16,11 @@ export fn Engine.new(seed: Int) -> Engine {
   Engine { contest: Contest(Sea(shoals.stock(seed, 100_000))) }
 }
 
+export fn Engine.start(edit self) { @contest.start() }
+
 export fn Engine.advance(edit self, orders: Orders, filter: Filter, ms: Size) {
-  for done in 0..ms by longest_step_ms {
+  // Two frames can have the same time, and the orders still count. A lost cancel would be a gulp.
+  for done in 0..max(ms, 1) by longest_step_ms {
     @contest.advance(orders, filter, min(ms - done, longest_step_ms))
   }
 }

@@ -1,33 +1,54 @@
-// The frame loop, which moves the contest on and draws it.
+// The contest that's on the page, and the frame loop that moves it on and draws it.
 import browser
 import router
 import ./draw/picture { Picture }
 import ./engine { Engine }
-import ./rules/eel { Orders }
+import ./input
 import ./rules/filter { Filter }
+import ./scene { Scene }
 import ./viewport
 
 // A hidden tab gets no frames, so a longer gap than this counts as a pause.
 const longest_frame_ms = 250
 
 pub var seed = router.query("sea")?.to_int() else random_seed()
+pub var now = Scene.opening()
+pub live phase = @now.phase
+pub live gulps_left = @now.gulps_left(:you)
+
+var is_started = false
 
 fn random_seed() -> Int { 1 + Random.below(9999) }
 
+pub fn start() {
+  input.reset()
+  viewport.zoom_by(0.0)
+  @is_started = true
+}
+
+// The engine is a local and not a var, since a var is copied whenever it's changed.
 pub fn run(canvas: HTMLCanvasElement) {
-  var picture = Picture.on(canvas)
-  var engine = Engine(@seed)
+  var picture = Picture.on(canvas), engine = Engine(@seed)
   var last_frame = await next_frame_ms()
   loop {
-    now = await next_frame_ms()
-    ms = (now - last_frame).clamp(0, longest_frame_ms)
-    engine.advance(Orders {}, Filter {}, ms)
-    last_frame = now
-
+    frame = await next_frame_ms()
+    ms = (frame - last_frame).clamp(0, longest_frame_ms)
+    last_frame = frame
+    advance(edit engine, ms)
     viewport.glide(picture.fit(), F64(ms) / 1000.0)
-    picture.draw_animals(engine, Filter {}, viewport.shown)
-    picture.draw_scene(engine.scene(), viewport.shown)
+    draw(edit picture, engine)
   }
 }
 
 fn next_frame_ms() -> Int { (await Window.next_frame()).round().to_int_clamped() }
+
+fn advance(edit engine: Engine, ms: Size) {
+  if @is_started { engine.start() }
+  engine.advance(input.next_orders(@now.player().position, ms), Filter {}, ms)
+  @now = engine.scene()
+}
+
+fn draw(edit picture: Picture, engine: Engine) {
+  picture.draw_animals(engine, Filter {}, viewport.shown)
+  picture.draw_scene(@now, viewport.shown)
+}

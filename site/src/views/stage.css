@@ -1,4 +1,4 @@
-.stage { position: relative; height: 100dvh; overflow: hidden }
+.stage { position: relative; overflow: hidden }
 
 canvas {
   position: absolute;

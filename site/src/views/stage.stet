@@ -2,21 +2,21 @@ import browser
 import extra/gestures
 import extra/zoomable/buttons
 import ../camera { closest_zoom }
+import ../input
 import ../session
 import ../viewport
 
 pub view Stage() {
-  var pointers = gestures.Pointers.new()
-
   <div class="stage">
     <canvas
       role="img"
       aria-label="The sea"
       on.mount={await session.run(element)}
-      on.pointerdown={@pointers.press(event)}
-      on.pointermove={if @pointers.move(event) is some(motion) { viewport.follow(motion) }}
-      on.pointerup={@pointers.lift(event)}
-      on.pointercancel={@pointers.cancel(event)}
+      on.pointerdown={input.press_pointer(event)}
+      on.pointermove={input.move_pointer(event)}
+      on.pointerup={input.lift_pointer(event)}
+      on.pointercancel={input.cancel_pointer(event)}
+      on.contextmenu.prevent={}
       on.wheel.prevent={viewport.follow(gestures.wheel(event, always_zooms: true))}
     ></canvas>
     <buttons.Buttons

@@ -1,0 +1,58 @@
+// Shares the pointer and the keys between the eel and the camera.
+import extra/gestures
+import ./helm { Helm, Lever }
+import ./rules/eel { Orders }
+import ./rules/vector { Vector }
+import ./viewport
+
+var hands = Helm()
+var pointers = gestures.Pointers.new()
+
+pub fn next_orders(position: Vector, ms: Int) -> Orders {
+  @hands.next_orders(position, viewport.shown, ms)
+}
+
+pub fn pull(lever: Lever) { @hands.pull(lever) }
+pub fn let_go(lever: Lever) { @hands.let_go(lever) }
+pub fn cancel() { @hands.cancel() }
+pub fn reset() { @hands = Helm() }
+
+// A key that's let go in another window is never reported.
+task cancel_on_leaving {
+  loop {
+    await Window.wait_for(["blur", "visibilitychange"])
+    cancel()
+  }
+}
+
+// A second finger begins a pinch, which shouldn't cost a gulp.
+pub fn press_pointer(event: PointerEvent) {
+  if event.button != 0 { return }
+  @pointers.press(event)
+  if @pointers.count() == 1 { @hands.press_sea(Vector(event.x, event.y)) } else { cancel() }
+}
+
+pub fn move_pointer(event: PointerEvent) {
+  motion = @pointers.move(event) else return
+  @hands.move_press(Vector(event.x, event.y))
+  if not @hands.is_holding_sea() { viewport.follow(motion) }
+}
+
+pub fn lift_pointer(event: PointerEvent) {
+  @pointers.lift(event)
+  @hands.lift_press(viewport.shown)
+}
+
+pub fn cancel_pointer(event: PointerEvent) {
+  @pointers.cancel(event)
+  cancel()
+}
+
+pub table lever_of(key_code: Str) -> Lever? {
+  "ArrowLeft" or "KeyA"  => :left
+  "ArrowRight" or "KeyD" => :right
+  "ArrowUp" or "KeyW"    => :up
+  "ArrowDown" or "KeyS"  => :down
+  "Space"                => :gulp_key
+  else                   => none
+}

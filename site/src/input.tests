@@ -1,0 +1,68 @@
+import test_tabs { css, wait }
+import ./playing { canvas, gulp, gulps_left, start_contest, text_of }
+
+with test_tabs
+
+test "holding the sea or the button inflates the mouth, and letting go anywhere gulps" {
+  tab = start_contest()
+  tab.hover(each(canvas, css("#gulp")))
+  tab.pointer_down()
+  wait(1s)
+  expect text_of(tab, "#gulp") == "Let go to snap!" and gulps_left(tab) == "3 gulps left"
+  tab.point_at(css("aside"), 5.0, 5.0)
+  tab.pointer_up()
+  wait(250ms)
+  expect text_of(tab, "#gulp") == "Swallowing…" and gulps_left(tab) == "2 gulps left"
+}
+
+test "a tap or a drag costs no gulp" {
+  tab = start_contest()
+  tab.click(canvas)
+  tab.pointer_down()
+  tab.point_at(canvas, 100.0, 100.0)
+  wait(1s)
+  tab.pointer_up()
+  wait(250ms)
+  expect text_of(tab, "#gulp") == "Hold to gulp" and gulps_left(tab) == "3 gulps left"
+}
+
+type Interruption = escape | second_finger | phone_call | another_tab
+
+test "a hold that's interrupted costs no gulp" {
+  tab = start_contest()
+  for interruption in Interruption.all {
+    tab.finger_down(canvas, 400.0, 400.0)
+    wait(750ms)
+    expect text_of(tab, "#gulp") == "Let go to snap!"
+    match interruption {
+      :escape => tab.press("escape")
+      :phone_call => tab.cancel_touch()
+      :second_finger => {
+        tab.finger_down(canvas, 500.0, 400.0, finger: 2)
+        tab.finger_up(finger: 2)
+      }
+      :another_tab => {
+        tab.hide()
+        tab.show()
+      }
+    }
+
+    if interruption is not :phone_call { tab.finger_up() }
+    wait(500ms)
+    expect text_of(tab, "#gulp") == "Hold to gulp" and gulps_left(tab) == "3 gulps left"
+  }
+}
+
+test "a hold while the eel is still swallowing costs no gulp" {
+  tab = start_contest()
+  gulp(tab, 500ms)
+  gulp(tab, 500ms)
+  expect gulps_left(tab) == "2 gulps left"
+}
+
+test "the wheel zooms in as far as the limit" {
+  tab = start_contest()
+  expect tab.is_disabled("Zoom out")
+  for _ in 0..30 { tab.scroll_by(canvas, 0.0, -200.0) }
+  expect tab.is_disabled("Zoom in") and tab.is_enabled("Zoom out")
+}

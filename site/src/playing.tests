@@ -1,0 +1,31 @@
+// Steps that the page tests share.
+import test_tabs { BrowserTab, css, open_blank_tab, wait }
+
+pub const canvas = css("canvas")
+
+// Every frame draws the whole sea, so the tests have only four a second.
+pub fn open_sea() -> BrowserTab {
+  tab = open_blank_tab()
+  tab.set_frame_rate(4)
+  tab.visit("/?sea=1")
+  wait(500ms)
+  tab
+}
+
+pub fn start_contest() -> BrowserTab {
+  tab = open_sea()
+  tab.click("Start the contest")
+  wait(250ms)
+  tab
+}
+
+pub fn gulp(tab: BrowserTab, hold: Duration) {
+  tab.key_down("space")
+  wait(hold)
+  tab.key_up("space")
+  wait(250ms)
+}
+
+pub fn gulps_left(tab: BrowserTab) -> Text { tab.name_of(css(".score:first-child .pips")) }
+
+pub fn text_of(tab: BrowserTab, selector: Str) -> Text { tab.texts(css(selector)).join(" | ") }

@@ -1,0 +1,30 @@
+import ../colors
+import ../rules/contest { gulps_each }
+import ../rules/contestant { Contestant }
+import ../rules/standings
+import ../session
+import ../words
+
+pub view Scoreboard() {
+  live seconds = session.now.seconds_left()
+
+  <header>
+    <p role="timer" aria-label="Seconds left" class.urgent={0 < @seconds <= 10}>"{@seconds}"</p>
+    <ul aria-label="Scores">
+      for who in Contestant.all { <Score who={who}/> }
+    </ul>
+  </header>
+}
+
+view Score(who: Contestant) {
+  live left = session.now.gulps_left(who)
+  color = colors.of_eel(who)
+
+  <li class="score" style.color="rgb({color.red} {color.green} {color.blue})">
+    <span>{who.label}</span>
+    <span class="pips" role="img" aria-label="{@left.with_noun("gulp", "gulps")} left">
+      for pip in 0..gulps_each { <i class.spent={pip >= @left}></i> }
+    </span>
+    <strong>{words.points(standings.total_of(session.now.gulps, who))}</strong>
+  </li>
+}

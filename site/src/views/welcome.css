@@ -1,0 +1,34 @@
+section { display: grid; gap: 1.25rem; margin-block: auto; padding: 0.5rem }
+
+h1 {
+  margin: 0;
+  color: #fff0f8;
+  font-size: 3.3rem;
+  font-style: italic;
+  font-weight: 800;
+  line-height: 1.25;
+  text-align: center;
+  text-shadow: 0 0 0.06em var(--pink), 0 0 0.25em var(--pink), 0 0 0.8em var(--pink);
+  rotate: -4deg;
+}
+
+small {
+  display: block;
+  color: #dffaff;
+  font-size: 0.32em;
+  letter-spacing: 0.45em;
+  text-shadow: 0 0 0.3em var(--cyan), 0 0 1em var(--cyan);
+  text-transform: uppercase;
+}
+
+.lead { margin: 0; font-size: 1rem; text-align: center }
+button { min-height: 3.25rem; font-size: 1.1rem }
+
+ol { display: grid; gap: 0.75rem; margin: 0; padding-left: 1.5rem; color: var(--muted-foreground) }
+li::marker { color: var(--cyan); font-weight: 700 }
+b { color: white }
+
+@media (width < 760px) {
+  section { gap: 0.75rem }
+  h1 { font-size: 2.5rem }
+}

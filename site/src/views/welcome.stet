@@ -1,0 +1,29 @@
+import ../session
+
+pub view Welcome() {
+  <section>
+    <h1><small>"The "</small>"Big Gulp"<small>" Contest"</small></h1>
+    <p class="lead">
+      "100,000 glowing animals. You're a gulper eel, with three gulps and one minute to outfeed your rivals."
+    </p>
+    <button class="primary" autofocus on.click={session.start()}>"Start the contest"</button>
+    <Steps/>
+  </section>
+}
+
+pub view Steps() {
+  <ol>
+    <li>
+      <b>"Filter."</b>
+      " Your filter is your tail lamp: whatever it shows swims to you. Warm colors are food, and cool ones are junk."
+    </li>
+    <li>
+      <b>"Don't dawdle."</b>
+      " Rivals see the crowd move, and will come to steal it. Tap the sea to swim."
+    </li>
+    <li>
+      <b>"Hold, then let go."</b>
+      " You swallow everything in the outline: food, seawater, and the junk that your filter hid."
+    </li>
+  </ol>
+}
