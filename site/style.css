@@ -8,6 +8,8 @@
   --line: #232a55;
   --pink: #ff4fa8;
   --cyan: #35d6f2;
+  --food: #ff9a52;
+  --junk: #8f7bff;
   --font-sans: ui-rounded, system-ui, sans-serif;
 }
 

@@ -2,6 +2,7 @@ import site
 import ./input
 import ./session
 import ./views/gulp_button { GulpButton }
+import ./views/lamp_panel { LampPanel }
 import ./views/scoreboard { Scoreboard }
 import ./views/stage { Stage }
 import ./views/welcome { Welcome }
@@ -17,8 +18,11 @@ view Page() {
     <aside>
       match session.phase {
         :waiting => <Welcome/>
-        :playing => <GulpButton/>
-        :over => {}
+        :playing => {
+          <LampPanel/>
+          <GulpButton/>
+        }
+        :over => <LampPanel/>
       }
     </aside>
   </main>

@@ -2,6 +2,7 @@
 // hundred thousand animals are never copied.
 import ./camera { Camera }
 import ./light/exposure
+import ./rules/census { Census }
 import ./rules/contest { Contest, longest_step_ms }
 import ./rules/eel { Orders }
 import ./rules/filter { Filter }
@@ -26,6 +27,8 @@ export fn Engine.advance(edit self, orders: Orders, filter: Filter, ms: Size) {
 }
 
 export fn Engine.scene(self) -> Scene { Scene.of(@contest) }
+
+export fn Engine.census(self, filter: Filter) -> Census { Census.of(@contest.sea.animals, filter) }
 
 export fn Engine.pixels(self, filter: Filter, camera: Camera) -> List<u8> {
   exposure.expose(@contest, filter, camera).bytes

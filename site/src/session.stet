@@ -4,6 +4,8 @@ import router
 import ./draw/picture { Picture }
 import ./engine { Engine }
 import ./input
+import ./lamp
+import ./rules/census { Census }
 import ./rules/filter { Filter }
 import ./scene { Scene }
 import ./viewport
@@ -13,10 +15,14 @@ const longest_frame_ms = 250
 
 pub var seed = router.query("sea")?.to_int() else random_seed()
 pub var now = Scene.opening()
+pub var counts = Census {}
 pub live phase = @now.phase
 pub live gulps_left = @now.gulps_left(:you)
 
 var is_started = false
+
+// The counts change only with the filter or the number of gulps.
+var counted_for: (Filter, Size)? = none
 
 fn random_seed() -> Int { 1 + Random.below(9999) }
 
@@ -35,6 +41,7 @@ pub fn run(canvas: HTMLCanvasElement) {
     ms = (frame - last_frame).clamp(0, longest_frame_ms)
     last_frame = frame
     advance(edit engine, ms)
+    recount(engine)
     viewport.glide(picture.fit(), F64(ms) / 1000.0)
     draw(edit picture, engine)
   }
@@ -44,11 +51,17 @@ fn next_frame_ms() -> Int { (await Window.next_frame()).round().to_int_clamped()
 
 fn advance(edit engine: Engine, ms: Size) {
   if @is_started { engine.start() }
-  engine.advance(input.next_orders(@now.player().position, ms), Filter {}, ms)
+  engine.advance(input.next_orders(@now.player().position, ms), lamp.setting, ms)
   @now = engine.scene()
 }
 
+fn recount(engine: Engine) {
+  if @counted_for == (lamp.setting, @now.gulps.size) { return }
+  @counted_for = (lamp.setting, @now.gulps.size)
+  @counts = engine.census(lamp.setting)
+}
+
 fn draw(edit picture: Picture, engine: Engine) {
-  picture.draw_animals(engine, Filter {}, viewport.shown)
+  picture.draw_animals(engine, lamp.setting, viewport.shown)
   picture.draw_scene(@now, viewport.shown)
 }

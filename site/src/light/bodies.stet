@@ -10,9 +10,9 @@ pub data Body { points: List<Vector>, ink: F64 }
 
 pub const bodies = Species.all.map(species => traced(lines_of(species)))
 
-type Line = List<Vector>
+pub type Line = List<Vector>
 
-table lines_of(species: Species) -> List<Line> {
+pub table lines_of(species: Species) -> List<Line> {
   :copepod     => copepod()
   :krill       => prawn(0.07, 0.05)
   :shrimp      => prawn(0.1, 0.16)
@@ -24,7 +24,7 @@ table lines_of(species: Species) -> List<Line> {
 }
 
 fn copepod() -> List<Line> {
-  antennae = curve(t => Vector(0.36 - 1.2 * (t - 0.5) * (t - 0.5), (t - 0.5) * 1.2))
+  antennae = curve(t => Vector(0.36 - 1.2 * (t - 0.5) * (t - 0.5), (t - 0.5) * 0.8))
   fork = path([(-0.52, -0.12), (-0.38, 0.0), (-0.52, 0.12)])
   [oval(0.08, 0.0, 0.27, 0.14), antennae, path([(-0.19, 0.0), (-0.38, 0.0)]), fork]
 }

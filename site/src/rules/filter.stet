@@ -38,4 +38,10 @@ pub fn Filter.span(self, kind: Trait) -> edit Span {
   }
 }
 
+pub fn Filter.ignoring(self, kind: Trait) -> Filter {
+  var wider = self
+  wider.span(kind) = Span {}
+  wider
+}
+
 claim every traits: Traits { Filter {}.shows(traits) }

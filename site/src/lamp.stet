@@ -1,0 +1,37 @@
+// The player's filter, which is also their tail lamp.
+import widgets/range_slider { Range }
+import ./rules/filter { Filter, Trait }
+import ./rules/species { Span, Species, top_level }
+
+// There's one for each trait.
+var ranges = ranges_of(Filter {})
+
+pub live setting = Filter {
+  size: span_of(:size),
+  glow: span_of(:glow),
+  richness: span_of(:richness),
+}
+
+fn span_of(kind: Trait) -> Span { Span(@ranges[Int(kind)].low, @ranges[Int(kind)].high) }
+
+fn ranges_of(filter: Filter) -> List<Range> {
+  Trait.all.map(kind => Range { low: filter.span(kind).low, high: filter.span(kind).high })
+}
+
+pub fn open_wide() { @ranges = ranges_of(Filter {}) }
+
+pub fn is_tuned_to(kind: Species) -> Bool { @setting == Filter.around(kind) }
+
+pub fn toggle(kind: Species) {
+  if is_tuned_to(kind) { open_wide() } else { @ranges = ranges_of(Filter.around(kind)) }
+}
+
+pub view Slider(kind: Trait) {
+  <range_slider.Slider
+    aria-label={kind.label}
+    low_label="Least {kind.name}"
+    high_label="Most {kind.name}"
+    max={top_level}
+    value={edit @ranges[Int(kind)]}
+  />
+}

@@ -1,0 +1,47 @@
+import test_tabs { css, wait }
+import ./playing { start_contest, text_of }
+import ./rules/shoals
+
+with test_tabs
+
+test "the panel counts what the sliders let through" {
+  tab = start_contest()
+  expect text_of(tab, "#reading") == "100,000 lit · 47% food · 1% pull"
+  tab.type("Least size", "40")
+  tab.type("Most glow", "50")
+  tab.type("Least richness", "55")
+  wait(250ms)
+
+  lit = shoals.stock(1, 100_000)
+    .map(((traits, _)) => traits)
+    .filter(traits => traits.size >= 40 and traits.glow <= 50 and traits.richness >= 55)
+  food = lit.count(traits => traits.species.is_food) * 100 / lit.size
+  pull = 1.0 + 99.0 * (1.0 - F64(lit.size) / 100_000.0).powi(3)
+  expect text_of(tab, "#reading")
+    == "{lit.size.with_commas()} lit · {food}% food · {pull.to_fixed(0)}% pull"
+  expect text_of(tab, ".trait output") == "40–99 | 0–50 | 55–99"
+  expect tab.texts(css(".kind small"))
+    == Species.all.map(kind => lit.count(traits => traits.species == kind).with_commas())
+  expect Trait.all.map(kind => tab.count(css("#trait-{kind.name} .outside"))) == [10, 12, 13]
+}
+
+test "a species' button sets the sliders, and a second press opens them again" {
+  tab = start_contest()
+  tab.click(css("#tune-shrimp"))
+  wait(250ms)
+  expect text_of(tab, ".trait output") == "42–70 | 10–48 | 50–90"
+  expect text_of(tab, ".kind[aria-pressed=true]") == "Shrimp 8,057"
+  tab.click(css("#tune-shrimp"))
+  expect text_of(tab, ".trait output") == "0–99 | 0–99 | 0–99"
+}
+
+test "a filter that shows nothing says so" {
+  tab = start_contest()
+  tab.type("Least size", "99")
+  tab.type("Most glow", "0")
+  wait(250ms)
+  expect text_of(tab, "#reading") == "Nothing is lit. Widen a slider."
+  tab.click("Light all")
+  wait(250ms)
+  expect tab.has_text(css("#reading"), "100,000 lit")
+}
