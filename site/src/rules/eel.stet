@@ -88,6 +88,7 @@ pub fn Eel.work_jaw(edit self, grip: Grip, ms: Int) -> Mouth? {
 
 // An open mouth is a drag, and a full one is an anchor.
 pub fn Eel.swim(edit self, target: Vector?, seconds: F64) {
+  @make_room_for_mouth()
   if @jaw is :digesting(_) {
     @velocity = Vector {}
   } else {
@@ -110,6 +111,13 @@ fn Eel.turn(edit self, seconds: F64) {
   if @velocity.length() < 5.0 { return }
   shortest_turn = (@velocity.angle() - @heading + pi).floor_mod(tau) - pi
   @heading += shortest_turn * min(seconds * 7.0, 1.0)
+}
+
+// A swelling mouth pushes the whole body back, which would otherwise fold up inside it.
+fn Eel.make_room_for_mouth(edit self) {
+  growth = max(@bulge() - @position.distance_to(@spine[0]), 0.0)
+  push = Vector.at_angle(@heading) * -growth
+  for edit joint in @spine { joint += push }
 }
 
 // The body trails behind the head like a rope.

@@ -31,3 +31,10 @@ test "an eel swims to its target, but stops at the edge of the sea" {
   for _ in 0..100 { eel.swim(Vector(5000.0, -100.0), 0.1) }
   expect eel.position.distance_to(Vector(720.0, -100.0)) < 1.0
 }
+
+test "the body stays outside the mouth as that inflates" {
+  var eel = resting_eel()
+  _ = eel.work_jaw(:held, 960)
+  eel.swim(none, 0.1)
+  expect eel.spine.all(joint => joint.distance_to(eel.position) > 99.9)
+}
