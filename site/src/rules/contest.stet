@@ -42,13 +42,28 @@ pub fn Contest.new(take sea: Sea) -> Contest {
 // These are in the order of `Contestant`.
 const starting_line: [Entrant; 4] = [
   Entrant { who: :you, eel: Eel(Vector(0.0, 40.0), -0.4, 260.0) },
-  rival_at(:snap, Vector(-480.0, -300.0), Temper { patience: 7.0, bite: 75, hunger_ms: 15_000 }),
-  rival_at(:morag, Vector(500.0, -260.0), Temper { patience: 10.0, bite: 100, hunger_ms: 17_000 }),
-  rival_at(:barrel, Vector(-380.0, 340.0), Temper { patience: 13.0, bite: 125, hunger_ms: 18_500 }),
+  rival_with(:snap, Temper {
+    home: Vector(-480.0, -300.0),
+    patience: 7.0,
+    bite: 75,
+    hunger_ms: 15_000,
+  }),
+  rival_with(:morag, Temper {
+    home: Vector(520.0, -160.0),
+    patience: 9.0,
+    bite: 100,
+    hunger_ms: 17_000,
+  }),
+  rival_with(:barrel, Temper {
+    home: Vector(-300.0, 340.0),
+    patience: 11.0,
+    bite: 120,
+    hunger_ms: 18_000,
+  }),
 ]
 
-fn rival_at(who: Contestant, position: Vector, temper: Temper) -> Entrant {
-  Entrant { who, eel: Eel(position, (-position).angle(), 135.0), rival: Rival { temper } }
+fn rival_with(who: Contestant, temper: Temper) -> Entrant {
+  Entrant { who, eel: Eel(temper.home, (-temper.home).angle(), 135.0), rival: Rival { temper } }
 }
 
 pub fn Contest.start(edit self) {

@@ -71,10 +71,13 @@ const patch_columns = 16
 const patch_rows = 12
 
 // Food darts and most junk drifts, so a lively patch is a good bet. A nearer one is a better one.
+// Hurrying animals all move alike, so they tell nothing.
 pub fn liveliest_patch(sightings: [Motion], near: Vector) -> Vector {
   var liveliness = List.filled(patch_columns * patch_rows, 0.0)
   for motion in sightings {
-    liveliness[patch_of(motion.position)] += if motion.velocity.length() > 2.5 { 1.0 } else { -1.0 }
+    speed = motion.velocity.length()
+    if speed > hurrying_speed { continue }
+    liveliness[patch_of(motion.position)] += if speed > 2.5 { 1.0 } else { -1.0 }
   }
 
   var best = near, best_appeal = 0.0

@@ -7,8 +7,8 @@ import ./mouth { Radius }
 import ./vector { Vector }
 
 // `patience` is how many seconds of a clear stream make it charge. If no stream tempts it, it gulps
-// what it can find every `hunger_ms`.
-pub data Temper { patience: F64, bite: Radius, hunger_ms: Int }
+// what it can find near its `home` every `hunger_ms`.
+pub data Temper { home: Vector, patience: F64, bite: Radius, hunger_ms: Int }
 
 // `hunch` is where it thinks that the animals are going, and `suspicion`, from 0 to 1, is how sure
 // it is.
@@ -31,7 +31,7 @@ pub fn Rival.decide(edit self, situation: Situation, sightings: [Motion]) -> Ord
   eel = situation.eel
   if eel.jaw is :digesting(_) or not situation.can_gulp {
     self = Rival { temper: @temper }
-    return Orders { target: eel.position + eel.position.quarter_turn().unit() * 12.0 }
+    return prowl(@temper.home, situation.played_ms)
   }
 
   stream = lookout.find_stream(sightings)
@@ -42,14 +42,16 @@ pub fn Rival.decide(edit self, situation: Situation, sightings: [Motion]) -> Ord
 
   if @is_charging { return pounce(eel, @hunch, stream?.has_gathered else false) }
 
-  patch = lookout.liveliest_patch(sightings, eel.position)
+  patch = lookout.liveliest_patch(sightings, @temper.home)
   if situation.played_ms >= (situation.gulps_taken + 1) * @temper.hunger_ms {
     return pounce(eel, patch, true)
   }
 
-  Orders {
-    target: patch + Vector.at_angle(F64(situation.played_ms) / 1800.0 + @temper.patience) * 110.0,
-  }
+  prowl(patch, situation.played_ms)
+}
+
+fn prowl(spot: Vector, played_ms: Int) -> Orders {
+  Orders { target: spot + Vector.at_angle(F64(played_ms) / 1800.0) * 110.0 }
 }
 
 fn pounce(eel: Eel, spot: Vector, is_ripe: Bool) -> Orders {

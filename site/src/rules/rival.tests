@@ -9,7 +9,7 @@ const situation = Situation {
 }
 
 fn fresh_rival() -> Rival {
-  Rival { temper: Temper { patience: 8.0, bite: 100, hunger_ms: 20_000 } }
+  Rival { temper: Temper { home: Vector {}, patience: 8.0, bite: 100, hunger_ms: 20_000 } }
 }
 
 fn stream_to(focus: Vector) -> List<Motion> {
