@@ -1,3 +1,4 @@
+import ./rules/mouth { Mouth }
 import ./rules/shoals { corner }
 import ./rules/vector { Vector }
 
@@ -25,6 +26,13 @@ pub fn Camera.aimed_at(self, point: Vector, wanted_zoom: F64) -> Camera {
     center: Vector(point.x.clamp(-limit.x, limit.x), point.y.clamp(-limit.y, limit.y)),
     zoom,
   }
+}
+
+// A close-up of a mouth, with room round it for its labels.
+pub fn Camera.framing(self, mouth: Mouth) -> Camera {
+  wanted_scale = 0.29 * min(@frame.x, @frame.y) / F64(mouth.radius)
+  zoom = (@zoom * wanted_scale / @scale()).clamp(1.0, closest_zoom)
+  Camera { frame: @frame, center: mouth.center, zoom }
 }
 
 // Follows a gesture that has moved by `shift` to `pixel`, and has grown by `factor`.

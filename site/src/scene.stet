@@ -28,5 +28,10 @@ pub fn Scene.player(self) -> Eel { @entrants[Int(Contestant.you)].eel }
 pub fn Scene.gulps_left(self, who: Contestant) -> Int { gulps_each - gulps_taken(@gulps, who) }
 pub fn Scene.seconds_left(self) -> Int { (contest_ms - @played_ms).ceil_div(1000) }
 
+// The gulp that the player is swallowing.
+pub fn Scene.players_meal(self) -> Gulp? {
+  if @player().jaw is :digesting(meal) { @gulps[meal.gulp] } else { none }
+}
+
 // The time in seconds for anything that's animated. It stops when the scene freezes.
 pub fn Scene.clock(self) -> F64 { F64(@sea_ms) / 1000.0 }

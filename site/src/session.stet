@@ -42,7 +42,7 @@ pub fn run(canvas: HTMLCanvasElement) {
     last_frame = frame
     advance(edit engine, ms)
     recount(engine)
-    viewport.glide(picture.fit(), F64(ms) / 1000.0)
+    viewport.glide(picture.fit(), @now.players_meal()?.mouth, F64(ms) / 1000.0)
     draw(edit picture, engine)
   }
 }

@@ -1,6 +1,7 @@
 // The part of the sea that the player has chosen to look at.
 import extra/gestures { Motion }
 import ./camera { Camera }
+import ./rules/mouth { Mouth }
 import ./rules/vector { Vector }
 
 // The camera glides toward its goal, unless it's being dragged.
@@ -16,7 +17,10 @@ pub fn follow(motion: Motion) {
 
 pub fn zoom_by(factor: F64) { @goal = @goal.moved(@goal.frame / 2.0, Vector {}, factor) }
 
-pub fn glide(frame: Vector, seconds: F64) {
+// The camera visits a `close_up` for as long as there is one, and then goes back to its goal.
+pub fn glide(frame: Vector, close_up: Mouth?, seconds: F64) {
   @goal.frame = frame
-  @shown = @shown.toward(@goal, min(seconds * 8.0, 1.0))
+  aim = if close_up is some(mouth) { @goal.framing(mouth) } else { @goal }
+  is_instant = Window.matches_media("(prefers-reduced-motion: reduce)")
+  @shown = @shown.toward(aim, if is_instant { 1.0 } else { min(seconds * 7.0, 1.0) })
 }

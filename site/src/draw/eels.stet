@@ -148,6 +148,7 @@ fn draw_open_mouth(pen: Pen, head: Head) {
 fn draw_full_pouch(pen: Pen, head: Head, ms: Int, deflation: F64) {
   seconds = F64(ms) / 1000.0
   shock = max(1.0 - seconds / 0.5, 0.0)
+  glow(pen, head.center, head.radius * 1.3, head.color, [(0.66, 0.0), (0.77, 0.3), (1.0, 0.0)])
   wobble = 0.06 * shock + 0.22 * (deflation * pi).sin()
   lines(pen, List.filled_by(73, step => {
     angle = F64(step) / 72.0 * tau

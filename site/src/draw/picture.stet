@@ -2,9 +2,11 @@
 import browser
 import ../camera { Camera }
 import ../engine { Engine }
+import ../rules/contest { Entrant }
 import ../rules/filter { Filter }
 import ../rules/vector { Vector }
 import ../scene { Scene }
+import ./catch_chart
 import ./eels
 import ./neon { Neon }
 import ./shapes { Pen }
@@ -36,6 +38,25 @@ pub fn Picture.draw_animals(edit self, engine: Engine, filter: Filter, camera: C
 }
 
 pub fn Picture.draw_scene(self, scene: Scene, camera: Camera) {
+  @pen.save()
+  if scene.players_meal() is not none { @leave_out_players_pouch(scene, camera) }
   snow.draw(@pen, camera.frame, scene.clock())
-  for entrant in reverse scene.entrants { eels.draw(@pen, camera, entrant, scene.clock()) }
+  for rival in reverse scene.entrants[1..] { @draw_entrant(rival, scene, camera) }
+  @pen.restore()
+  @draw_entrant(scene.entrants[0], scene, camera)
+}
+
+// Keeps the pen off the player's chart.
+fn Picture.leave_out_players_pouch(self, scene: Scene, camera: Camera) {
+  eel = scene.player()
+  shapes.circle(@pen, camera.to_screen(eel.position), eel.bulge() * camera.scale())
+  @pen.rect(0, 0, camera.frame.x, camera.frame.y)
+  @pen.clip(:evenodd)
+}
+
+fn Picture.draw_entrant(self, entrant: Entrant, scene: Scene, camera: Camera) {
+  eels.draw(@pen, camera, entrant, scene.clock())
+  if entrant.eel.jaw is :digesting(meal) {
+    catch_chart.draw(@pen, camera, scene.gulps[meal.gulp], meal)
+  }
 }

@@ -1,14 +1,16 @@
 // Draws every animal that can be seen onto a film.
 import ../camera { Camera }
 import ../colors
-import ../rules/animal { Animal }
+import ../rules/animal { Animal, Motion }
 import ../rules/contest { Contest }
 import ../rules/filter { Filter }
+import ../rules/mouth { Mouth }
 import ../rules/quirks { direction, quirks_of }
 import ../rules/swimming { hurrying_speed }
 import ../rules/vector { Vector }
 import ./bodies { bodies, points_per_body }
 import ./film { Film }
+import ./swallowing { Swallow }
 
 // An animal that's fewer pixels long than this has no room for a shape.
 const shortest_body = 7.0
@@ -26,12 +28,19 @@ pub fn expose(contest: Contest, filter: Filter, camera: Camera) -> Film {
     clock: F64(contest.sea_ms) / 1000.0,
 
     // In a small picture more animals share each pixel, so each has to be dimmer.
-    gain: min(camera.scale() * 1.8, 1.25),
+    gain: (camera.scale() * 1.8).clamp(0.4, 1.25),
   }
 
+  swallows = List.filled_by(contest.sea.gulps.size, number => Swallow.of(contest, number))
+  pouches = full_pouches(contest)
   for id, animal in contest.sea.animals {
-    if animal.is_swimming() and filter.shows(animal.traits) {
-      draw_swimmer(edit film, shot, id, animal)
+    match animal.fate {
+      :swimming => {
+        if filter.shows(animal.traits) and not is_behind(pouches, animal) {
+          draw_animal(edit film, shot, id, animal, 1.0)
+        }
+      }
+      :eaten(gulp) => draw_eaten(edit film, shot, pouches, id, animal, swallows[gulp])
     }
   }
 
@@ -40,14 +49,47 @@ pub fn expose(contest: Contest, filter: Filter, camera: Camera) -> Film {
 
 fn side(pixels: F64) -> u16 { u16(pixels.to_int_clamped(1, 0xffff)) }
 
-inline fn draw_swimmer(edit film: Film, shot: Shot, id: Int, animal: Animal) {
+type Pouch { gulp: Size, mouth: Mouth }
+
+// These are in order from front to back, so the player's is first.
+fn full_pouches(contest: Contest) -> List<Pouch> {
+  contest.entrants.filter_map(entrant => {
+    :digesting(meal) = entrant.eel.jaw else return none
+    if meal.deflation() > 0.0 { return none }
+    Pouch { gulp: meal.gulp, mouth: contest.sea.gulps[meal.gulp].mouth }
+  })
+}
+
+// A full pouch hides all but its own catch, since anything else would muddle its chart.
+inline fn is_behind(pouches: [Pouch], animal: Animal) -> Bool {
+  front = pouches.first_where(pouch => pouch.mouth.covers(animal.motion.position)) else return false
+  animal.fate != :eaten(front.gulp)
+}
+
+// A belly is packed so tightly that its animals are dimmed, or it would be a blank white.
+fn draw_eaten(
+  edit film: Film,
+  shot: Shot,
+  pouches: [Pouch],
+  id: Int,
+  animal: Animal,
+  swallow: Swallow,
+) {
+  motion = Motion { position: swallow.place(id, animal), velocity: animal.motion.velocity.unit() }
+  moved = Animal { ..animal, motion }
+  if not is_behind(pouches, moved) {
+    draw_animal(edit film, shot, id, moved, 0.9 - 0.75 * swallow.depth())
+  }
+}
+
+inline fn draw_animal(edit film: Film, shot: Shot, id: Int, animal: Animal, brightness: F64) {
   at = shot.origin + animal.motion.position * shot.scale
   length = (0.8 + F64(animal.traits.size) * 0.038) * shot.scale
   if not film.is_near(at, length) { return }
 
   (phase, temper) = quirks_of(id)
   beat = direction(phase + shot.clock * (0.5 + temper)).x
-  strength = shot.gain * (1.0 + 0.4 * beat) * (0.5 + F64(animal.traits.glow) * 0.004)
+  strength = brightness * shot.gain * (1.0 + 0.4 * beat) * (0.5 + F64(animal.traits.glow) * 0.004)
   if length < shortest_body {
     draw_speck(edit film, animal, at, length, strength)
   } else {
