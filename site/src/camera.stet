@@ -17,6 +17,10 @@ pub fn Camera.to_screen(self, point: Vector) -> Vector {
 
 pub fn Camera.to_sea(self, pixel: Vector) -> Vector { (pixel - @frame / 2.0) / @scale() + @center }
 
+pub fn Camera.shows(self, pixel: Vector) -> Bool {
+  0.0 <= pixel.x <= @frame.x and 0.0 <= pixel.y <= @frame.y
+}
+
 // The further out the camera is, the nearer it has to stay to the middle of the sea.
 pub fn Camera.aimed_at(self, point: Vector, wanted_zoom: F64) -> Camera {
   zoom = wanted_zoom.clamp(1.0, closest_zoom)

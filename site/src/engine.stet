@@ -30,6 +30,13 @@ export fn Engine.scene(self) -> Scene { Scene.of(@contest) }
 
 export fn Engine.census(self, filter: Filter) -> Census { Census.of(@contest.sea.animals, filter) }
 
+// How many of a gulp's animals this filter hides.
+export fn Engine.hidden_in(self, gulp: Size, filter: Filter) -> Int {
+  @contest.sea.animals.count(
+    animal => animal.fate == :eaten(gulp) and not filter.shows(animal.traits)
+  )
+}
+
 export fn Engine.pixels(self, filter: Filter, camera: Camera) -> List<u8> {
   exposure.expose(@contest, filter, camera).bytes
 }

@@ -1,6 +1,7 @@
 // The contest that's on the page, and the frame loop that moves it on and draws it.
 import browser
 import router
+import ./commentary
 import ./draw/picture { Picture }
 import ./engine { Engine }
 import ./input
@@ -18,8 +19,10 @@ pub var now = Scene.opening()
 pub var counts = Census {}
 pub live phase = @now.phase
 pub live gulps_left = @now.gulps_left(:you)
+pub live remark = commentary.remark_on(@now, @counts, @hidden_in_last_gulp)
 
 var is_started = false
+var hidden_in_last_gulp = 0
 
 // The counts change only with the filter or the number of gulps.
 var counted_for: (Filter, Size)? = none
@@ -52,7 +55,13 @@ fn next_frame_ms() -> Int { (await Window.next_frame()).round().to_int_clamped()
 fn advance(edit engine: Engine, ms: Size) {
   if @is_started { engine.start() }
   engine.advance(input.next_orders(@now.player().position, ms), lamp.setting, ms)
+  earlier_gulps = @now.gulps.size
   @now = engine.scene()
+  for number in earlier_gulps..@now.gulps.size {
+    if @now.gulps[number].eater is :you {
+      @hidden_in_last_gulp = engine.hidden_in(number, lamp.setting)
+    }
+  }
 }
 
 fn recount(engine: Engine) {

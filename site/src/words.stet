@@ -8,4 +8,8 @@ pub fn change(amount: Int) -> Text {
   if amount > 0 { "+{points(amount)}" } else { points(amount) }
 }
 
+pub fn count(amount: Int, one: Str, many: Str) -> Text {
+  "{amount.with_commas()} {if amount == 1 { one } else { many }}"
+}
+
 expect [-1200, 0, 1200].map(change) == ["−1,200", "0", "+1,200"]

@@ -6,6 +6,7 @@ import ../rules/contest { Entrant }
 import ../rules/filter { Filter }
 import ../rules/vector { Vector }
 import ../scene { Scene }
+import ./arrows
 import ./catch_chart
 import ./eels
 import ./neon { Neon }
@@ -55,6 +56,7 @@ fn Picture.leave_out_players_pouch(self, scene: Scene, camera: Camera) {
 }
 
 fn Picture.draw_entrant(self, entrant: Entrant, scene: Scene, camera: Camera) {
+  if scene.phase is :playing { arrows.draw(@pen, camera, entrant, scene.clock()) }
   eels.draw(@pen, camera, entrant, scene.clock())
   if entrant.eel.jaw is :digesting(meal) {
     catch_chart.draw(@pen, camera, scene.gulps[meal.gulp], meal)

@@ -19,6 +19,9 @@ pub view Stage() {
       on.contextmenu.prevent={}
       on.wheel.prevent={viewport.follow(gestures.wheel(event, always_zooms: true))}
     ></canvas>
+    if session.phase is :playing {
+      <p id="remark" role="status" class.alarm={session.remark.is_alarm}>{session.remark.text}</p>
+    }
     <buttons.Buttons
       can_zoom_in={viewport.goal.zoom < closest_zoom}
       can_zoom_out={viewport.goal.zoom > 1.0}
