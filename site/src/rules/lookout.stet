@@ -82,7 +82,7 @@ pub fn liveliest_patch(sightings: [Motion], near: Vector) -> Vector {
 
   var best = near, best_appeal = 0.0
   for patch, level in liveliness {
-    appeal = level / (1.0 + (center_of(patch).distance_to(near) / 250.0).powi(4))
+    appeal = level / (1.0 + (center_of(patch).distance_to(near) / 300.0).powi(4))
     if appeal > best_appeal { (best, best_appeal) = (center_of(patch), appeal) }
   }
 

@@ -24,6 +24,9 @@ pub data Situation { eel: Eel, gulps_taken: Int, can_gulp: Bool, played_ms: Int,
 
 const seconds_to_forget = 4.0
 
+// This just covers one lively patch, and leaves out the junk next door.
+const foraging_bite = 58
+
 // If a stream's focus gets this far from a rival's hunch, the rival is losing the trail.
 const trail_width = 150.0
 
@@ -37,7 +40,8 @@ pub fn Rival.decide(edit self, situation: Situation, sightings: [Motion]) -> Ord
   stream = lookout.find_stream(sightings)
   @ponder(stream, situation.seconds)
   if eel.open_mouth() is some(mouth) {
-    return Orders { grip: if mouth.radius < @temper.bite { :held } else { :released } }
+    bite = if @is_charging { @temper.bite } else { foraging_bite }
+    return Orders { grip: if mouth.radius < bite { :held } else { :released } }
   }
 
   if @is_charging { return pounce(eel, @hunch, stream?.has_gathered else false) }
