@@ -9,7 +9,8 @@
   --pink: #ff4fa8;
   --cyan: #35d6f2;
   --food: #ff9a52;
-  --junk: #8f7bff;
+  --junk: #a38cff;
+  --water: #46aaff;
   --font-sans: ui-rounded, system-ui, sans-serif;
 }
 
@@ -45,6 +46,29 @@ button.primary {
 
 button.primary:hover { filter: brightness(1.12) }
 button.primary:disabled { filter: grayscale(1) }
+
+.food { color: var(--food) }
+.junk { color: var(--junk) }
+.water { color: var(--water) }
+
+dialog {
+  --background: var(--panel);
+  --card: var(--panel);
+  --border: var(--line);
+  width: 36rem;
+  max-width: calc(100vw - 1rem);
+  padding: clamp(0.6rem, 3vw, 1.75rem);
+  border: 1px solid var(--pink);
+  border-radius: 1.2rem;
+  background: var(--panel);
+  box-shadow: 0 0 3rem -1rem var(--pink);
+}
+
+dialog h2 { margin: 0.25rem 0 1rem; font-size: 2.2rem; font-style: italic; text-align: center; text-shadow: 0 0 0.15em var(--pink), 0 0 0.7em var(--pink) }
+dialog table { font-size: clamp(0.66rem, 2.6vw, 0.9rem) }
+dialog :is(th, td) { padding-inline: clamp(0.2rem, 1vw, 0.75rem) }
+dialog > p { text-align: center }
+dialog footer { display: flex; flex-wrap: wrap; justify-content: center; gap: 0.6rem; margin-top: 1rem }
 
 @media (width < 760px) and (orientation: portrait) {
   main { grid-template: "arena" minmax(0, 1fr) "panel" min(22.5rem, 50dvh) / minmax(0, 1fr); height: 100dvh }

@@ -1,6 +1,8 @@
 import site
+import ./helm { Lever }
 import ./input
 import ./session
+import ./views/aftermath { Aftermath }
 import ./views/gulp_button { GulpButton }
 import ./views/lamp_panel { LampPanel }
 import ./views/scoreboard { Scoreboard }
@@ -16,13 +18,13 @@ view Page() {
       <Stage/>
     </div>
     <aside>
-      match session.phase {
-        :waiting => <Welcome/>
-        :playing => {
+      match session.screen {
+        :welcome => <Welcome/>
+        :contest => {
           <LampPanel/>
           <GulpButton/>
         }
-        :over => <LampPanel/>
+        :aftermath => <Aftermath/>
       }
     </aside>
   </main>
@@ -30,14 +32,20 @@ view Page() {
 
 fn press_key(event: KeyEvent) {
   if event.key == "Escape" { input.cancel() }
-  if session.phase is not :playing or event.ctrl or event.meta or event.alt { return }
-  input.pull(input.lever_of(event.code) else return)
+  lever = input.lever_of(event.code) else return
+  if not is_in_use(lever) or event.ctrl or event.meta or event.alt { return }
+  input.pull(lever)
   event.prevent_default()
 }
 
 fn release_key(event: KeyEvent) {
-  input.let_go(input.lever_of(event.code) else return)
+  lever = input.lever_of(event.code) else return
+  input.let_go(lever)
 
   // Otherwise Space would also click whichever button has the focus.
-  if session.phase is :playing { event.prevent_default() }
+  if is_in_use(lever) { event.prevent_default() }
+}
+
+fn is_in_use(lever: Lever) -> Bool {
+  session.screen is :contest and (session.gulps_left > 0 or not lever.inflates)
 }

@@ -2,10 +2,10 @@ import test_tabs { css, wait }
 import ./playing { gulp, start_contest, text_of }
 import ./rules/contest { Contest }
 import ./rules/eel { Orders }
+import ./rules/filter { Filter }
 import ./rules/sea { Sea }
 import ./rules/shoals
 import ./rules/vector { Vector }
-import ./rules/filter
 
 with test_tabs
 
@@ -33,18 +33,16 @@ test "a gulp's figures match a count of the animals that were inside the outline
 
   // The same sea is played up to the moment of release. A second's hold makes a radius of 103.
   var replay = Contest(Sea(shoals.stock(1, 100_000)))
-  for _ in 0..4 { replay.advance(Orders {}, filter.Filter {}, 125) }
+  for _ in 0..4 { replay.advance(Orders {}, Filter {}, 125) }
   replay.start()
-  for _ in 0..2 { replay.advance(Orders {}, filter.Filter {}, 125) }
-  for _ in 0..8 {
-    replay.advance(Orders {}, filter.Filter.around(:shrimp), 125)
-  }
+  for _ in 0..2 { replay.advance(Orders {}, Filter {}, 125) }
+  for _ in 0..8 { replay.advance(Orders {}, Filter.around(:shrimp), 125) }
 
   inside = replay.sea.animals
     .filter(animal => animal.motion.position.distance_to(Vector(0.0, 40.0)) <= 103.0)
     .map(animal => animal.traits)
   score = inside.sum(traits => traits.food() - traits.junk()) - 2652
-  hidden = inside.count(traits => not filter.Filter.around(:shrimp).shows(traits))
+  hidden = inside.count(traits => not Filter.around(:shrimp).shows(traits))
 
   expect text_of(tab, "#remark")
     == "{words.change(score)}! You swallowed {inside.size.with_commas()} animals, and your filter hid {hidden.with_commas()} of them."

@@ -27,6 +27,7 @@ pub fn toggle(kind: Species) {
 }
 
 pub view Slider(kind: Trait) {
+  // allow(old-index): each trait keeps its place in the list.
   <range_slider.Slider
     aria-label={kind.label}
     low_label="Least {kind.name}"

@@ -1,5 +1,5 @@
 // Steps that the page tests share.
-import test_tabs { BrowserTab, css, open_blank_tab, wait }
+import test_tabs { BrowserTab, becomes_true, css, open_blank_tab, wait }
 
 pub const canvas = css("canvas")
 
@@ -24,6 +24,23 @@ pub fn gulp(tab: BrowserTab, hold: Duration) {
   wait(hold)
   tab.key_up("space")
   wait(250ms)
+}
+
+// Lures shrimp, takes three gulps of them, and waits for the results.
+pub fn finish_contest(tab: BrowserTab) {
+  tab.click(css("#tune-shrimp"))
+  for _ in 0..3 {
+    wait(4s)
+    gulp(tab, 1s)
+  }
+
+  wait(4s)
+  tab.click("Skip to the bell")
+  expect becomes_true(20s, () => tab.is_visible("Explore the frozen sea"))
+}
+
+pub fn number(shown: Str) -> Int {
+  shown.replace(",", "").replace("−", "-").to_int() else panic("that isn't a number")
 }
 
 pub fn gulps_left(tab: BrowserTab) -> Text { tab.name_of(css(".score:first-child .pips")) }

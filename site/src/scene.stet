@@ -28,6 +28,11 @@ pub fn Scene.player(self) -> Eel { @entrants[Int(Contestant.you)].eel }
 pub fn Scene.gulps_left(self, who: Contestant) -> Int { gulps_each - gulps_taken(@gulps, who) }
 pub fn Scene.seconds_left(self) -> Int { (contest_ms - @played_ms).ceil_div(1000) }
 
+// After the bell, any last gulps are still swallowed before everything stops.
+pub fn Scene.is_frozen(self) -> Bool {
+  @phase is :over and @entrants.all(entrant => entrant.eel.jaw is :shut)
+}
+
 // The gulp that the player is swallowing.
 pub fn Scene.players_meal(self) -> Gulp? {
   if @player().jaw is :digesting(meal) { @gulps[meal.gulp] } else { none }

@@ -1,6 +1,7 @@
 // The contest that's on the page, and the frame loop that moves it on and draws it.
 import browser
 import router
+import storage
 import ./commentary
 import ./draw/picture { Picture }
 import ./engine { Engine }
@@ -8,53 +9,101 @@ import ./input
 import ./lamp
 import ./rules/census { Census }
 import ./rules/filter { Filter }
+import ./rules/standings
 import ./scene { Scene }
 import ./viewport
 
 // A hidden tab gets no frames, so a longer gap than this counts as a pause.
 const longest_frame_ms = 250
 
-pub var seed = router.query("sea")?.to_int() else random_seed()
+const skipping_speed = 8
+const longest_skip_ms = 1000
+
+pub type Screen = welcome | contest | aftermath
+
+// A new `number` tells the frame loop to stock a new sea.
+pub data Round { seed: Int, number: Int = 1, is_started: Bool = false, is_skipping: Bool = false }
+
+pub var round = Round { seed: router.query("sea")?.to_int() else random_seed() }
 pub var now = Scene.opening()
 pub var counts = Census {}
-pub live phase = @now.phase
-pub live gulps_left = @now.gulps_left(:you)
-pub live remark = commentary.remark_on(@now, @counts, @hidden_in_last_gulp)
 
-var is_started = false
 var hidden_in_last_gulp = 0
 
 // The counts change only with the filter or the number of gulps.
 var counted_for: (Filter, Size)? = none
 
-fn random_seed() -> Int { 1 + Random.below(9999) }
+pub live screen: Screen = if @now.is_frozen() {
+  :aftermath
+} else if @round.is_started {
+  :contest
+} else {
+  :welcome
+}
+
+pub live gulps_left = @now.gulps_left(:you)
+pub live remark = commentary.remark_on(@now, @counts, @hidden_in_last_gulp)
+pub live best_total = storage.slot<Int?>("best-total", none)
+
+fn random_seed() -> Int { 1 + Random.below(99_999) }
 
 pub fn start() {
   input.reset()
+  lamp.open_wide()
   viewport.zoom_by(0.0)
-  @is_started = true
+  router.replace("?sea={@round.seed}")
+  @round.is_started = true
+}
+
+pub fn skip_to_bell() { @round.is_skipping = true }
+pub fn play_again() { play(@round.seed) }
+pub fn play_new_sea() { play(random_seed()) }
+
+fn play(seed: Int) {
+  @round = Round { seed, number: @round.number + 1 }
+  @now = Scene.opening()
+  @counted_for = none
+  start()
+}
+
+task wrap_up {
+  run while @screen is :aftermath
+
+  lamp.open_wide()
+  viewport.zoom_by(0.0)
+  total = standings.total_of(@now.gulps, :you)
+  @best_total.change(it => it = max(it else total, total))
 }
 
 // The engine is a local and not a var, since a var is copied whenever it's changed.
 pub fn run(canvas: HTMLCanvasElement) {
-  var picture = Picture.on(canvas), engine = Engine(@seed)
-  var last_frame = await next_frame_ms()
+  var picture = Picture.on(canvas)
   loop {
-    frame = await next_frame_ms()
-    ms = (frame - last_frame).clamp(0, longest_frame_ms)
-    last_frame = frame
-    advance(edit engine, ms)
-    recount(engine)
-    viewport.glide(picture.fit(), @now.players_meal()?.mouth, F64(ms) / 1000.0)
-    draw(edit picture, engine)
+    number = @round.number
+    var engine = Engine(@round.seed), last_frame = await next_frame_ms()
+    loop {
+      frame = await next_frame_ms()
+      if @round.number != number { break }
+      ms = (frame - last_frame).clamp(0, longest_frame_ms)
+      last_frame = frame
+      advance(edit engine, ms)
+      recount(engine)
+      draw(edit picture, engine, ms)
+    }
   }
 }
 
 fn next_frame_ms() -> Int { (await Window.next_frame()).round().to_int_clamped() }
 
 fn advance(edit engine: Engine, ms: Size) {
-  if @is_started { engine.start() }
-  engine.advance(input.next_orders(@now.player().position, ms), lamp.setting, ms)
+  if @round.is_started { engine.start() }
+  orders = input.next_orders(@now.player().position, ms)
+  engine.advance(
+    orders,
+    lamp.setting,
+    if @round.is_skipping { min(ms * skipping_speed, longest_skip_ms) } else { ms },
+  )
+
   earlier_gulps = @now.gulps.size
   @now = engine.scene()
   for number in earlier_gulps..@now.gulps.size {
@@ -70,7 +119,8 @@ fn recount(engine: Engine) {
   @counts = engine.census(lamp.setting)
 }
 
-fn draw(edit picture: Picture, engine: Engine) {
+fn draw(edit picture: Picture, engine: Engine, ms: Size) {
+  viewport.glide(picture.fit(), @now.players_meal()?.mouth, F64(ms) / 1000.0)
   picture.draw_animals(engine, lamp.setting, viewport.shown)
   picture.draw_scene(@now, viewport.shown)
 }

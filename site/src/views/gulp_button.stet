@@ -1,12 +1,27 @@
 import ../input
 import ../session
 
-// Inflates the mouth where the eel is, for as long as it's held.
 pub view GulpButton() {
+  if session.gulps_left == 0 and session.now.players_meal() is none {
+    <button
+      class="primary"
+      autofocus
+      disabled={session.round.is_skipping}
+      on.click={session.skip_to_bell()}
+    >
+      "Skip to the bell"
+    </button>
+  } else {
+    <HoldButton/>
+  }
+}
+
+// Inflates the mouth where the eel is, for as long as it's held.
+view HoldButton() {
   live caption = match session.now.player().jaw {
+    :shut => "Hold to gulp"
     :inflating(_) => "Let go to snap!"
     :digesting(_) => "Swallowing…"
-    :shut => if session.gulps_left > 0 { "Hold to gulp" } else { "No gulps left" }
   }
 
   // With on.pointermove, the button hears of a release even if the pointer has slid off it.
@@ -14,7 +29,7 @@ pub view GulpButton() {
     id="gulp"
     class="primary"
     autofocus
-    disabled={session.gulps_left == 0}
+    disabled={session.gulps_left == 0 or session.now.phase is :over}
     on.pointerdown={if event.button == 0 { input.pull(:gulp_button) }}
     on.pointermove={}
     on.pointerup={input.let_go(:gulp_button)}

@@ -17,7 +17,7 @@ pub view LampPanel() {
       <p id="reading">
         if session.counts.food_percent() is some(percent) {
           <b>{@shown.with_commas()}</b> " lit · " <b>"{percent}%"</b> " food"
-          if session.phase is :playing { " · " <b>"{(@pull * 100.0).to_fixed(0)}%"</b> " pull" }
+          if session.screen is :contest { " · " <b>"{(@pull * 100.0).to_fixed(0)}%"</b> " pull" }
         } else {
           "Nothing is lit. Widen a slider."
         }

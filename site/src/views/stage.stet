@@ -19,7 +19,7 @@ pub view Stage() {
       on.contextmenu.prevent={}
       on.wheel.prevent={viewport.follow(gestures.wheel(event, always_zooms: true))}
     ></canvas>
-    if session.phase is :playing {
+    if session.screen is :contest {
       <p id="remark" role="status" class.alarm={session.remark.is_alarm}>{session.remark.text}</p>
     }
     <buttons.Buttons

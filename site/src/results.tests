@@ -1,0 +1,27 @@
+import ./rules/mouth { Haul, Mouth }
+import ./rules/vector { Vector }
+
+fn gulp_by(eater: Contestant, food: Int, junk: Int) -> Gulp {
+  Gulp {
+    eater,
+    mouth: Mouth { center: Vector {}, radius: 20 },
+    haul: Haul { food, junk, water: 100 },
+  }
+}
+
+test "eels are ranked by their totals, and those that tie share a place" {
+  gulps = [
+    gulp_by(:you, 50, 10), gulp_by(:barrel, 300, 20), gulp_by(:morag, 900, 600),
+    gulp_by(:barrel, 150, 30),
+  ]
+  expect rows_of(gulps) == [
+    Row { place: 1, eel: "Morag", food: 900, junk: -600, water: -100, total: 200 },
+    Row { place: 1, eel: "Barrel", food: 450, junk: -50, water: -200, total: 200 },
+    Row { place: 3, eel: "Snap", food: 0, junk: 0, water: 0, total: 0 },
+    Row { place: 4, eel: "You", food: 50, junk: -10, water: -100, total: -60 },
+  ]
+  expect verdict(gulps) == "Morag and Barrel tie"
+}
+
+expect verdict([gulp_by(:you, 101, 0)]) == "You win!"
+expect verdict([gulp_by(:you, 101, 0), gulp_by(:snap, 102, 0)]) == "Snap wins"

@@ -1,0 +1,43 @@
+import extra/data_table { column }
+import widgets/dialog
+import ../results
+import ../session
+import ../words
+
+const columns = [
+  column("place", "#", sortable: false),
+  column("eel", "Eel", sortable: false),
+  column("food", "Food", sortable: false),
+  column("junk", "Junk", sortable: false),
+  column("water", "Seawater", sortable: false),
+  column("total", "Total", sortable: false),
+]
+
+pub view ResultsDialog(on.close) {
+  live table = data_table.table(results.rows_of(session.now.gulps), row => row.eel, columns)
+
+  <dialog.AlertDialog aria-label="Results" on.close={on.close()}>
+    <h2>{results.verdict(session.now.gulps)}</h2>
+    <data_table.Table table={@table} label="Results" cards={false}>
+      view cell(row, field) {
+        match field {
+          "food" => <span class="food">{words.change(row.food)}</span>
+          "junk" => <span class="junk">{words.change(row.junk)}</span>
+          "water" => <span class="water">{words.change(row.water)}</span>
+          "total" => <b>{words.points(row.total)}</b>
+          else => "{@table.cell_text(row, field)}"
+        }
+      }
+    </data_table.Table>
+    if session.best_total.value is some(best) {
+      <p id="record" class="muted">
+        "That was sea {session.round.seed}. Your best total in any sea is {words.points(best)}."
+      </p>
+    }
+    <footer>
+      <button class="primary" autofocus on.click={on.close()}>"Explore the frozen sea"</button>
+      <button on.click={session.play_again()}>"Same sea"</button>
+      <button on.click={session.play_new_sea()}>"New sea"</button>
+    </footer>
+  </dialog.AlertDialog>
+}
