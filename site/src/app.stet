@@ -47,5 +47,9 @@ fn release_key(event: KeyEvent) {
 }
 
 fn is_in_use(lever: Lever) -> Bool {
-  session.screen is :contest and (session.gulps_left > 0 or not lever.inflates)
+  if lever.inflates {
+    session.screen is :contest and session.gulps_left > 0
+  } else {
+    session.screen is not :welcome
+  }
 }

@@ -6,6 +6,8 @@ import ./rules/census { Census }
 import ./rules/contest { Contest, longest_step_ms }
 import ./rules/eel { Orders }
 import ./rules/filter { Filter }
+import ./rules/hindsight { Mouthful }
+import ./rules/mouth { Haul, Mouth }
 import ./rules/sea { Sea }
 import ./rules/shoals
 import ./scene { Scene }
@@ -36,6 +38,10 @@ export fn Engine.hidden_in(self, gulp: Size, filter: Filter) -> Int {
     animal => animal.fate == :eaten(gulp) and not filter.shows(animal.traits)
   )
 }
+
+export fn Engine.appraise(self, ghost: Mouth) -> Haul { ghost.appraise(@contest.sea.animals) }
+
+export fn Engine.best_mouthful(self) -> Mouthful { hindsight.best_mouthful(@contest.sea.animals) }
 
 export fn Engine.pixels(self, filter: Filter, camera: Camera) -> List<u8> {
   exposure.expose(@contest, filter, camera).bytes

@@ -12,6 +12,12 @@ pub fn next_orders(position: Vector, ms: Int) -> Orders {
   @hands.next_orders(position, viewport.shown, ms)
 }
 
+// Where the ghost mouth goes next. It jumps to a tap, and the keys slide it.
+pub fn steer_ghost(center: Vector, ms: Int) -> Vector {
+  target = next_orders(center, ms).target else return center
+  @hands.target else center.toward(target, F64(ms) / 400.0 / viewport.shown.zoom)
+}
+
 pub fn pull(lever: Lever) { @hands.pull(lever) }
 pub fn let_go(lever: Lever) { @hands.let_go(lever) }
 pub fn cancel() { @hands.cancel() }
@@ -46,6 +52,11 @@ pub fn lift_pointer(event: PointerEvent) {
 pub fn cancel_pointer(event: PointerEvent) {
   @pointers.cancel(event)
   cancel()
+}
+
+// Call this round a slider, whose arrow keys would otherwise steer.
+pub fn keep_arrows(event: KeyEvent) {
+  if event.key.starts_with("Arrow") { event.stop_propagation() }
 }
 
 pub table lever_of(key_code: Str) -> Lever? {

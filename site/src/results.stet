@@ -3,6 +3,7 @@ import fields
 import ./rules/contestant { Contestant }
 import ./rules/sea { Gulp }
 import ./rules/standings
+import ./words
 
 pub data Row { place: Int, eel: Text, food: Int, junk: Int, water: Int, total: Int }
 pub Row is fields.Fields
@@ -28,5 +29,22 @@ pub fn verdict(gulps: [Gulp]) -> Text {
     [:you] => "You win!"
     [rival] => "{rival.label} wins"
     several => "{several.map(who => who.label).join(" and ")} tie"
+  }
+}
+
+// Compares the ghost's mouthful with the best that the page's own search found.
+pub fn hunt_report(tried: Int, best: Int) -> Text {
+  if tried > best {
+    return "Sharp eyes! That beats the best that we found, {words.change(best)}."
+  }
+
+  if best <= 0 { return "We found nothing left that's worth a gulp." }
+  if tried == best { return "That's the one: the best that we found." }
+
+  challenge = "There's {words.change(best)} still out there."
+  if tried <= 0 {
+    "{challenge} Tap the frozen sea to hunt for it."
+  } else {
+    "{challenge} This is {tried * 100 / best}% of it. Tap the sea to try again."
   }
 }

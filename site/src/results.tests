@@ -25,3 +25,8 @@ test "eels are ranked by their totals, and those that tie share a place" {
 
 expect verdict([gulp_by(:you, 101, 0)]) == "You win!"
 expect verdict([gulp_by(:you, 101, 0), gulp_by(:snap, 102, 0)]) == "Snap wins"
+
+expect hunt_report(-5, 2000) == "There's +2,000 still out there. Tap the frozen sea to hunt for it."
+expect hunt_report(1999, 2000).contains("This is 99% of it.")
+expect hunt_report(2001, 2000).starts_with("Sharp eyes!")
+expect hunt_report(-300, 0) == "We found nothing left that's worth a gulp."

@@ -5,6 +5,7 @@ import storage
 import ./commentary
 import ./draw/picture { Picture }
 import ./engine { Engine }
+import ./explorer
 import ./input
 import ./lamp
 import ./rules/census { Census }
@@ -47,10 +48,14 @@ pub live best_total = storage.slot<Int?>("best-total", none)
 
 fn random_seed() -> Int { 1 + Random.below(99_999) }
 
-pub fn start() {
+fn reset_controls() {
   input.reset()
   lamp.open_wide()
   viewport.zoom_by(0.0)
+}
+
+pub fn start() {
+  reset_controls()
   router.replace("?sea={@round.seed}")
   @round.is_started = true
 }
@@ -63,14 +68,14 @@ fn play(seed: Int) {
   @round = Round { seed, number: @round.number + 1 }
   @now = Scene.opening()
   @counted_for = none
+  explorer.reset()
   start()
 }
 
 task wrap_up {
   run while @screen is :aftermath
 
-  lamp.open_wide()
-  viewport.zoom_by(0.0)
+  reset_controls()
   total = standings.total_of(@now.gulps, :you)
   @best_total.change(it => it = max(it else total, total))
 }
@@ -86,7 +91,7 @@ pub fn run(canvas: HTMLCanvasElement) {
       if @round.number != number { break }
       ms = (frame - last_frame).clamp(0, longest_frame_ms)
       last_frame = frame
-      advance(edit engine, ms)
+      if @now.is_frozen() { explorer.update(engine, ms) } else { advance(edit engine, ms) }
       recount(engine)
       draw(edit picture, engine, ms)
     }
@@ -123,4 +128,5 @@ fn draw(edit picture: Picture, engine: Engine, ms: Size) {
   viewport.glide(picture.fit(), @now.players_meal()?.mouth, F64(ms) / 1000.0)
   picture.draw_animals(engine, lamp.setting, viewport.shown)
   picture.draw_scene(@now, viewport.shown)
+  if explorer.tried is some(tried) { picture.draw_hindsight(@now, tried, viewport.shown) }
 }

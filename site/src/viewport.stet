@@ -17,6 +17,8 @@ pub fn follow(motion: Motion) {
 
 pub fn zoom_by(factor: F64) { @goal = @goal.moved(@goal.frame / 2.0, Vector {}, factor) }
 
+pub fn look_at(mouth: Mouth) { @goal = @goal.framing(mouth) }
+
 // The camera visits a `close_up` for as long as there is one, and then goes back to its goal.
 pub fn glide(frame: Vector, close_up: Mouth?, seconds: F64) {
   @goal.frame = frame

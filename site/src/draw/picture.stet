@@ -4,12 +4,14 @@ import ../camera { Camera }
 import ../engine { Engine }
 import ../rules/contest { Entrant }
 import ../rules/filter { Filter }
+import ../rules/hindsight { Mouthful }
 import ../rules/vector { Vector }
 import ../scene { Scene }
 import ./arrows
 import ./catch_chart
 import ./eels
 import ./neon { Neon }
+import ./outlines
 import ./shapes { Pen }
 import ./snow
 
@@ -45,6 +47,11 @@ pub fn Picture.draw_scene(self, scene: Scene, camera: Camera) {
   for rival in reverse scene.entrants[1..] { @draw_entrant(rival, scene, camera) }
   @pen.restore()
   @draw_entrant(scene.entrants[0], scene, camera)
+}
+
+pub fn Picture.draw_hindsight(self, scene: Scene, tried: Mouthful, camera: Camera) {
+  outlines.draw_past_gulps(@pen, camera, scene.gulps)
+  outlines.draw_ghost(@pen, camera, tried)
 }
 
 // Keeps the pen off the player's chart.

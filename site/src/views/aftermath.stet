@@ -1,10 +1,12 @@
 import ../session
+import ./ghost_panel { GhostPanel }
 import ./lamp_panel { LampPanel }
 import ./results_dialog { ResultsDialog }
 
 pub view Aftermath() {
   var shows_results = true
 
+  <GhostPanel/>
   <LampPanel/>
   <footer>
     <button on.click={@shows_results = true}>"Results"</button>

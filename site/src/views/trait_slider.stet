@@ -1,3 +1,4 @@
+import ../input
 import ../lamp
 import ../rules/census { Bar, levels_per_bar }
 import ../rules/filter { Trait }
@@ -7,12 +8,7 @@ import ../session
 pub view TraitSlider(kind: Trait) {
   live span = lamp.setting.span(kind)
 
-  // A slider keeps its arrow keys, which would otherwise steer the eel.
-  <div
-    id="trait-{kind.name}"
-    class="trait"
-    on.keydown={if event.key.starts_with("Arrow") { event.stop_propagation() }}
-  >
+  <div id="trait-{kind.name}" class="trait" on.keydown={input.keep_arrows(event)}>
     <h3>{kind.label}</h3>
     <output>"{@span.low}–{@span.high}"</output>
     <div class="track">
