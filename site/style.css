@@ -17,6 +17,7 @@
 body { margin: 0; background: var(--deep); overscroll-behavior: none }
 
 main {
+  --secondary: #1d2350;
   display: grid;
   grid-template: "panel arena" 100dvh / 21.5rem minmax(0, 1fr);
   background: var(--deep);
@@ -34,6 +35,9 @@ aside {
   border-right: 1px solid var(--line);
   background: var(--panel);
 }
+
+/* The histograms share whatever height the rest of the panel leaves. */
+aside:has(#hunt) { --rest-of-panel: 44rem }
 
 button.primary {
   border: 0;
@@ -53,7 +57,7 @@ button.primary:disabled { filter: grayscale(1) }
 
 dialog {
   --background: var(--panel);
-  --card: var(--panel);
+  --popover: var(--panel);
   --border: var(--line);
   width: 36rem;
   max-width: calc(100vw - 1rem);
@@ -65,8 +69,8 @@ dialog {
 }
 
 dialog h2 { margin: 0.25rem 0 1rem; font-size: 2.2rem; font-style: italic; text-align: center; text-shadow: 0 0 0.15em var(--pink), 0 0 0.7em var(--pink) }
-dialog table { font-size: clamp(0.66rem, 2.6vw, 0.9rem) }
-dialog :is(th, td) { padding-inline: clamp(0.2rem, 1vw, 0.75rem) }
+#results :is(th, td, th *) { min-width: 0; font-size: clamp(0.7rem, 2.8vw, 0.9rem) }
+#results :is(th, td) { padding-inline: clamp(0.2rem, 1vw, 0.75rem); background: var(--panel) }
 dialog > p { text-align: center }
 dialog footer { display: flex; flex-wrap: wrap; justify-content: center; gap: 0.6rem; margin-top: 1rem }
 

@@ -79,7 +79,12 @@ fn draw_body(pen: Pen, spine: [Vector], scale: F64, color: Color, solidity: F64)
   left = List.filled_by(spine.size, joint => spine[joint] + girths[joint])
   right = List.filled_by(spine.size, joint => spine[joint] - girths[joint])
   lines(pen, left + right.reversed())
-  fill(pen, colors.deep, opacity: 0.55 * solidity)
+
+  // The skin is a tinted glass, through which a full belly glows in the eel's own color.
+  pen.global_composite_operation = :multiply
+  fill(pen, color, opacity: solidity)
+  pen.global_composite_operation = :source_over
+  fill(pen, colors.deep, opacity: 0.25 * solidity)
   neon_stroke(pen, color, 1.4)
 }
 

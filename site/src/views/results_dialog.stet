@@ -16,7 +16,7 @@ const columns = [
 pub view ResultsDialog(on.close) {
   live table = data_table.table(results.rows_of(session.now.gulps), row => row.eel, columns)
 
-  <dialog.AlertDialog aria-label="Results" on.close={on.close()}>
+  <dialog.AlertDialog id="results" aria-label="Results" on.close={on.close()}>
     <h2>{results.verdict(session.now.gulps)}</h2>
     <data_table.Table table={@table} label="Results" cards={false}>
       view cell(row, field) {

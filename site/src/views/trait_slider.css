@@ -7,7 +7,7 @@ output { grid-area: span; color: var(--muted-foreground); font-size: 0.8rem }
 small { display: flex; grid-area: ends; justify-content: space-between; color: var(--muted-foreground); font-size: 0.7rem }
 
 /* The margins line the bars up with the inner edges of the slider's thumbs. */
-svg { width: calc(100% - 32px); height: clamp(1.25rem, 25vh - 9rem, 4rem); margin-inline: 16px }
+svg { width: calc(100% - 32px); height: clamp(1.25rem, (100vh - var(--rest-of-panel, 36rem)) / 3, 5rem); margin-inline: 16px }
 .food { fill: var(--food) }
 .junk { fill: var(--junk) }
 .outside { opacity: 0.22 }

@@ -29,6 +29,8 @@ li::marker { color: var(--cyan); font-weight: 700 }
 b { color: white }
 
 @media (width < 760px) {
-  section { gap: 0.75rem }
-  h1 { font-size: 2.5rem }
+  section { gap: 0.6rem; padding: 0 }
+  h1 { font-size: 2rem }
+  .lead, ol { gap: 0.25rem; font-size: 0.75rem }
+  button { min-height: 2.75rem }
 }
