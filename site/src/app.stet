@@ -1,15 +1,20 @@
 import site
+import widgets/shortcuts
+import ./commands
 import ./helm { Lever }
 import ./input
 import ./session
 import ./views/aftermath { Aftermath }
 import ./views/gulp_button { GulpButton }
+import ./views/help_dialog { HelpDialog }
 import ./views/lamp_panel { LampPanel }
 import ./views/scoreboard { Scoreboard }
 import ./views/stage { Stage }
 import ./views/welcome { Welcome }
 
 const config = site.Config { wasm: ["site/src/engine"] }
+
+var listener = shortcuts.Listener()
 
 view Page() {
   <main class="dark" on.keydown={press_key(event)} on.keyup={release_key(event)}>
@@ -27,15 +32,19 @@ view Page() {
         :aftermath => <Aftermath/>
       }
     </aside>
+    if session.is_paused { <HelpDialog on.close={session.carry_on()}/> }
   </main>
 }
 
 fn press_key(event: KeyEvent) {
-  if event.key == "Escape" { input.cancel() }
-  lever = input.lever_of(event.code) else return
-  if not is_in_use(lever) or event.ctrl or event.meta or event.alt { return }
-  input.pull(lever)
-  event.prevent_default()
+  is_plain = not (event.ctrl or event.meta or event.alt)
+  if is_plain and input.lever_of(event.code) is some(lever) and is_in_use(lever) {
+    // A key that's still down after a gulp was called off mustn't begin another by repeating.
+    if not event.repeat { input.pull(lever) }
+    event.prevent_default()
+  } else if @listener.press(event, commands.all) is some(chosen) {
+    commands.run(chosen)
+  }
 }
 
 fn release_key(event: KeyEvent) {

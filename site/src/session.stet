@@ -28,6 +28,7 @@ pub data Round { seed: Int, number: Int = 1, is_started: Bool = false, is_skippi
 pub var round = Round { seed: router.query("sea")?.to_int() else random_seed() }
 pub var now = Scene.opening()
 pub var counts = Census {}
+pub var is_paused = false
 
 var hidden_in_last_gulp = 0
 
@@ -60,6 +61,12 @@ pub fn start() {
   @round.is_started = true
 }
 
+pub fn pause() {
+  input.cancel()
+  @is_paused = true
+}
+
+pub fn carry_on() { @is_paused = false }
 pub fn skip_to_bell() { @round.is_skipping = true }
 pub fn play_again() { play(@round.seed) }
 pub fn play_new_sea() { play(random_seed()) }
@@ -89,7 +96,7 @@ pub fn run(canvas: HTMLCanvasElement) {
     loop {
       frame = await next_frame_ms()
       if @round.number != number { break }
-      ms = (frame - last_frame).clamp(0, longest_frame_ms)
+      ms = if @is_paused { 0 } else { (frame - last_frame).clamp(0, longest_frame_ms) }
       last_frame = frame
       if @now.is_frozen() { explorer.update(engine, ms) } else { advance(edit engine, ms) }
       recount(engine)

@@ -17,6 +17,7 @@ pub fn follow(motion: Motion) {
 
 pub fn zoom_by(factor: F64) { @goal = @goal.moved(@goal.frame / 2.0, Vector {}, factor) }
 
+pub fn center_on(point: Vector) { @goal = @goal.aimed_at(point, @goal.zoom) }
 pub fn look_at(mouth: Mouth) { @goal = @goal.framing(mouth) }
 
 // The camera visits a `close_up` for as long as there is one, and then goes back to its goal.

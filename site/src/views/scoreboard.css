@@ -44,3 +44,11 @@ strong { grid-column: 1 / -1; color: white; font-size: 1.3em }
 .pips { display: flex; gap: 0.2em }
 i { width: 0.6em; height: 0.6em; border: 1px solid; border-radius: 50%; background: currentColor }
 .spent { background: none; opacity: 0.5 }
+
+.tools { display: flex }
+
+/* There's no room in the row on a phone, so the buttons hang below it, over the sea's empty corner. */
+@media (width < 900px) {
+  header { position: relative }
+  .tools { position: absolute; inset: 100% 0 auto auto; z-index: 1; flex-direction: column }
+}

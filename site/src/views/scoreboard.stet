@@ -1,3 +1,4 @@
+import icons { Icon }
 import ../colors
 import ../rules/contest { gulps_each }
 import ../rules/contestant { Contestant }
@@ -13,6 +14,11 @@ pub view Scoreboard() {
     <ul aria-label="Scores">
       for who in Contestant.all { <Score who={who}/> }
     </ul>
+    <div class="tools">
+      <button class="ghost icon" aria-label="Pause and help" on.click={session.pause()}>
+        <Icon name={icons.circle_help}/>
+      </button>
+    </div>
   </header>
 }
 

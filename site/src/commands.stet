@@ -1,0 +1,35 @@
+// The keys that act once. Those that act while they're held are levers of the helm.
+import widgets/shortcuts { Command }
+import ./input
+import ./lamp
+import ./rules/species { Species }
+import ./session
+import ./viewport
+
+pub type Action = tune(Species) | light_all | zoom_in | zoom_out | find_eel | cancel_gulp | pause
+
+pub const all = List.filled_by(Species.all.size, index => tuning(Species.all[index])) + [
+  Command { id: Action.light_all, label: "Light all", keys: "0" },
+  Command { id: Action.zoom_in, label: "Zoom in", keys: "plus" },
+  Command { id: Action.zoom_out, label: "Zoom out", keys: "-" },
+  Command { id: Action.find_eel, label: "Find your eel", keys: "f" },
+  Command { id: Action.cancel_gulp, label: "Call off a gulp", keys: "escape" },
+  Command { id: Action.pause, label: "Pause", keys: "p" },
+]
+
+fn tuning(kind: Species) -> Command<Action> {
+  Command { id: Action.tune(kind), label: kind.label, keys: "{Int(kind) + 1}" }
+}
+
+// The lamp is off limits until the start, since looking has to cost something.
+pub fn run(chosen: Action) {
+  match chosen {
+    :tune(kind) => if session.screen is not :welcome { lamp.toggle(kind) }
+    :light_all => lamp.open_wide()
+    :zoom_in => viewport.zoom_by(2.0)
+    :zoom_out => viewport.zoom_by(0.5)
+    :find_eel => viewport.center_on(session.now.player().position)
+    :cancel_gulp => input.cancel()
+    :pause => session.pause()
+  }
+}

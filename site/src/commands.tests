@@ -1,0 +1,40 @@
+import test_tabs { wait }
+import ./playing { gulps_left, start_contest, text_of }
+
+with test_tabs
+
+test "a pause stops the clock, and calls off a gulp whose key is let go meanwhile" {
+  tab = start_contest()
+  tab.key_down("space")
+  wait(1s)
+  tab.press("p")
+  tab.key_up("space")
+  wait(3s)
+  tab.click("Carry on")
+  wait(500ms)
+  expect text_of(tab, "[role=timer]") == "59"
+  expect text_of(tab, "#gulp") == "Hold to gulp" and gulps_left(tab) == "3 gulps left"
+}
+
+test "the number keys tune the lamp, and Space doesn't press the button that has the focus" {
+  tab = start_contest()
+  tab.press("3")
+  tab.press_in("Light all", "space")
+  expect text_of(tab, ".trait output") == "42–70 | 10–48 | 50–90"
+  tab.press_in("Least size", "right")
+  expect text_of(tab, ".trait output") == "43–70 | 10–48 | 50–90"
+  tab.press("0")
+  expect text_of(tab, ".trait output") == "0–99 | 0–99 | 0–99"
+}
+
+test "Escape calls off a gulp, even if Space goes on repeating" {
+  tab = start_contest()
+  tab.key_down("space")
+  wait(500ms)
+  tab.press("escape")
+  tab.key_repeat("space")
+  wait(750ms)
+  tab.key_up("space")
+  wait(250ms)
+  expect gulps_left(tab) == "3 gulps left"
+}
