@@ -10,6 +10,8 @@ import ./rules/hindsight { Mouthful }
 import ./rules/mouth { Haul, Mouth }
 import ./rules/sea { Sea }
 import ./rules/shoals
+import ./rules/spotting { Specimen }
+import ./rules/vector { Vector }
 import ./scene { Scene }
 
 pub unique type Engine { contest: Contest }
@@ -42,6 +44,10 @@ export fn Engine.hidden_in(self, gulp: Size, filter: Filter) -> Int {
 export fn Engine.appraise(self, ghost: Mouth) -> Haul { ghost.appraise(@contest.sea.animals) }
 
 export fn Engine.best_mouthful(self) -> Mouthful { hindsight.best_mouthful(@contest.sea.animals) }
+
+export fn Engine.nearest(self, filter: Filter, point: Vector, reach: F64) -> Specimen? {
+  spotting.nearest(@contest.sea.animals, filter, point, reach)
+}
 
 export fn Engine.pixels(self, filter: Filter, camera: Camera) -> List<u8> {
   exposure.expose(@contest, filter, camera).bytes

@@ -8,6 +8,10 @@ import ./viewport
 var hands = Helm()
 var pointers = gestures.Pointers.new()
 
+// The pixel that a mouse is resting on.
+pub var hover: Vector? = none
+pub live destination = @hands.target
+
 pub fn next_orders(position: Vector, ms: Int) -> Orders {
   @hands.next_orders(position, viewport.shown, ms)
 }
@@ -39,6 +43,7 @@ pub fn press_pointer(event: PointerEvent) {
 }
 
 pub fn move_pointer(event: PointerEvent) {
+  @hover = if @pointers.count() == 0 { Vector(event.x, event.y) } else { none }
   motion = @pointers.move(event) else return
   @hands.move_press(Vector(event.x, event.y))
   if not @hands.is_holding_sea() { viewport.follow(motion) }
@@ -48,6 +53,8 @@ pub fn lift_pointer(event: PointerEvent) {
   @pointers.lift(event)
   @hands.lift_press(viewport.shown)
 }
+
+pub fn leave_sea() { @hover = none }
 
 pub fn cancel_pointer(event: PointerEvent) {
   @pointers.cancel(event)

@@ -133,7 +133,10 @@ fn recount(engine: Engine) {
 
 fn draw(edit picture: Picture, engine: Engine, ms: Size) {
   viewport.glide(picture.fit(), @now.players_meal()?.mouth, F64(ms) / 1000.0)
-  picture.draw_animals(engine, lamp.setting, viewport.shown)
-  picture.draw_scene(@now, viewport.shown)
-  if explorer.tried is some(tried) { picture.draw_hindsight(@now, tried, viewport.shown) }
+  camera = viewport.shown
+  picture.draw_animals(engine, lamp.setting, camera)
+  picture.draw_scene(@now, camera)
+  if explorer.tried is some(tried) { picture.draw_hindsight(@now, tried, camera) }
+  if input.destination is some(point) { picture.draw_destination(@now, point, camera) }
+  if input.hover is some(pixel) { picture.draw_tag(engine, lamp.setting, pixel, camera) }
 }

@@ -6,7 +6,7 @@ import ../colors { Color }
 import ../rules/contest { Entrant }
 import ../rules/eel { Eel, spine_joints }
 import ../rules/vector { Vector }
-import ./shapes { Pen, circle, fill, glow, label, lines, neon_stroke, stroke }
+import ./shapes { Pen, circle, fill, glow, lines, neon_stroke, stroke }
 
 // A head on the screen. `crown` points to the side that has the eyes, which is the upper one.
 type Head { center: Vector, radius: F64, forward: Vector, crown: Vector, color: Color }
@@ -40,9 +40,6 @@ pub fn draw(pen: Pen, camera: Camera, entrant: Entrant, clock: F64) {
   }
 
   draw_eyes(pen, head, eel, camera.scale())
-  if eel.jaw is not :digesting(_) {
-    label(pen, entrant.who.label, head.center - Vector(0.0, head.radius + 22.0), color, 13.0)
-  }
 }
 
 fn swaying_spine(eel: Eel, clock: F64) -> List<Vector> {

@@ -10,6 +10,7 @@ import ../scene { Scene }
 import ./arrows
 import ./catch_chart
 import ./eels
+import ./markers
 import ./neon { Neon }
 import ./outlines
 import ./shapes { Pen }
@@ -54,6 +55,19 @@ pub fn Picture.draw_hindsight(self, scene: Scene, tried: Mouthful, camera: Camer
   outlines.draw_ghost(@pen, camera, tried)
 }
 
+pub fn Picture.draw_destination(self, scene: Scene, destination: Vector, camera: Camera) {
+  is_on_the_way =
+    scene.phase is :playing and scene.player().position.distance_to(destination) > 15.0
+  if is_on_the_way { markers.draw_destination(@pen, camera, destination) }
+}
+
+// Names the animal under the pointer, once the camera is close enough to tell one from another.
+pub fn Picture.draw_tag(self, engine: Engine, filter: Filter, pointer: Vector, camera: Camera) {
+  if camera.scale() < 5.0 { return }
+  specimen = engine.nearest(filter, camera.to_sea(pointer), 4.0) else return
+  markers.draw_specimen(@pen, camera, specimen)
+}
+
 // Keeps the pen off the player's chart.
 fn Picture.leave_out_players_pouch(self, scene: Scene, camera: Camera) {
   eel = scene.player()
@@ -65,6 +79,7 @@ fn Picture.leave_out_players_pouch(self, scene: Scene, camera: Camera) {
 fn Picture.draw_entrant(self, entrant: Entrant, scene: Scene, camera: Camera) {
   if scene.phase is :playing { arrows.draw(@pen, camera, entrant, scene.clock()) }
   eels.draw(@pen, camera, entrant, scene.clock())
+  markers.draw_name(@pen, camera, entrant)
   if entrant.eel.jaw is :digesting(meal) {
     catch_chart.draw(@pen, camera, scene.gulps[meal.gulp], meal)
   }

@@ -22,6 +22,7 @@ small {
 }
 
 .lead { margin: 0; font-size: 1rem; text-align: center }
+.hint { margin: 0; color: var(--cyan); font-size: 0.78rem; text-align: center }
 button { min-height: 3.25rem; font-size: 1.1rem }
 
 ol { display: grid; gap: 0.75rem; margin: 0; padding-left: 1.5rem; color: var(--muted-foreground) }

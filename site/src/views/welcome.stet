@@ -8,6 +8,7 @@ pub view Welcome() {
     </p>
     <button class="primary" autofocus on.click={session.start()}>"Start the contest"</button>
     <Steps/>
+    <p class="hint">"Scroll or pinch the sea to meet them up close."</p>
   </section>
 }
 

@@ -1,0 +1,70 @@
+// Small marks that help the player find their way about.
+import browser
+import ../camera { Camera }
+import ../colors
+import ../rules/contest { Entrant }
+import ../rules/spotting { Specimen }
+import ../rules/vector { Vector }
+import ../words
+import ./shapes { Pen, circle, fill, label, lines, neon_stroke, stroke }
+
+// An eel's name goes over its head. If that's out of view, it points the way from the edge.
+pub fn draw_name(pen: Pen, camera: Camera, entrant: Entrant) {
+  color = colors.of_eel(entrant.who)
+  head = camera.to_screen(entrant.eel.position)
+  if not camera.shows(head) {
+    at = kept_inside(camera, head, Vector(52.0, 38.0))
+    way = (head - at).unit()
+    base = at + Vector(way.x * 34.0, way.y * 16.0)
+    lines(pen, [
+      base + way.quarter_turn() * 6.0,
+      base + way * 10.0,
+      base - way.quarter_turn() * 6.0,
+    ])
+    fill(pen, color)
+    label(pen, entrant.who.label, at, color, 13.0)
+  } else if entrant.eel.jaw is not :digesting(_) {
+    height = entrant.eel.bulge() * camera.scale() + 22.0
+    label(pen, entrant.who.label, head - Vector(0.0, height), color, 13.0)
+  }
+}
+
+pub fn draw_destination(pen: Pen, camera: Camera, destination: Vector) {
+  circle(pen, camera.to_screen(destination), 9.0)
+  neon_stroke(pen, colors.of_eel(:you), 2.0)
+}
+
+pub fn draw_specimen(pen: Pen, camera: Camera, specimen: Specimen) {
+  at = camera.to_screen(specimen.animal.motion.position)
+  radius = 2.6 * camera.scale() + 4.0
+  circle(pen, at, radius)
+  stroke(pen, colors.white, 1.5, opacity: 0.8)
+
+  tag = kept_inside(camera, at - Vector(0.0, radius + 32.0), Vector(135.0, 30.0))
+  pen.begin_path()
+  pen.round_rect(tag.x - 130.0, tag.y - 25.0, 260, 50, 12)
+  fill(pen, colors.deep, opacity: 0.9)
+  (title, details) = describe(specimen)
+  label(pen, title, tag - Vector(0.0, 9.0), colors.white, 14.0)
+  label(
+    pen,
+    details,
+    tag + Vector(0.0, 11.0),
+    colors.of_species(specimen.animal.traits.species),
+    12.0,
+  )
+}
+
+fn describe(specimen: Specimen) -> (Text, Text) {
+  traits = specimen.animal.traits
+  worth = words.change(traits.food() - traits.junk())
+  (
+    "{traits.species.name} no. {(specimen.id + 1).with_commas()}: {worth}",
+    "size {traits.size} · glow {traits.glow} · richness {traits.richness}",
+  )
+}
+
+fn kept_inside(camera: Camera, pixel: Vector, margin: Vector) -> Vector {
+  far = camera.frame - margin
+  Vector(max(min(pixel.x, far.x), margin.x), max(min(pixel.y, far.y), margin.y))
+}
