@@ -10,8 +10,8 @@ pub type Action = tune(Species) | light_all | zoom_in | zoom_out | find_eel | ca
 
 pub const all = List.filled_by(Species.all.size, index => tuning(Species.all[index])) + [
   Command { id: Action.light_all, label: "Light all", keys: "0" },
-  Command { id: Action.zoom_in, label: "Zoom in", keys: "plus" },
-  Command { id: Action.zoom_out, label: "Zoom out", keys: "-" },
+  Command { id: Action.zoom_in, label: "Zoom in", keys: "e" },
+  Command { id: Action.zoom_out, label: "Zoom out", keys: "q" },
   Command { id: Action.find_eel, label: "Find your eel", keys: "f" },
   Command { id: Action.cancel_gulp, label: "Call off a gulp", keys: "escape" },
   Command { id: Action.pause, label: "Pause", keys: "p" },

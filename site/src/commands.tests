@@ -38,3 +38,11 @@ test "Escape calls off a gulp, even if Space goes on repeating" {
   wait(250ms)
   expect gulps_left(tab) == "3 gulps left"
 }
+
+test "E and Q zoom in and out" {
+  tab = start_contest()
+  tab.press("e")
+  expect tab.is_enabled("Zoom out")
+  tab.press("q")
+  expect tab.is_disabled("Zoom out")
+}
