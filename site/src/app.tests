@@ -37,3 +37,10 @@ test "every screen fits a phone" {
   finish_contest(tab)
   expect not tab.overflows_horizontally(css("html, aside, .score, dialog, dialog div"))
 }
+
+test "muting outlasts a reload" {
+  tab = open_sea()
+  tab.click("Mute")
+  tab.reload()
+  expect tab.is_visible("Unmute")
+}

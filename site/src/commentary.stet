@@ -17,9 +17,9 @@ pub fn remark_on(now: Scene, counts: Census, hidden: Int) -> Remark {
 
   // A rival may be following a stream that the player has left behind, so this doesn't say whose it
   // is.
-  chargers = now.entrants.filter(entrant => entrant.rival?.is_charging else false)
-  if now.phase is :playing and chargers.first() is some(first) {
-    who = if chargers.size == 1 { "{first.who.label} is" } else { "{chargers.size} rivals are" }
+  chargers = now.chargers()
+  if chargers.first() is some(first) {
+    who = if chargers.size == 1 { "{first.label} is" } else { "{chargers.size} rivals are" }
     return Remark { text: "{who} charging at the crowd!", is_alarm: true }
   }
 

@@ -33,6 +33,11 @@ pub fn Scene.is_frozen(self) -> Bool {
   @phase is :over and @entrants.all(entrant => entrant.eel.jaw is :shut)
 }
 
+pub fn Scene.chargers(self) -> List<Contestant> {
+  if @phase is not :playing { return [] }
+  @entrants.filter(entrant => entrant.rival?.is_charging else false).map(entrant => entrant.who)
+}
+
 // The gulp that the player is swallowing.
 pub fn Scene.players_meal(self) -> Gulp? {
   if @player().jaw is :digesting(meal) { @gulps[meal.gulp] } else { none }

@@ -3,6 +3,7 @@ import browser
 import router
 import storage
 import ./commentary
+import ./cues
 import ./draw/picture { Picture }
 import ./engine { Engine }
 import ./explorer
@@ -12,6 +13,7 @@ import ./rules/census { Census }
 import ./rules/filter { Filter }
 import ./rules/standings
 import ./scene { Scene }
+import ./speaker
 import ./viewport
 
 // A hidden tab gets no frames, so a longer gap than this counts as a pause.
@@ -57,6 +59,7 @@ fn reset_controls() {
 
 pub fn start() {
   reset_controls()
+  speaker.wake()
   router.replace("?sea={@round.seed}")
   @round.is_started = true
 }
@@ -116,9 +119,10 @@ fn advance(edit engine: Engine, ms: Size) {
     if @round.is_skipping { min(ms * skipping_speed, longest_skip_ms) } else { ms },
   )
 
-  earlier_gulps = @now.gulps.size
+  before = @now
   @now = engine.scene()
-  for number in earlier_gulps..@now.gulps.size {
+  for cue in cues.between(before, @now) { speaker.play(cue) }
+  for number in before.gulps.size..@now.gulps.size {
     if @now.gulps[number].eater is :you {
       @hidden_in_last_gulp = engine.hidden_in(number, lamp.setting)
     }

@@ -4,6 +4,7 @@ import ../rules/contest { gulps_each }
 import ../rules/contestant { Contestant }
 import ../rules/standings
 import ../session
+import ../speaker
 import ../words
 
 pub view Scoreboard() {
@@ -15,6 +16,13 @@ pub view Scoreboard() {
       for who in Contestant.all { <Score who={who}/> }
     </ul>
     <div class="tools">
+      <button
+        class="ghost icon"
+        aria-label={if speaker.is_muted.value { "Unmute" } else { "Mute" }}
+        on.click={speaker.toggle()}
+      >
+        <Icon name={if speaker.is_muted.value { icons.volume_x } else { icons.volume_2 }}/>
+      </button>
       <button class="ghost icon" aria-label="Pause and help" on.click={session.pause()}>
         <Icon name={icons.circle_help}/>
       </button>
