@@ -27,6 +27,7 @@ pub type Contest {
   // The animals' own clock, which also runs before the start.
   pub readonly sea_ms: Int = 0,
 }
+  claim every entrant in @entrants { (entrant.who is :you) == (entrant.rival is none) }
   // Nobody gets a fourth gulp, and the contest is over exactly when its minute is.
   claim every who: Contestant { gulps_taken(@sea.gulps, who) <= 3 }
   claim 0 <= @played_ms <= 60_000 and (@phase is :over) == (@played_ms == 60_000)
@@ -75,6 +76,15 @@ pub fn Contest.advance(edit self, orders: Orders, filter: Filter, ms: StepMs) {
   claim follows(old @sea, @sea)
   claim if old @phase is :over { identical(@sea, old @sea) and @phase is :over }
   claim if old @phase is :playing { @played_ms == min(old @played_ms + ms, 60_000) }
+
+  // Rivals are shown the sea's sightings and no others, and the lamp is always the player's filter.
+  claim before Rival.decide(_, _, seen) { identical(seen, lookout.sightings(old @sea.animals)) }
+  claim before Sea.swim(_, lamp, _) { lamp.filter == filter }
+
+  // Until the bell, the player never loses a gulp without letting go.
+  claim if orders.grip is not :released and @phase is not :over {
+    gulps_taken(@sea.gulps, :you) == gulps_taken(old @sea.gulps, :you)
+  }
 
   match @phase {
     :waiting => @move_animals(Lamp { position: Vector {}, filter, pull: 0.0 }, ms)
