@@ -44,3 +44,8 @@ test "muting outlasts a reload" {
   tab.reload()
   expect tab.is_visible("Unmute")
 }
+
+test "the page survives someone who presses things at random" {
+  set_time_limit(240s)
+  playing.start_contest().run_random_steps(30)
+}

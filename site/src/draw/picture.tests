@@ -1,0 +1,70 @@
+import math { tau }
+import test_tabs { BrowserTab, TestColor, css, wait }
+import ../playing { canvas, gulp, start_contest }
+
+with test_tabs
+
+// The colors round a circle, clockwise from its top.
+fn colors_round(tab: BrowserTab, center: Vector, radius: F64, count: Size) -> List<TestColor> {
+  var found = List<TestColor>()
+  for step in 0..count {
+    at = center + Vector.at_angle(((F64(step) + 0.5) / F64(count) - 0.25) * tau) * radius
+    found.push(tab.color_at(canvas, at.x, at.y))
+  }
+
+  found
+}
+
+fn middle_of(tab: BrowserTab) -> Vector {
+  box = tab.bounding_box(canvas)
+  Vector(box.width, box.height) / 2.0
+}
+
+test "the canvas shows only what the filter does" {
+  tab = start_contest()
+  tab.click(css("#tune-shrimp"))
+  wait(250ms)
+  expect colors_round(tab, middle_of(tab), 110.0, 24).sum(color => color.r - color.b) > 0
+  tab.click(css("#tune-sparkle"))
+  wait(250ms)
+  expect colors_round(tab, middle_of(tab), 110.0, 24).sum(color => color.r - color.b) < -500
+}
+
+test "the eel swims to a tap, and its outline is drawn there at its true size" {
+  tab = start_contest()
+  tab.point_at(canvas, 800.0, 660.0)
+  tab.pointer_down()
+  tab.pointer_up()
+  wait(5s)
+  tab.key_down("space")
+  wait(1s)
+
+  // The radius is 103 units, and a unit is 0.65 pixels.
+  outline = colors_round(tab, Vector(800.0, 660.0), 66.95, 8)
+  expect outline.all(color => color == TestColor { r: 255, g: 165, b: 215, a: 255 })
+}
+
+test "the chart has food first and seawater last, in a close-up" {
+  tab = start_contest()
+  tab.click(css("#tune-shrimp"))
+  wait(3s)
+  gulp(tab, 1s)
+  wait(1500ms)
+
+  // Of these 40 samples, about 28 should be food, 10 junk and 2 seawater.
+  ring = colors_round(tab, middle_of(tab), middle_of(tab).y * 0.58 * 0.7, 40)
+  expect ring[..26].all(color => color.r > color.b)
+  expect ring[30..].all(color => color.b > color.r)
+  expect ring[39].b > 140
+}
+
+test "a long search draws an arrow in Snap's lime green" {
+  set_time_limit(120s)
+  tab = start_contest()
+  tab.click(css("#tune-shrimp"))
+  for is_long in [false, true] {
+    wait(if is_long { 6500ms } else { 250ms })
+    ring = colors_round(tab, middle_of(tab) + Vector(0.0, 26.0), 80.0, 150)
+    expect ring.any(color => color.g > 200 and color.r < color.g and color.b < 100) == is_long
+  }
+}
