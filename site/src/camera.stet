@@ -48,6 +48,9 @@ pub fn Camera.moved(self, pixel: Vector, shift: Vector, factor: F64) -> Camera {
 // This blends the width that's in view, and not the zoom, so the point that's zoomed on holds
 // still.
 pub fn Camera.toward(self, goal: Camera, fraction: F64) -> Camera {
+  has_arrived = @center.distance_to(goal.center) * @scale() < 0.1 and @zoom.is_near(goal.zoom, 1e-4)
+  if has_arrived { return goal }
+
   zoom = 1.0 / ((1.0 - fraction) / @zoom + fraction / goal.zoom)
   Camera { frame: goal.frame, center: @center.toward(goal.center, fraction), zoom }
 }

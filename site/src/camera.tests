@@ -22,3 +22,9 @@ test "the sea can't be lost, and zooming all the way out centers it" (moves: Lis
 
   expect camera.moved(Vector {}, Vector {}, 0.0) == whole_sea
 }
+
+test "a glide comes to rest exactly at its goal" {
+  var camera = whole_sea.aimed_at(Vector(300.0, 0.0), 20.0)
+  for _ in 0..120 { camera = camera.toward(whole_sea, 0.1) }
+  expect camera == whole_sea
+}

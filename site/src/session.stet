@@ -138,7 +138,7 @@ fn recount(engine: Engine) {
 fn draw(edit picture: Picture, engine: Engine, ms: Size) {
   viewport.glide(picture.fit(), @now.players_meal()?.mouth, F64(ms) / 1000.0)
   camera = viewport.shown
-  picture.draw_animals(engine, lamp.setting, camera)
+  picture.draw_animals(engine, @now, lamp.setting, camera)
   picture.draw_scene(@now, camera)
   if explorer.tried is some(tried) { picture.draw_hindsight(@now, tried, camera) }
   if input.destination is some(point) { picture.draw_destination(@now, point, camera) }

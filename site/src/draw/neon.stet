@@ -29,20 +29,17 @@ pub fn Neon.new() -> Neon {
   Neon { image: ImageData(1, 1), layers }
 }
 
-// Covers the whole `frame`.
-pub fn Neon.draw(
-  edit self,
-  pen: CanvasRenderingContext2D,
-  frame: Vector,
-  pixels: [u8],
-  size: Vector,
-) {
+// Takes in a new film, and works out its glow.
+pub fn Neon.load(edit self, pixels: [u8], size: Vector) {
   @resize(size)
   @image.data.update((edit bytes) => bytes.copy_from(pixels))
   @layers[0].pen.put_image_data(@image, 0, 0)
   for i in 1..@layers.size { @layers[i].cover_with(@layers[i - 1], :source_over) }
   for i in reverse 2..@layers.size - 1 { @layers[i].cover_with(@layers[i + 1], :lighter) }
+}
 
+// Covers the whole `frame`.
+pub fn Neon.draw(self, pen: CanvasRenderingContext2D, frame: Vector) {
   pen.save()
   pen.fill_style = colors.deep.css()
   pen.fill_rect(0, 0, frame.x, frame.y)

@@ -16,7 +16,13 @@ import ./outlines
 import ./shapes { Pen }
 import ./snow
 
-pub type Picture { canvas: HTMLCanvasElement, pen: Pen, glow: Neon }
+// `filmed` is what the film in `glow` is a picture of.
+pub type Picture {
+  canvas: HTMLCanvasElement,
+  pen: Pen,
+  glow: Neon,
+  filmed: (Scene, Filter, Camera)? = none,
+}
 
 pub fn Picture.on(canvas: HTMLCanvasElement) -> Picture {
   pen = canvas.get_context("2d", alpha: false) else panic("a new canvas has a 2D context")
@@ -36,9 +42,21 @@ pub fn Picture.fit(self) -> Vector {
 
 fn pixel_ratio() -> F64 { min(window.device_pixel_ratio, 2.0) }
 
-pub fn Picture.draw_animals(edit self, engine: Engine, filter: Filter, camera: Camera) {
-  size = neon.film_size(camera.frame, pixel_ratio())
-  @glow.draw(@pen, camera.frame, engine.pixels(filter, Camera { ..camera, frame: size }), size)
+// A sea that's frozen or paused isn't filmed again, which spares the battery.
+pub fn Picture.draw_animals(
+  edit self,
+  engine: Engine,
+  scene: Scene,
+  filter: Filter,
+  camera: Camera,
+) {
+  lens = Camera { ..camera, frame: neon.film_size(camera.frame, pixel_ratio()) }
+  if @filmed != (scene, filter, lens) {
+    @filmed = (scene, filter, lens)
+    @glow.load(engine.pixels(filter, lens), lens.frame)
+  }
+
+  @glow.draw(@pen, camera.frame)
 }
 
 pub fn Picture.draw_scene(self, scene: Scene, camera: Camera) {
