@@ -2,6 +2,7 @@
 import browser
 import ../camera { Camera }
 import ../colors
+import ../light/bodies { length_of }
 import ../rules/contest { Entrant }
 import ../rules/spotting { Specimen }
 import ../rules/vector { Vector }
@@ -36,7 +37,7 @@ pub fn draw_destination(pen: Pen, camera: Camera, destination: Vector) {
 
 pub fn draw_specimen(pen: Pen, camera: Camera, specimen: Specimen) {
   at = camera.to_screen(specimen.animal.motion.position)
-  radius = 2.6 * camera.scale() + 4.0
+  radius = 0.65 * length_of(specimen.animal.traits) * camera.scale() + 4.0
   circle(pen, at, radius)
   stroke(pen, colors.white, 1.5, opacity: 0.8)
 

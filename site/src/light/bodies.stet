@@ -1,5 +1,6 @@
 // Each species as a line drawing. A body is about one unit long, and faces along the x axis.
 import math { pi, tau }
+import ../rules/animal { Traits }
 import ../rules/species { Species }
 import ../rules/vector { Vector }
 
@@ -9,6 +10,9 @@ pub const points_per_body = 1024
 pub data Body { points: List<Vector>, ink: F64 }
 
 pub const bodies = Species.all.map(species => traced(lines_of(species)))
+
+// In units of the sea.
+pub inline fn length_of(traits: Traits) -> F64 { 0.8 + F64(traits.size) * 0.038 }
 
 pub type Line = List<Vector>
 

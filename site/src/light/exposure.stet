@@ -8,7 +8,7 @@ import ../rules/mouth { Mouth }
 import ../rules/quirks { direction, quirks_of }
 import ../rules/swimming { hurrying_speed }
 import ../rules/vector { Vector }
-import ./bodies { bodies, points_per_body }
+import ./bodies { bodies, length_of, points_per_body }
 import ./film { Film }
 import ./swallowing { Swallow }
 
@@ -84,7 +84,7 @@ fn draw_eaten(
 
 inline fn draw_animal(edit film: Film, shot: Shot, id: Int, animal: Animal, brightness: F64) {
   at = shot.origin + animal.motion.position * shot.scale
-  length = (0.8 + F64(animal.traits.size) * 0.038) * shot.scale
+  length = length_of(animal.traits) * shot.scale
   if not film.is_near(at, length) { return }
 
   (phase, temper) = quirks_of(id)
