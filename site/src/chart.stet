@@ -5,6 +5,7 @@ import ./rules/mouth { Haul }
 import ./rules/quirks { direction, quirks_of }
 import ./rules/species { Species }
 import ./rules/vector { Vector }
+import ./words
 
 pub const hole_radius = 0.4
 pub const rim_radius = 0.9
@@ -22,6 +23,8 @@ pub fn Part.points(self, haul: Haul) -> Int {
     :water => haul.water
   }
 }
+
+pub fn Part.figure(self, haul: Haul) -> Text { words.change(@sign * @points(haul)) }
 
 pub data Wedge { from: F64, to: F64 }
 

@@ -1,6 +1,8 @@
 // It has 10 copepods, 30 shrimp and 5 salps.
 const haul = Haul { food: 400, junk: 200, water: 200, counts: [10, 0, 30, 0, 0, 5, 0, 0] }
 
+expect Part.all.map(part => part.figure(haul)) == ["+400", "−200", "−200"]
+
 test "the wedges share the circle by their points" {
   wedges = Part.all.map(part => (part.wedge(haul).from, part.wedge(haul).to))
   expect wedges == [(0.0, 0.5), (0.5, 0.75), (0.75, 1.0)]

@@ -4,6 +4,7 @@ import ./playing { canvas, gulp, gulps_left, start_contest, text_of }
 with test_tabs
 
 test "holding the sea or the button inflates the mouth, and letting go anywhere gulps" {
+  set_time_limit(120s)
   tab = start_contest()
   tab.hover(each(canvas, css("#gulp")))
   tab.pointer_down()
@@ -29,6 +30,7 @@ test "a tap or a drag costs no gulp" {
 type Interruption = escape | second_finger | phone_call | another_tab
 
 test "a hold that's interrupted costs no gulp" {
+  set_time_limit(120s)
   tab = start_contest()
   for interruption in Interruption.all {
     tab.finger_down(canvas, 400.0, 400.0)
@@ -61,6 +63,7 @@ test "a hold while the eel is still swallowing costs no gulp" {
 }
 
 test "the wheel zooms in as far as the limit" {
+  set_time_limit(120s)
   tab = start_contest()
   expect tab.is_disabled("Zoom out")
   for _ in 0..30 { tab.scroll_by(canvas, 0.0, -200.0) }

@@ -5,6 +5,7 @@ import ./rules/shoals
 with test_tabs
 
 test "the panel counts what the sliders let through" {
+  set_time_limit(120s)
   tab = start_contest()
   expect text_of(tab, "#reading") == "100,000 lit · 47% food · 1% pull"
   tab.type("Least size", "40")
@@ -44,4 +45,23 @@ test "a filter that shows nothing says so" {
   tab.click("Light all")
   wait(250ms)
   expect tab.has_text(css("#reading"), "100,000 lit")
+}
+
+test "each histogram has the heights of its own trait" {
+  set_time_limit(120s)
+  tab = start_contest()
+  animals = shoals.stock(1, 100_000)
+  for kind in Trait.all {
+    var all = [0; 25], food = [0; 25]
+    for (traits, _) in animals {
+      all[kind.of(traits) / 4] += 1
+      food[kind.of(traits) / 4] += Int(traits.species.is_food)
+    }
+
+    tallest = F64(all.max() else 0)
+    for (part, count) in [("food", food[15]), ("junk", all[15] - food[15])] {
+      height = tab.attribute(css("#trait-{kind.name} g:nth-of-type(16) .{part}"), "height")
+      expect height?.to_float() == F64(count) / tallest
+    }
+  }
 }

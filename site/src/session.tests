@@ -24,9 +24,12 @@ test "a contest ends with results and a frozen sea, and the next one starts afre
   wait(1s)
   expect List.filled_by(12, i => tab.color_at(canvas, 200.0 + 40.0 * F64(i), 300.0)) == before
 
+  // The ghost mouth's white outline is here, until the next contest.
+  expect tab.color_at(canvas, 504.5, 333.0).g > 200
   tab.click(role(:button, "Results"))
   tab.click("Same sea")
   wait(500ms)
+  expect tab.color_at(canvas, 504.5, 333.0).g < 200
   expect text_of(tab, "[role=timer]") == "60" and gulps_left(tab) == "3 gulps left"
   expect text_of(tab, ".score strong") == "0 | 0 | 0 | 0"
   expect text_of(tab, "#reading").starts_with("100,000 lit")

@@ -46,12 +46,6 @@ fn draw_legend(pen: Pen, at: Vector, haul: Haul) {
   for part in Part.all {
     column = at + Vector(F64(Int(part) - 1) * 112.0, 0.0)
     label(pen, part.label, column, part.color, 13.0)
-    label(
-      pen,
-      words.change(part.sign * part.points(haul)),
-      column + Vector(0.0, 20.0),
-      part.color,
-      19.0,
-    )
+    label(pen, part.figure(haul), column + Vector(0.0, 20.0), part.color, 19.0)
   }
 }

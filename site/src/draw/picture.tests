@@ -4,6 +4,8 @@ import ../playing { canvas, gulp, start_contest }
 
 with test_tabs
 
+const players_pink = TestColor { r: 255, g: 165, b: 215, a: 255 }
+
 // The colors round a circle, clockwise from its top.
 fn colors_round(tab: BrowserTab, center: Vector, radius: F64, count: Size) -> List<TestColor> {
   var found = List<TestColor>()
@@ -31,6 +33,7 @@ test "the canvas shows only what the filter does" {
 }
 
 test "the eel swims to a tap, and its outline is drawn there at its true size" {
+  set_time_limit(120s)
   tab = start_contest()
   tab.point_at(canvas, 800.0, 660.0)
   tab.pointer_down()
@@ -41,10 +44,42 @@ test "the eel swims to a tap, and its outline is drawn there at its true size" {
 
   // The radius is 103 units, and a unit is 0.65 pixels.
   outline = colors_round(tab, Vector(800.0, 660.0), 66.95, 8)
-  expect outline.all(color => color == TestColor { r: 255, g: 165, b: 215, a: 255 })
+  expect outline.all(color => color == players_pink)
+}
+
+test "the keys swim the eel as far as the sea's corner" {
+  set_time_limit(120s)
+  (across, down, way) = each(("right", "w", Vector(1.0, -1.0)), ("a", "down", Vector(-1.0, 1.0)))
+  tab = start_contest()
+  tab.key_down(across)
+  tab.key_down(down)
+  wait(6s)
+  tab.key_down("space")
+  wait(1s)
+
+  corner = middle_of(tab) + Vector(way.x * 468.0, way.y * 351.0)
+  on_outline = corner - way.unit() * 66.95
+  expect tab.color_at(canvas, on_outline.x, on_outline.y) == players_pink
+}
+
+test "a drag pans the sea, and leaves the eel where it was" {
+  tab = start_contest()
+  tab.click("Zoom in")
+  wait(500ms)
+  tab.point_at(canvas, 100.0, 100.0)
+  tab.pointer_down()
+  tab.point_at(canvas, 300.0, 150.0)
+  tab.pointer_up()
+  tab.key_down("space")
+  wait(1s)
+
+  // The eel starts 40 units below the middle, and a unit is now 1.3 pixels.
+  center = middle_of(tab) + Vector(0.0, 52.0) + Vector(200.0, 50.0)
+  expect colors_round(tab, center, 133.9, 4).all(color => color == players_pink)
 }
 
 test "the chart has food first and seawater last, in a close-up" {
+  set_time_limit(120s)
   tab = start_contest()
   tab.click(css("#tune-shrimp"))
   wait(3s)

@@ -16,7 +16,7 @@ pub view GhostPanel() {
       for part in Part.all {
         <div class={part.name}>
           <dt>{part.label}</dt>
-          <dd>{words.change(part.sign * part.points(haul))}</dd>
+          <dd>{part.figure(haul)}</dd>
         </div>
       }
       <div><dt>"Total"</dt><dd>{words.change(haul.score())}</dd></div>
