@@ -9,10 +9,9 @@ pub data Remark { text: Text, is_alarm: Bool = false }
 // `hidden` is how many animals in the player's latest gulp the filter was hiding.
 pub fn remark_on(now: Scene, counts: Census, hidden: Int) -> Remark {
   if now.players_meal() is some(gulp) {
-    animals = words.count(gulp.haul.animal_count(), "animal", "animals")
-    return Remark {
-      text: "{words.change(gulp.haul.score())}! You swallowed {animals}, and your filter hid {hidden.with_commas()} of them.",
-    }
+    (score, count) = (words.change(gulp.haul.score()), gulp.haul.animal_count())
+    swallowed = "{score}! You swallowed {words.count(count, "animal", "animals")}"
+    return Remark { text: "{swallowed}, and your filter hid {hidden.with_commas()} of them." }
   }
 
   // A rival may be following a stream that the player has left behind, so this doesn't say whose it
@@ -39,7 +38,9 @@ fn news_of(entrant: Entrant, now: Scene) -> Text? {
 }
 
 fn advice(now: Scene, counts: Census) -> Text {
-  if now.entrants.any(entrant => (entrant.rival?.suspicion else 0.0) > 0.5) {
+  if now.gulps_left(:you) == 0 {
+    "You're full. You could still lure junk, as bait for a hungry rival."
+  } else if now.entrants.any(entrant => (entrant.rival?.suspicion else 0.0) > 0.5) {
     "Rivals have noticed the stream. Gulp soon, or swim off to lose them."
   } else if counts.shown() == counts.swimming {
     "Pick a food or narrow a slider. The fewer you light, the faster they come."

@@ -59,3 +59,13 @@ test "a lamp that's tuned to junk is called bait" {
   wait(250ms)
   expect text_of(tab, "#remark").starts_with("That's mostly junk.")
 }
+
+test "an eel with no gulps left isn't told to gulp" {
+  var contest = Contest(Sea([]))
+  contest.start()
+  for tenth in 0..145 {
+    contest.advance(Orders { grip: if tenth % 50 < 5 { :held } else { :released } }, Filter {}, 100)
+  }
+
+  expect remark_on(Scene.of(contest), Census {}, 0).text.starts_with("You're full.")
+}
