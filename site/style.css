@@ -68,13 +68,31 @@ dialog {
   box-shadow: 0 0 3rem -1rem var(--pink);
 }
 
-dialog h2 { margin: 0.25rem 0 1rem; font-size: 2.2rem; font-style: italic; text-align: center; text-shadow: 0 0 0.15em var(--pink), 0 0 0.7em var(--pink) }
+dialog h2 {
+  margin: 0.25rem 0 1rem;
+  font-size: 2.2rem;
+  font-style: italic;
+  text-align: center;
+  text-shadow: 0 0 0.15em var(--pink), 0 0 0.7em var(--pink);
+}
+
 #results :is(th, td, th *) { min-width: 0; font-size: clamp(0.7rem, 2.8vw, 0.9rem) }
 #results :is(th, td) { padding-inline: clamp(0.2rem, 1vw, 0.75rem); background: var(--panel) }
 dialog > p { text-align: center }
-dialog footer { display: flex; flex-wrap: wrap; justify-content: center; gap: 0.6rem; margin-top: 1rem }
+
+dialog footer {
+  display: flex;
+  flex-wrap: wrap;
+  justify-content: center;
+  gap: 0.6rem;
+  margin-top: 1rem;
+}
 
 @media (width < 760px) and (orientation: portrait) {
-  main { grid-template: "arena" minmax(0, 1fr) "panel" min(22.5rem, 50dvh) / minmax(0, 1fr); height: 100dvh }
+  main {
+    grid-template: "arena" minmax(0, 1fr) "panel" min(22.5rem, 50dvh) / minmax(0, 1fr);
+    height: 100dvh;
+  }
+
   aside { gap: 0.5rem; padding: 0.6rem 0.75rem; border-top: 1px solid var(--line); border-right: 0 }
 }

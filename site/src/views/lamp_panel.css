@@ -1,6 +1,12 @@
 section { display: grid; gap: 0.6rem; font-variant-numeric: tabular-nums }
 
-header { display: grid; grid-template: "title reset" "reading reading" / 1fr auto; align-items: center; gap: 0.2rem }
+header {
+  display: grid;
+  grid-template: "title reset" "reading reading" / 1fr auto;
+  align-items: center;
+  gap: 0.2rem;
+}
+
 header button { grid-area: reset }
 h2 { grid-area: title; margin: 0; font-size: 1.15rem; text-shadow: 0 0 0.7em var(--pink) }
 p { grid-area: reading; margin: 0; color: var(--muted-foreground) }
@@ -35,7 +41,12 @@ b { color: white }
 }
 
 .kind:hover { border-color: currentColor }
-.kind[aria-pressed="true"] { border-color: currentColor; box-shadow: 0 0 0.8rem -0.15rem, inset 0 0 0.8rem -0.3rem }
+
+.kind[aria-pressed="true"] {
+  border-color: currentColor;
+  box-shadow: 0 0 0.8rem -0.15rem, inset 0 0 0.8rem -0.3rem;
+}
+
 .kind span { color: white }
 .kind small { color: var(--muted-foreground); font-size: 0.95em }
 .unlit span { color: var(--muted-foreground) }

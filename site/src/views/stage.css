@@ -24,7 +24,12 @@ canvas {
   pointer-events: none;
 }
 
-#remark.alarm { border-color: #ff5a5a; background: #4a0713; box-shadow: 0 0 1.2rem #ff2a2a; font-weight: 700 }
+#remark.alarm {
+  border-color: #ff5a5a;
+  background: #4a0713;
+  box-shadow: 0 0 1.2rem #ff2a2a;
+  font-weight: 700;
+}
 
 @media (width < 1000px) {
   #remark { inset: auto 8.5rem 0.5rem 0.5rem; margin: 0; font-size: 0.72rem; text-align: left }
