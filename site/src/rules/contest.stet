@@ -115,22 +115,22 @@ fn Contest.play(edit self, players_orders: Orders, filter: Filter, ms: StepMs) {
   require @phase is :playing and @played_ms + ms <= contest_ms
   claim follows(old @sea, @sea) and @played_ms == old @played_ms + ms
 
+  is_last_step = @played_ms + ms == contest_ms
   sightings = lookout.sightings(@sea.animals)
   for seat in 0..@entrants.size {
     situation = @situation(seat, ms)
     var orders = players_orders
     if edit @entrants[seat].rival is some(rival) { orders = rival.decide(situation, sightings) }
+
+    // The bell snaps any open mouth shut.
+    if is_last_step and orders.grip is :held { orders.grip = :released }
     @work_jaw(seat, orders.grip, ms)
     @entrants[seat].eel.swim(orders.target, seconds(ms))
   }
 
   @move_animals(@sea.lamp(@entrants[0].eel.position, filter), ms)
   @played_ms += ms
-  if @played_ms < contest_ms { return }
-
-  // The bell snaps any open mouth shut.
-  @phase = :over
-  for seat in 0..@entrants.size { @work_jaw(seat, :released, 0) }
+  if is_last_step { @phase = :over }
 }
 
 fn Contest.situation(self, seat: Size, ms: Int) -> Situation {

@@ -46,6 +46,44 @@ test "the bell snaps an open mouth shut" {
   expect contest.phase is :over and contest.players_gulps().map(gulp => gulp.mouth.radius) == [200]
 }
 
+// The player and one rival have their mouths wide open over the only shrimp. That's past any
+// rival's bite, so the rival lets go in the next step.
+fn standoff(rival: Contestant, played_ms: Int) -> Contest {
+  var contest = started(Sea([placed(shrimp, 0.0, 0.0)]))
+  contest.played_ms = played_ms
+  for who in [Contestant.you, rival] {
+    contest.entrants[Int(who)].eel = Eel { ..Eel(Vector {}, 0.0, 100.0), jaw: :inflating(2000) }
+  }
+
+  contest
+}
+
+fn Contest.food_by_gulp(self) -> List<(Contestant, Int)> {
+  @sea.gulps.map(gulp => (gulp.eater, gulp.haul.food))
+}
+
+test "the player wins a tie, whether they let go or the bell shuts their mouth" {
+  rival = each(Contestant.snap, Contestant.morag, Contestant.barrel)
+  (played_ms, grip) = each((1000, Grip.released), (59_990, Grip.released), (59_990, Grip.held))
+  var contest = standoff(rival, played_ms)
+  contest.advance(Orders { grip }, Filter {}, 16)
+  expect contest.food_by_gulp() == [(:you, 11), (rival, 0)]
+}
+
+test "a player who holds on loses the shrimp, and one who cancels at the bell spends no gulp" {
+  (played_ms, grip) = each((1000, Grip.held), (59_990, Grip.canceled))
+  var contest = standoff(:morag, played_ms)
+  contest.advance(Orders { grip }, Filter {}, 16)
+  expect contest.food_by_gulp() == [(:morag, 11)]
+}
+
+test "the bell's gulp has the outline that was last drawn, even if the eel is on the move" {
+  var contest = standoff(:snap, 59_900)
+  drawn = contest.entrants[0].eel.open_mouth()
+  contest.advance(Orders { target: Vector(500.0, 0.0), grip: :held }, Filter {}, 100)
+  expect contest.players_gulps().first()?.mouth == drawn
+}
+
 test "rivals feed themselves, and suspect nothing if the filter stays wide open" {
   var contest = started(Sea(shoals.stock(3, 300)))
   for _ in 0..60 {
