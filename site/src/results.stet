@@ -13,6 +13,9 @@ pub fn rows_of(gulps: [Gulp]) -> List<Row> {
 }
 
 fn row_of(gulps: [Gulp], who: Contestant) -> Row {
+  claim result.total == standings.earned(gulps, who)
+  claim result.food + result.junk + result.water == result.total
+
   hauls = gulps.filter(gulp => gulp.eater == who).map(gulp => gulp.haul)
   Row {
     place: standings.place_of(gulps, who),

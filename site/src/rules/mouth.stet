@@ -32,7 +32,12 @@ pub fn Haul.add(edit self, traits: Traits) {
   @counts[Int(traits.species)] += 1
 }
 
-pub fn Haul.score(self) -> Int { @food - @junk - @water }
+pub fn Haul.score(self) -> Int {
+  claim result + @junk + @water == @food
+
+  @food - @junk - @water
+}
+
 pub fn Haul.count_of(self, species: Species) -> Int { @counts[Int(species)] }
 pub fn Haul.animal_count(self) -> Int { @counts.sum() }
 
