@@ -17,6 +17,19 @@ pub data Census {
 }
 
 pub fn Census.of(animals: [Animal], filter: Filter) -> Census {
+  claim result.swimming == animals.count(animal => animal.fate is :swimming)
+  claim if result.shown() returns shown {
+    shown == animals.count(animal => animal.fate is :swimming and filter.shows(animal.traits))
+  }
+
+  claim every species: Species {
+    result.shown_of(species) == animals.count(
+      animal => animal.fate is :swimming
+        and filter.shows(animal.traits)
+        and animal.traits.species == species
+    )
+  }
+
   var census = Census {}
   for animal in animals {
     if not animal.is_swimming() { continue }

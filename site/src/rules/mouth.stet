@@ -48,6 +48,12 @@ pub fn Mouth.appraise(self, animals: [Animal]) -> Haul {
   claim result.junk
     == animals.sum(animal => if @catches(animal) { animal.traits.junk() } else { 0 })
   claim result.water == @radius * @radius / 4
+  claim every species: Species {
+    result.count_of(species)
+      == animals.count(animal => @catches(animal) and animal.traits.species == species)
+  }
+
+  claim result.counts.sum() == animals.count(animal => @catches(animal))
 
   var haul = Haul.of_water(@radius)
   for animal in animals {

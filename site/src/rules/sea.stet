@@ -4,6 +4,7 @@ import ./animal { Animal, Motion, Traits }
 import ./contestant { Contestant }
 import ./filter { Filter }
 import ./mouth { Haul, Mouth }
+import ./species { Species }
 import ./swimming { Lamp, Step }
 import ./vector { Vector }
 
@@ -21,6 +22,18 @@ pub type Sea { pub readonly animals: List<Animal>, pub readonly gulps: List<Gulp
     gulp.haul.food == @animals.sum(animal => food_for(number, animal))
       and gulp.haul.junk == @animals.sum(animal => junk_for(number, animal))
   }
+  // Its counts are of those same animals, species by species and in all.
+  claim every number, gulp in @gulps {
+    every species: Species {
+      gulp.haul.count_of(species) == @animals.count(
+        animal => animal.fate == :eaten(number) and animal.traits.species == species
+      )
+    }
+  }
+  claim every number, gulp in @gulps {
+    gulp.haul.counts.sum() == @animals.count(animal => animal.fate == :eaten(number))
+  }
+  claim every gulp in @gulps { gulp.haul.water == gulp.mouth.radius * gulp.mouth.radius / 4 }
 
 spec fn food_for(gulp: Int, animal: Animal) -> Int {
   if animal.fate is :eaten(number) and number == gulp { animal.traits.food() } else { 0 }
@@ -28,6 +41,15 @@ spec fn food_for(gulp: Int, animal: Animal) -> Int {
 
 spec fn junk_for(gulp: Int, animal: Animal) -> Int {
   if animal.fate is :eaten(number) and number == gulp { animal.traits.junk() } else { 0 }
+}
+
+// This is the number in "You swallowed N animals".
+pub proof fn each_gulp_counts_what_it_ate(sea: Sea, number: Size) {
+  require number < sea.gulps.size
+
+  claim if sea.gulps[number].haul.animal_count() returns count {
+    count == sea.animals.count(animal => animal.fate == :eaten(number))
+  }
 }
 
 pub fn Sea.new(stock: [(Traits, Motion)]) -> Sea {

@@ -27,6 +27,20 @@ test "a second gulp in the same place gets only seawater" {
   expect sea.gulps[1].haul == Haul { water: 625 }
 }
 
+test "overlapping gulps each count just the animals that they took" {
+  var sea = Sea([
+    placed(shrimp, -40.0, 0.0),
+    placed(salp, 20.0, 0.0),
+    placed(salp, 60.0, 0.0),
+    placed(salp, 70.0, 0.0),
+    placed(shrimp, 200.0, 0.0),
+  ])
+  sea.gulp(:morag, mouth_at_origin)
+  sea.gulp(:you, Mouth { center: Vector(40.0, 0.0), radius: 50 })
+  expect sea.gulps.map(gulp => gulp.haul.counts)
+    == [[0, 0, 1, 0, 0, 1, 0, 0], [0, 0, 0, 0, 0, 2, 0, 0]]
+}
+
 test "the outline is a circle" (x: i8, y: i8, center_x: i8, center_y: i8, radius: mouth.Radius) {
   outline = Mouth { center: Vector(F64(center_x), F64(center_y)), radius }
   (across, down) = (Int(x) - center_x, Int(y) - center_y)
