@@ -3,6 +3,9 @@ import ./contestant { Contestant }
 import ./eel { Eel, Grip, Meal, Orders }
 import ./filter { Filter }
 import ./lookout
+import ./promises {
+  all_gulped_as_drawn, follows, player_gulped_as_drawn, snaps, stood_still, swelled,
+}
 import ./rival { Rival, Situation, Temper }
 import ./sea { Gulp, Sea }
 import ./swimming { Lamp, Step }
@@ -28,9 +31,18 @@ pub type Contest {
   pub readonly sea_ms: Int = 0,
 }
   claim every entrant in @entrants { (entrant.who is :you) == (entrant.rival is none) }
+  claim every seat, entrant in @entrants { Int(entrant.who) == seat }
+  // A mouth is only ever open if it could gulp.
+  claim every entrant in @entrants {
+    if entrant.eel.jaw is :inflating(_) {
+      @phase is :playing and gulps_taken(@sea.gulps, entrant.who) < 3
+    }
+  }
+  claim if @phase is :waiting { @played_ms == 0 }
   // Nobody gets a fourth gulp, and the contest is over exactly when its minute is.
   claim every who: Contestant { gulps_taken(@sea.gulps, who) <= 3 }
   claim 0 <= @played_ms <= 60_000 and (@phase is :over) == (@played_ms == 60_000)
+  claim every pub method { follows(old @sea, @sea) }
 
 pub fn gulps_taken(gulps: [Gulp], who: Contestant) -> Int { gulps.count(gulp => gulp.eater == who) }
 
@@ -73,7 +85,7 @@ pub fn Contest.start(edit self) {
 
 // Lets time pass, with the player's eel following `orders` and its lamp set to `filter`.
 pub fn Contest.advance(edit self, orders: Orders, filter: Filter, ms: StepMs) {
-  claim follows(old @sea, @sea)
+  claim if old @phase is :waiting { @phase is :waiting and identical(@sea.gulps, old @sea.gulps) }
   claim if old @phase is :over { identical(@sea, old @sea) and @phase is :over }
   claim if old @phase is :playing { @played_ms == min(old @played_ms + ms, 60_000) }
 
@@ -85,6 +97,17 @@ pub fn Contest.advance(edit self, orders: Orders, filter: Filter, ms: StepMs) {
   claim if orders.grip is not :released and @phase is not :over {
     gulps_taken(@sea.gulps, :you) == gulps_taken(old @sea.gulps, :you)
   }
+
+  // Holding opens the mouth and swells it, for as long as there's a gulp left.
+  claim if orders.grip is :held and @phase is :playing and gulps_taken(old @sea.gulps, :you) < 3 {
+    swelled(old @entrants[0].eel.jaw, @entrants[0].eel.jaw, ms)
+  }
+
+  // Letting go does gulp, and so does holding on until the bell. Nothing else does.
+  spec player_snaps = snaps(old @entrants[0].eel.jaw, orders.grip, old @played_ms + ms >= 60_000)
+  claim gulps_taken(@sea.gulps, :you) == gulps_taken(old @sea.gulps, :you) + Int(player_snaps)
+  claim if player_snaps { player_gulped_as_drawn(old self, self) }
+  claim all_gulped_as_drawn(old self, self)
 
   match @phase {
     :waiting => @move_animals(Lamp { position: Vector {}, filter, pull: 0.0 }, ms)
@@ -98,39 +121,38 @@ pub fn Contest.advance(edit self, orders: Orders, filter: Filter, ms: StepMs) {
   }
 }
 
-// No animal appears, vanishes or turns into another, none comes back once it's eaten, and no gulp
-// is rewritten.
-pub spec fn follows(before: Sea, after: Sea) -> Bool {
-  after.animals.size == before.animals.size
-    and (every id, animal in before.animals {
-      after.animals[id].traits == animal.traits
-        and (animal.fate is :swimming or identical(after.animals[id], animal))
-    })
-    and after.gulps.size >= before.gulps.size
-    and (every number, gulp in before.gulps { identical(after.gulps[number], gulp) })
-}
-
-// Jaws shut before any animal moves, so a gulp takes just what was last drawn inside its outline.
-fn Contest.play(edit self, players_orders: Orders, filter: Filter, ms: StepMs) {
+// Jaws shut before any animal moves, and the player's shuts first.
+fn Contest.play(edit self, orders: Orders, filter: Filter, ms: StepMs) {
   require @phase is :playing and @played_ms + ms <= contest_ms
   claim follows(old @sea, @sea) and @played_ms == old @played_ms + ms
+  spec player_snaps = snaps(old @entrants[0].eel.jaw, orders.grip, old @played_ms + ms == 60_000)
+  claim gulps_taken(@sea.gulps, :you) == gulps_taken(old @sea.gulps, :you) + Int(player_snaps)
+  claim if player_snaps { player_gulped_as_drawn(old self, self) }
+  claim all_gulped_as_drawn(old self, self)
 
-  is_last_step = @played_ms + ms == contest_ms
   sightings = lookout.sightings(@sea.animals)
-  for seat in 0..@entrants.size {
-    situation = @situation(seat, ms)
-    var orders = players_orders
-    if edit @entrants[seat].rival is some(rival) { orders = rival.decide(situation, sightings) }
+  @obey(0, orders, ms)
+  for seat in 1..@entrants.size {
+    invariant @phase is :playing and @played_ms == old @played_ms
+    invariant follows(old @sea, @sea) and stood_still(old @sea, @sea)
+    invariant every later in seat..4 { identical(@entrants[later], old @entrants[later]) }
+    invariant every done in 0..seat {
+      if @played_ms + ms == 60_000 { @entrants[done].eel.jaw is not :inflating(_) }
+    }
 
-    // The bell snaps any open mouth shut.
-    if is_last_step and orders.grip is :held { orders.grip = :released }
-    @work_jaw(seat, orders.grip, ms)
-    @entrants[seat].eel.swim(orders.target, seconds(ms))
+    invariant gulps_taken(@sea.gulps, :you) == gulps_taken(old @sea.gulps, :you) + Int(player_snaps)
+    invariant if player_snaps { player_gulped_as_drawn(old self, self) }
+    invariant all_gulped_as_drawn(old self, self)
+
+    situation = @situation(seat, ms)
+    edit rival = @entrants[seat].rival else panic("every other seat has a rival")
+    plan = rival.decide(situation, sightings)
+    @obey(seat, plan, ms)
   }
 
   @move_animals(@sea.lamp(@entrants[0].eel.position, filter), ms)
   @played_ms += ms
-  if is_last_step { @phase = :over }
+  if @played_ms == contest_ms { @phase = :over }
 }
 
 fn Contest.situation(self, seat: Size, ms: Int) -> Situation {
@@ -145,12 +167,49 @@ fn Contest.situation(self, seat: Size, ms: Int) -> Situation {
   }
 }
 
-fn Contest.work_jaw(edit self, seat: Size, grip: Grip, ms: Int) {
+fn Contest.obey(edit self, seat: Size, orders: Orders, ms: StepMs) {
+  require @phase is :playing and seat < 4
+  spec was = old @entrants[seat]
+  spec is_bell = old @played_ms + ms == 60_000
+  claim identical(self, Contest { ..old self, sea: @sea, entrants: @entrants })
+  claim every other in 0..4 {
+    other == seat or identical(@entrants[other], old @entrants[other])
+  }
+
+  claim if is_bell { @entrants[seat].eel.jaw is not :inflating(_) }
+  claim follows(old @sea, @sea) and stood_still(old @sea, @sea)
+  claim if snaps(was.eel.jaw, orders.grip, is_bell) and was.eel.open_mouth() is some(mouth) {
+    identical(
+      @sea.gulps,
+      old @sea.gulps + [Gulp { eater: was.who, mouth, haul: mouth.appraise(old @sea.animals) }],
+    )
+      and (every id, animal in old @sea.animals {
+        @sea.animals[id].fate
+          == if mouth.catches(animal) { :eaten(old @sea.gulps.size) } else { animal.fate }
+      })
+  } else {
+    identical(@sea, old @sea)
+  }
+
   edit entrant = @entrants[seat]
-  has_gulps_left = gulps_taken(@sea.gulps, entrant.who) < gulps_each
-  mouth = entrant.eel.work_jaw(if has_gulps_left { grip } else { :canceled }, ms) else return
-  entrant.eel.jaw = :digesting(Meal { gulp: @sea.gulps.size, radius: mouth.radius })
-  @sea.gulp(entrant.who, mouth)
+  grip = allowed_grip(
+    orders.grip,
+    gulps_taken(@sea.gulps, entrant.who) < gulps_each,
+    @played_ms + ms == contest_ms,
+  )
+  if entrant.eel.work_jaw(grip, ms) is some(mouth) {
+    entrant.eel.jaw = :digesting(Meal { gulp: @sea.gulps.size, radius: mouth.radius })
+    @sea.gulp(entrant.who, mouth)
+  }
+
+  entrant.eel.swim(orders.target, seconds(ms))
+}
+
+// A full eel can't open its mouth, and the bell snaps any open mouth shut.
+table allowed_grip(grip: Grip, has_gulps_left: Bool, is_last_step: Bool) -> Grip {
+  _     | false | _    => :canceled
+  :held | true  | true => :released
+  _     | true  | _    => grip
 }
 
 fn Contest.move_animals(edit self, lamp: Lamp, ms: Int) {

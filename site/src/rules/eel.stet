@@ -47,6 +47,11 @@ pub fn radius_after(held_ms: Int) -> Radius {
 
 // The outline of the mouth, if it's open.
 pub fn Eel.open_mouth(self) -> Mouth? {
+  // The head is drawn from `position` and `bulge`.
+  claim if result is some(mouth) {
+    identical(mouth.center, @position) and identical(F64(mouth.radius), @bulge())
+  }
+
   :inflating(held_ms) = @jaw else return none
   Mouth { center: @position, radius: radius_after(held_ms) }
 }
@@ -88,6 +93,8 @@ pub fn Eel.work_jaw(edit self, grip: Grip, ms: Int) -> Mouth? {
 
 // An open mouth is a drag, and a full one is an anchor.
 pub fn Eel.swim(edit self, target: Vector?, seconds: F64) {
+  claim @jaw == old @jaw
+
   @make_room_for_mouth()
   if @jaw is :digesting(_) {
     @velocity = Vector {}

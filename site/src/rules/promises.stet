@@ -1,0 +1,74 @@
+// The words that the claims of a contest and of the engine share. Each compares a contest with a
+// later one. The page draws between frames, so `before` is what the player last saw.
+import ./contest { Contest, gulps_taken }
+import ./eel { Grip, Jaw }
+import ./sea { Sea }
+
+// No animal appears, vanishes or turns into another, none comes back once it's eaten, and no gulp
+// is rewritten or takes a second helping.
+pub spec fn follows(before: Sea, after: Sea) -> Bool {
+  after.animals.size == before.animals.size
+    and (every id, animal in before.animals {
+      after.animals[id].traits == animal.traits
+        and (animal.fate is :swimming or identical(after.animals[id], animal))
+        and (if after.animals[id].fate is :eaten(number) and number < before.gulps.size {
+          animal.fate == :eaten(number)
+        })
+    })
+    and after.gulps.size >= before.gulps.size
+    and (every number, gulp in before.gulps { identical(after.gulps[number], gulp) })
+}
+
+// The mouth has been open for `ms` longer, unless it was still swallowing.
+pub spec fn swelled(before: Jaw, after: Jaw, ms: Int) -> Bool {
+  match before {
+    :shut => after is :inflating(now) and now == ms
+    :inflating(held_ms) => after is :inflating(now) and now == held_ms + ms
+    :digesting(_) => true
+  }
+}
+
+// A mouth that has been open for a fifth of a second snaps if it's let go, or is held at the bell.
+pub spec fn snaps(jaw: Jaw, grip: Grip, is_bell: Bool) -> Bool {
+  :inflating(held_ms) = jaw else return false
+  held_ms >= 200 and (grip is :released or (grip is :held and is_bell))
+}
+
+// No animal has moved.
+pub spec fn stood_still(before: Sea, after: Sea) -> Bool {
+  after.animals.size == before.animals.size
+    and (every id, animal in before.animals { identical(after.animals[id].motion, animal.motion) })
+}
+
+// The next gulp is the player's. It has the outline that they saw, and takes just the animals that
+// they could have seen inside it, so no rival gets any of those.
+pub spec fn player_gulped_as_drawn(before: Contest, after: Contest) -> Bool {
+  number = before.sea.gulps.size
+  outline = before.entrants[0].eel.open_mouth() else return false
+  gulp = after.sea.gulps.get(number) else return false
+  gulp.eater is :you
+    and identical(gulp.mouth, outline)
+    and after.sea.animals.size == before.sea.animals.size
+    and (every id, animal in before.sea.animals {
+      (after.sea.animals[id].fate == :eaten(number))
+        == (animal.fate is :swimming and outline.covers(animal.motion.position))
+    })
+}
+
+// Each new gulp has the outline that its eel had, and nothing that was inside it gets away.
+pub spec fn all_gulped_as_drawn(before: Contest, after: Contest) -> Bool {
+  after.sea.animals.size == before.sea.animals.size
+    and (every number in before.sea.gulps.size..after.sea.gulps.size {
+      gulp = after.sea.gulps[number]
+      identical(before.entrants[Int(gulp.eater)].eel.open_mouth(), some(gulp.mouth))
+        and (every id, animal in before.sea.animals {
+          if gulp.mouth.covers(animal.motion.position) {
+            after.sea.animals[id].fate is not :swimming
+          }
+        })
+    })
+    and (every id, animal in before.sea.animals {
+      after.sea.animals[id].fate is :swimming
+        or identical(after.sea.animals[id].motion, animal.motion)
+    })
+}
