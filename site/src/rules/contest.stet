@@ -4,7 +4,8 @@ import ./eel { Eel, Grip, Meal, Orders }
 import ./filter { Filter }
 import ./lookout
 import ./promises {
-  all_gulped_as_drawn, follows, player_gulped_as_drawn, snaps, stood_still, swelled,
+  all_gulped_as_drawn, follows, player_gulped_as_drawn, snaps, stood_still, swam_by,
+  swam_by_players_lamp, swelled,
 }
 import ./rival { Rival, Situation, Temper }
 import ./sea { Gulp, Sea }
@@ -93,6 +94,15 @@ pub fn Contest.advance(edit self, orders: Orders, filter: Filter, ms: StepMs) {
   claim before Rival.decide(_, _, seen) { identical(seen, lookout.sightings(old @sea.animals)) }
   claim before Sea.swim(_, lamp, _) { lamp.filter == filter }
 
+  // Nothing lures an animal but the player's lamp, which is off until the start.
+  claim if old @phase is :playing {
+    swam_by_players_lamp(old self, self, filter, min(ms, 60_000 - old @played_ms))
+  }
+
+  claim if old @phase is :waiting {
+    swam_by(Lamp { position: Vector {}, filter, pull: 0.0 }, old self, self, ms)
+  }
+
   // Until the bell, the player never loses a gulp without letting go.
   claim if orders.grip is not :released and @phase is not :over {
     gulps_taken(@sea.gulps, :you) == gulps_taken(old @sea.gulps, :you)
@@ -129,6 +139,7 @@ fn Contest.play(edit self, orders: Orders, filter: Filter, ms: StepMs) {
   claim gulps_taken(@sea.gulps, :you) == gulps_taken(old @sea.gulps, :you) + Int(player_snaps)
   claim if player_snaps { player_gulped_as_drawn(old self, self) }
   claim all_gulped_as_drawn(old self, self)
+  claim swam_by_players_lamp(old self, self, filter, ms)
 
   sightings = lookout.sightings(@sea.animals)
   @obey(0, orders, ms)

@@ -84,6 +84,17 @@ test "the bell's gulp has the outline that was last drawn, even if the eel is on
   expect contest.players_gulps().first()?.mouth == drawn
 }
 
+test "a lit animal follows the player's eel, and leaves the rival that it began beside" {
+  corner = Vector(-680.0, -120.0)
+  crowd = List.filled(9, placed(salp, 700.0, 500.0))
+  var contest = started(Sea([placed(shrimp, -480.0, -300.0)] + crowd))
+  for _ in 0..140 {
+    contest.advance(Orders { target: corner }, Filter.around(:shrimp), 100)
+  }
+
+  expect contest.sea.animals[0].motion.position.distance_to(corner) < 60.0
+}
+
 test "rivals feed themselves, and suspect nothing if the filter stays wide open" {
   var contest = started(Sea(shoals.stock(3, 300)))
   for _ in 0..60 {

@@ -1,8 +1,10 @@
 // The words that the claims of a contest and of the engine share. Each compares a contest with a
 // later one. The page draws between frames, so `before` is what the player last saw.
-import ./contest { Contest, gulps_taken }
+import ./contest { Contest, StepMs, gulps_taken }
 import ./eel { Grip, Jaw }
-import ./sea { Sea }
+import ./filter { Filter }
+import ./sea { Sea, pull_in }
+import ./swimming { Lamp, Step, next_motion }
 
 // No animal appears, vanishes or turns into another, none comes back once it's eaten, and no gulp
 // is rewritten or takes a second helping.
@@ -70,5 +72,27 @@ pub spec fn all_gulped_as_drawn(before: Contest, after: Contest) -> Bool {
     and (every id, animal in before.sea.animals {
       after.sea.animals[id].fate is :swimming
         or identical(after.sea.animals[id].motion, animal.motion)
+    })
+}
+
+// Each animal that's still swimming has taken one step, by the light of one lamp. That's at the
+// player's eel and is set to `filter`, so where the rivals are makes no difference.
+pub spec fn swam_by_players_lamp(
+  before: Contest,
+  after: Contest,
+  filter: Filter,
+  ms: StepMs,
+) -> Bool {
+  lamp = Lamp { position: after.entrants[0].eel.position, filter, pull: pull_in(after.sea, filter) }
+  swam_by(lamp, before, after, ms)
+}
+
+pub spec fn swam_by(lamp: Lamp, before: Contest, after: Contest, ms: StepMs) -> Bool {
+  step = Step { clock: F64(before.sea_ms) / 1000.0, length: F64(ms) / 1000.0 }
+  after.sea.animals.size == before.sea.animals.size
+    and (every id, animal in before.sea.animals {
+      if after.sea.animals[id].fate is :swimming {
+        identical(after.sea.animals[id].motion, next_motion(id, animal, lamp, step))
+      }
     })
 }

@@ -84,6 +84,7 @@ pub fn Sea.gulp(edit self, eater: Contestant, mouth: Mouth) {
 // The lamp that this filter makes, as strong as the number of animals that it shows allows.
 pub fn Sea.lamp(self, position: Vector, filter: Filter) -> Lamp {
   claim identical(result.position, position) and result.filter == filter
+  claim identical(result.pull, pull_in(self, filter))
 
   var shown = 0, alive = 0
   for animal in @animals {
@@ -93,6 +94,13 @@ pub fn Sea.lamp(self, position: Vector, filter: Filter) -> Lamp {
   }
 
   Lamp { position, filter, pull: swimming.pull_of(shown, alive) }
+}
+
+pub spec fn pull_in(sea: Sea, filter: Filter) -> F64 {
+  swimming.pull_of(
+    sea.animals.count(animal => animal.fate is :swimming and filter.shows(animal.traits)),
+    sea.animals.count(animal => animal.fate is :swimming),
+  )
 }
 
 // Swimming changes nothing but an animal's motion, and the eaten stay where they were caught.
