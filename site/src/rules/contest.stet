@@ -1,11 +1,13 @@
 // One contest: four eels, three gulps each, and a minute.
+import ./animal { Motion }
 import ./contestant { Contestant }
 import ./eel { Eel, Grip, Meal, Orders }
+import ./fair_play { has_obeyed, is_blind_turn, played_blind }
 import ./filter { Filter }
 import ./lookout
 import ./promises {
-  all_gulped_as_drawn, follows, player_gulped_as_drawn, snaps, stood_still, swam_by,
-  swam_by_players_lamp, swelled,
+  all_gulped_as_drawn, follows, has_snapped, took_turn, player_gulped_as_drawn, snaps, stood_still,
+  swam_by, swam_by_players_lamp, swelled,
 }
 import ./rival { Rival, Situation, Temper }
 import ./sea { Gulp, Sea }
@@ -94,6 +96,12 @@ pub fn Contest.advance(edit self, orders: Orders, filter: Filter, ms: StepMs) {
   claim before Rival.decide(_, _, seen) { identical(seen, lookout.sightings(old @sea.animals)) }
   claim before Sea.swim(_, lamp, _) { lamp.filter == filter }
 
+  claim if old @phase is :playing {
+    every seat in 1..4 {
+      played_blind(old self, self, seat, min(ms, 60_000 - old @played_ms))
+    }
+  }
+
   // Nothing lures an animal but the player's lamp, which is off until the start.
   claim if old @phase is :playing {
     swam_by_players_lamp(old self, self, filter, min(ms, 60_000 - old @played_ms))
@@ -140,6 +148,7 @@ fn Contest.play(edit self, orders: Orders, filter: Filter, ms: StepMs) {
   claim if player_snaps { player_gulped_as_drawn(old self, self) }
   claim all_gulped_as_drawn(old self, self)
   claim swam_by_players_lamp(old self, self, filter, ms)
+  claim every seat in 1..4 { played_blind(old self, self, seat, ms) }
 
   sightings = lookout.sightings(@sea.animals)
   @obey(0, orders, ms)
@@ -154,16 +163,32 @@ fn Contest.play(edit self, orders: Orders, filter: Filter, ms: StepMs) {
     invariant gulps_taken(@sea.gulps, :you) == gulps_taken(old @sea.gulps, :you) + Int(player_snaps)
     invariant if player_snaps { player_gulped_as_drawn(old self, self) }
     invariant all_gulped_as_drawn(old self, self)
+    invariant every done in 1..seat { played_blind(old self, self, done, ms) }
+    invariant every who: Contestant {
+      if Int(who) >= seat {
+        gulps_taken(@sea.gulps, who) == gulps_taken(old @sea.gulps, who)
+      }
+    }
 
-    situation = @situation(seat, ms)
-    edit rival = @entrants[seat].rival else panic("every other seat has a rival")
-    plan = rival.decide(situation, sightings)
-    @obey(seat, plan, ms)
+    @move_rival(seat, sightings, ms)
   }
 
   @move_animals(@sea.lamp(@entrants[0].eel.position, filter), ms)
   @played_ms += ms
   if @played_ms == contest_ms { @phase = :over }
+}
+
+fn Contest.move_rival(edit self, seat: Size, sightings: [Motion], ms: StepMs) {
+  require @phase is :playing and 1 <= seat < 4
+  spec was = old @entrants[seat]
+  spec taken = gulps_taken(old @sea.gulps, was.who)
+  claim took_turn(old self, self, seat, ms)
+  claim is_blind_turn(was, @entrants[seat], taken, @played_ms, ms, sightings)
+
+  situation = @situation(seat, ms)
+  edit rival = @entrants[seat].rival else panic("every seat but the first has a rival")
+  orders = rival.decide(situation, sightings)
+  @obey(seat, orders, ms)
 }
 
 fn Contest.situation(self, seat: Size, ms: Int) -> Situation {
@@ -181,26 +206,11 @@ fn Contest.situation(self, seat: Size, ms: Int) -> Situation {
 fn Contest.obey(edit self, seat: Size, orders: Orders, ms: StepMs) {
   require @phase is :playing and seat < 4
   spec was = old @entrants[seat]
+  spec taken = gulps_taken(old @sea.gulps, was.who)
   spec is_bell = old @played_ms + ms == 60_000
-  claim identical(self, Contest { ..old self, sea: @sea, entrants: @entrants })
-  claim every other in 0..4 {
-    other == seat or identical(@entrants[other], old @entrants[other])
-  }
-
-  claim if is_bell { @entrants[seat].eel.jaw is not :inflating(_) }
-  claim follows(old @sea, @sea) and stood_still(old @sea, @sea)
-  claim if snaps(was.eel.jaw, orders.grip, is_bell) and was.eel.open_mouth() is some(mouth) {
-    identical(
-      @sea.gulps,
-      old @sea.gulps + [Gulp { eater: was.who, mouth, haul: mouth.appraise(old @sea.animals) }],
-    )
-      and (every id, animal in old @sea.animals {
-        @sea.animals[id].fate
-          == if mouth.catches(animal) { :eaten(old @sea.gulps.size) } else { animal.fate }
-      })
-  } else {
-    identical(@sea, old @sea)
-  }
+  claim took_turn(old self, self, seat, ms) and identical(@entrants[seat].rival, was.rival)
+  claim has_snapped(was.eel, @entrants[seat].eel) == snaps(was.eel.jaw, orders.grip, is_bell)
+  claim has_obeyed(was.eel, @entrants[seat].eel, orders, taken, is_bell, ms)
 
   edit entrant = @entrants[seat]
   grip = allowed_grip(

@@ -123,15 +123,22 @@ fn Eel.turn(edit self, seconds: F64) {
 // A swelling mouth pushes the whole body back, which would otherwise fold up inside it.
 fn Eel.make_room_for_mouth(edit self) {
   growth = max(@bulge() - @position.distance_to(@spine[0]), 0.0)
-  push = Vector.at_angle(@heading) * -growth
-  for edit joint in @spine { joint += push }
+  shift(edit @spine, Vector.at_angle(@heading) * -growth)
+}
+
+fn shift(edit spine: [Vector; spine_joints], push: Vector) {
+  for edit joint in spine { joint += push }
 }
 
 // The body trails behind the head like a rope.
 fn Eel.drag_spine(edit self) {
-  @spine[0] = @position - Vector.at_angle(@heading) * @bulge()
+  trail(edit @spine, @position - Vector.at_angle(@heading) * @bulge())
+}
+
+fn trail(edit spine: [Vector; spine_joints], neck: Vector) {
+  spine[0] = neck
   for joint in 1..spine_joints {
-    ahead = @spine[joint - 1]
-    @spine[joint] = ahead + (@spine[joint] - ahead).unit() * joint_length
+    ahead = spine[joint - 1]
+    spine[joint] = ahead + (spine[joint] - ahead).unit() * joint_length
   }
 }

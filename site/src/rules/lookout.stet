@@ -18,12 +18,16 @@ fn seen(animal: Animal) -> Motion? {
   if animal.is_swimming() { animal.motion } else { none }
 }
 
+pub spec fn move_alike(one: [Animal], other: [Animal]) -> Bool {
+  one.size == other.size
+    and (every id, animal in one {
+      identical(animal.motion, other[id].motion) and animal.is_swimming() == other[id].is_swimming()
+    })
+}
+
 // If two seas move alike, a rival can't tell them apart, whatever their animals are.
 pub proof fn only_movement_is_seen(one: [Animal], other: [Animal]) {
-  require one.size == other.size
-  require every id, animal in one {
-    identical(animal.motion, other[id].motion) and animal.is_swimming() == other[id].is_swimming()
-  }
+  require move_alike(one, other)
 
   claim identical(sightings(one), sightings(other))
 

@@ -1,9 +1,11 @@
 // The words that the claims of a contest and of the engine share. Each compares a contest with a
 // later one. The page draws between frames, so `before` is what the player last saw.
 import ./contest { Contest, StepMs, gulps_taken }
-import ./eel { Grip, Jaw }
+import ./contestant { Contestant }
+import ./eel { Eel, Grip, Jaw }
 import ./filter { Filter }
-import ./sea { Sea, pull_in }
+import ./mouth { Mouth }
+import ./sea { Gulp, Sea, pull_in }
 import ./swimming { Lamp, Step, next_motion }
 
 // No animal appears, vanishes or turns into another, none comes back once it's eaten, and no gulp
@@ -94,5 +96,38 @@ pub spec fn swam_by(lamp: Lamp, before: Contest, after: Contest, ms: StepMs) -> 
       if after.sea.animals[id].fate is :swimming {
         identical(after.sea.animals[id].motion, next_motion(id, animal, lamp, step))
       }
+    })
+}
+
+pub spec fn has_snapped(was: Eel, now: Eel) -> Bool {
+  was.jaw is :inflating(_) and now.jaw is :digesting(_)
+}
+
+// One eel has had its turn. That changes no other eel, and changes the sea only by that eel's gulp.
+pub spec fn took_turn(before: Contest, after: Contest, seat: Int, ms: StepMs) -> Bool {
+  require 0 <= seat < 4
+
+  (was, now) = (before.entrants[seat], after.entrants[seat])
+  (after.phase, after.played_ms, after.sea_ms) == (before.phase, before.played_ms, before.sea_ms)
+    and (every other in 0..4 {
+      other == seat or identical(after.entrants[other], before.entrants[other])
+    })
+    and (before.played_ms + ms != 60_000 or now.eel.jaw is not :inflating(_))
+    and follows(before.sea, after.sea)
+    and stood_still(before.sea, after.sea)
+    and if has_snapped(was.eel, now.eel) and was.eel.open_mouth() is some(mouth) {
+      is_one_gulp(before.sea, after.sea, was.who, mouth)
+    } else {
+      identical(after.sea, before.sea)
+    }
+}
+
+spec fn is_one_gulp(before: Sea, after: Sea, eater: Contestant, mouth: Mouth) -> Bool {
+  gulp = Gulp { eater, mouth, haul: mouth.appraise(before.animals) }
+  identical(after.gulps, before.gulps + [gulp])
+    and after.animals.size == before.animals.size
+    and (every id, animal in before.animals {
+      after.animals[id].fate
+        == if mouth.catches(animal) { :eaten(before.gulps.size) } else { animal.fate }
     })
 }
