@@ -8,6 +8,7 @@ import ./rules/eel { Orders }
 import ./rules/filter { Filter }
 import ./rules/hindsight { Mouthful }
 import ./rules/mouth { Haul, Mouth }
+import ./rules/promises { all_gulped_as_drawn, follows, kept_time, obeyed_the_grip }
 import ./rules/sea { Sea }
 import ./rules/shoals
 import ./rules/spotting { Specimen }
@@ -16,16 +17,41 @@ import ./scene { Scene }
 
 pub unique type Engine { contest: Contest }
   claim @contest.sea.animals.size == 100_000
+  claim every method { follows(old @contest.sea, @contest.sea) }
 
 export fn Engine.new(seed: Int) -> Engine {
+  claim result.contest.phase is :waiting and result.contest.sea.gulps.is_empty()
+
   Engine { contest: Contest(Sea(shoals.stock(seed, 100_000))) }
 }
 
-export fn Engine.start(edit self) { @contest.start() }
+// The page calls this on every frame once Start has been pressed, so it mustn't reset anything.
+export fn Engine.start(edit self) {
+  claim @contest.phase is not :waiting and @contest.played_ms == old @contest.played_ms
+  claim identical(@contest.sea, old @contest.sea)
+    and identical(@contest.entrants, old @contest.entrants)
+
+  @contest.start()
+}
 
 export fn Engine.advance(edit self, orders: Orders, filter: Filter, ms: Size) {
+  spec drawn = old @contest
+  claim kept_time(drawn, @contest, ms)
+  claim obeyed_the_grip(drawn, @contest, orders.grip, ms)
+
+  // A long frame is cut into steps, and all that `Contest.advance` claims holds of each of them.
+  claim before Contest.advance(_, given, lit, _) { identical(given, orders) and lit == filter }
+  claim before Sea.swim(_, lamp, _) { lamp.filter == filter }
+  claim if ms <= 125 { all_gulped_as_drawn(drawn, @contest) }
+
   // Two frames can have the same time, and the orders still count. A lost cancel would be a gulp.
   for done in 0..max(ms, 1) by longest_step_ms {
+    invariant follows(drawn.sea, @contest.sea)
+    invariant if done == 0 { identical(@contest, drawn) }
+    invariant if done > 0 {
+      kept_time(drawn, @contest, done) and obeyed_the_grip(drawn, @contest, orders.grip, done)
+    }
+
     @contest.advance(orders, filter, min(ms - done, longest_step_ms))
   }
 }

@@ -6,8 +6,8 @@ import ./fair_play { has_obeyed, is_blind_turn, played_blind }
 import ./filter { Filter }
 import ./lookout
 import ./promises {
-  all_gulped_as_drawn, follows, has_snapped, took_turn, player_gulped_as_drawn, snaps, stood_still,
-  swam_by, swam_by_players_lamp, swelled,
+  all_gulped_as_drawn, follows, has_snapped, kept_time, player_gulped_as_drawn, snaps, stood_still,
+  swam_by, swam_by_players_lamp, swelled, took_turn,
 }
 import ./rival { Rival, Situation, Temper }
 import ./sea { Gulp, Sea }
@@ -88,14 +88,13 @@ pub fn Contest.start(edit self) {
 
 // Lets time pass, with the player's eel following `orders` and its lamp set to `filter`.
 pub fn Contest.advance(edit self, orders: Orders, filter: Filter, ms: StepMs) {
-  claim if old @phase is :waiting { @phase is :waiting and identical(@sea.gulps, old @sea.gulps) }
-  claim if old @phase is :over { identical(@sea, old @sea) and @phase is :over }
-  claim if old @phase is :playing { @played_ms == min(old @played_ms + ms, 60_000) }
+  claim kept_time(old self, self, ms)
 
   // Rivals are shown the sea's sightings and no others, and the lamp is always the player's filter.
   claim before Rival.decide(_, _, seen) { identical(seen, lookout.sightings(old @sea.animals)) }
   claim before Sea.swim(_, lamp, _) { lamp.filter == filter }
 
+  // What a rival then does depends on nothing else but itself and the clock.
   claim if old @phase is :playing {
     every seat in 1..4 {
       played_blind(old self, self, seat, min(ms, 60_000 - old @played_ms))
@@ -120,6 +119,8 @@ pub fn Contest.advance(edit self, orders: Orders, filter: Filter, ms: StepMs) {
   claim if orders.grip is :held and @phase is :playing and gulps_taken(old @sea.gulps, :you) < 3 {
     swelled(old @entrants[0].eel.jaw, @entrants[0].eel.jaw, ms)
   }
+
+  claim if orders.grip is not :held { @entrants[0].eel.jaw is not :inflating(_) }
 
   // Letting go does gulp, and so does holding on until the bell. Nothing else does.
   spec player_snaps = snaps(old @entrants[0].eel.jaw, orders.grip, old @played_ms + ms >= 60_000)

@@ -23,6 +23,34 @@ pub spec fn follows(before: Sea, after: Sea) -> Bool {
     and (every number, gulp in before.gulps { identical(after.gulps[number], gulp) })
 }
 
+// The minute waits for the start and then loses no time, and after it the sea is frozen.
+pub spec fn kept_time(before: Contest, after: Contest, ms: Int) -> Bool {
+  match before.phase {
+    :waiting => after.phase is :waiting and identical(after.sea.gulps, before.sea.gulps)
+    :playing =>
+      after.phase is not :waiting and after.played_ms == min(before.played_ms + ms, 60_000)
+    :over => after.phase is :over and identical(after.sea, before.sea)
+  }
+}
+
+// What the player gets for keeping up one grip for `ms`.
+pub spec fn obeyed_the_grip(before: Contest, after: Contest, grip: Grip, ms: Int) -> Bool {
+  (was, now) = (before.entrants[0].eel.jaw, after.entrants[0].eel.jaw)
+  spent = gulps_taken(after.sea.gulps, :you) - gulps_taken(before.sea.gulps, :you)
+  is_ready = snaps(was, :released, false)
+  match grip {
+    :canceled => spent == 0 and now is not :inflating(_)
+    :released if is_ready =>
+      spent == 1 and now is not :inflating(_) and player_gulped_as_drawn(before, after)
+    :released => spent == 0 and now is not :inflating(_)
+    :held if after.phase is :over => spent == 1 or (spent == 0 and not is_ready)
+    :held => spent == 0
+      and (after.phase is :waiting
+        or gulps_taken(before.sea.gulps, :you) == 3
+        or swelled(was, now, ms))
+  }
+}
+
 // The mouth has been open for `ms` longer, unless it was still swallowing.
 pub spec fn swelled(before: Jaw, after: Jaw, ms: Int) -> Bool {
   match before {

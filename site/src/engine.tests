@@ -1,0 +1,27 @@
+fn holding_for(ms: Size) -> Engine {
+  var engine = Engine(1)
+  engine.start()
+  engine.advance(Orders { grip: :held }, Filter.around(:shrimp), ms)
+  engine
+}
+
+test "letting go gulps what the last frame showed, however long the next frame is" {
+  ms = each(0, 16, 251)
+  var engine = holding_for(300)
+  drawn = engine.scene().player().open_mouth() else panic("the mouth isn't open")
+  inside = engine.appraise(drawn)
+  engine.advance(Orders { target: Vector(500.0, 0.0) }, Filter.around(:jelly), ms)
+
+  scene = engine.scene()
+  expect drawn.radius == 45 and inside.animal_count() > 0
+  expect scene.gulps.map(gulp => (gulp.mouth, gulp.haul)) == [(drawn, inside)]
+  expect scene.played_ms == 300 + ms
+  expect engine.census(Filter {}).shown() == 100_000 - inside.animal_count()
+}
+
+test "a cancel counts even in a frame that takes no time" {
+  var engine = holding_for(250)
+  engine.advance(Orders { grip: :canceled }, Filter {}, 0)
+  engine.advance(Orders {}, Filter {}, 16)
+  expect engine.scene().gulps.is_empty()
+}
