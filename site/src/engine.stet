@@ -4,6 +4,7 @@ import ./camera { Camera }
 import ./light/exposure
 import ./rules/census { Census }
 import ./rules/contest { Contest, longest_step_ms }
+import ./rules/contestant { Contestant }
 import ./rules/eel { Orders }
 import ./rules/filter { Filter }
 import ./rules/hindsight { Mouthful }
@@ -12,6 +13,7 @@ import ./rules/promises { all_gulped_as_drawn, follows, kept_time, obeyed_the_gr
 import ./rules/sea { Sea }
 import ./rules/shoals
 import ./rules/spotting { Specimen }
+import ./rules/standings
 import ./rules/vector { Vector }
 import ./scene { Scene }
 
@@ -56,12 +58,25 @@ export fn Engine.advance(edit self, orders: Orders, filter: Filter, ms: Size) {
   }
 }
 
-export fn Engine.scene(self) -> Scene { Scene.of(@contest) }
+export fn Engine.scene(self) -> Scene {
+  claim identical(result.entrants, @contest.entrants)
+    and identical(result.player(), @contest.entrants[0].eel)
+  claim identical(result.gulps, @contest.sea.gulps)
+  claim (result.phase, result.played_ms) == (@contest.phase, @contest.played_ms)
+
+  // No total that the page works out can overflow.
+  claim every who: Contestant { standings.total_of(result.gulps, who) returns _ }
+
+  Scene.of(@contest)
+}
 
 export fn Engine.census(self, filter: Filter) -> Census { Census.of(@contest.sea.animals, filter) }
 
 // How many of a gulp's animals this filter hides.
 export fn Engine.hidden_in(self, gulp: Size, filter: Filter) -> Int {
+  // "Your filter hid N of them" is never more than were swallowed.
+  claim if @contest.sea.gulps.get(gulp) is some(taken) { result <= taken.haul.counts.sum() }
+
   @contest.sea.animals.count(
     animal => animal.fate == :eaten(gulp) and not filter.shows(animal.traits)
   )

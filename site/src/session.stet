@@ -92,6 +92,11 @@ task wrap_up {
 
 // The engine is a local and not a var, since a var is copied whenever it's changed.
 pub fn run(canvas: HTMLCanvasElement) {
+  // The contest never moves on twice without being drawn in between.
+  claim before Engine.advance(_, _, _, _) {
+    after Engine.advance returned _ { Picture.draw_animals called and Picture.draw_scene called }
+  }
+
   var picture = Picture.on(canvas)
   loop {
     number = @round.number
@@ -101,21 +106,35 @@ pub fn run(canvas: HTMLCanvasElement) {
       if @round.number != number { break }
       ms = if @is_paused { 0 } else { (frame - last_frame).clamp(0, longest_frame_ms) }
       last_frame = frame
-      if @now.is_frozen() { explorer.update(engine, ms) } else { advance(edit engine, ms) }
-      recount(engine)
-      draw(edit picture, engine, ms)
+      run_frame(edit engine, edit picture, lamp.setting, ms)
     }
   }
 }
 
 fn next_frame_ms() -> Int { (await Window.next_frame()).round().to_int_clamped() }
 
-fn advance(edit engine: Engine, ms: Size) {
+fn run_frame(edit engine: Engine, edit picture: Picture, filter: Filter, ms: Size) {
+  // One filter lures the animals, counts them and films them.
+  claim before Engine.advance(_, _, lit, _) { lit == filter }
+  claim before Engine.census(_, counted) { counted == filter }
+  claim before Engine.pixels(_, filmed, _) { filmed == filter }
+
+  // The eel gets the helm's orders as they were given.
+  claim before Engine.advance(_, orders, _, _) {
+    last input.next_orders returned given and identical(given, orders)
+  }
+
+  if @now.is_frozen() { explorer.update(engine, ms) } else { advance(edit engine, filter, ms) }
+  recount(engine, filter)
+  draw(edit picture, engine, filter, ms)
+}
+
+fn advance(edit engine: Engine, filter: Filter, ms: Size) {
   if @round.is_started { engine.start() }
   orders = input.next_orders(@now.player().position, ms)
   engine.advance(
     orders,
-    lamp.setting,
+    filter,
     if @round.is_skipping { min(ms * skipping_speed, longest_skip_ms) } else { ms },
   )
 
@@ -123,24 +142,22 @@ fn advance(edit engine: Engine, ms: Size) {
   @now = engine.scene()
   for cue in cues.between(before, @now) { speaker.play(cue) }
   for number in before.gulps.size..@now.gulps.size {
-    if @now.gulps[number].eater is :you {
-      @hidden_in_last_gulp = engine.hidden_in(number, lamp.setting)
-    }
+    if @now.gulps[number].eater is :you { @hidden_in_last_gulp = engine.hidden_in(number, filter) }
   }
 }
 
-fn recount(engine: Engine) {
-  if @counted_for == (lamp.setting, @now.gulps.size) { return }
-  @counted_for = (lamp.setting, @now.gulps.size)
-  @counts = engine.census(lamp.setting)
+fn recount(engine: Engine, filter: Filter) {
+  if @counted_for == (filter, @now.gulps.size) { return }
+  @counted_for = (filter, @now.gulps.size)
+  @counts = engine.census(filter)
 }
 
-fn draw(edit picture: Picture, engine: Engine, ms: Size) {
+fn draw(edit picture: Picture, engine: Engine, filter: Filter, ms: Size) {
   viewport.glide(picture.fit(), @now.players_meal()?.mouth, F64(ms) / 1000.0)
   camera = viewport.shown
-  picture.draw_animals(engine, @now, lamp.setting, camera)
+  picture.draw_animals(engine, @now, filter, camera)
   picture.draw_scene(@now, camera)
   if explorer.tried is some(tried) { picture.draw_hindsight(@now, tried, camera) }
   if input.destination is some(point) { picture.draw_destination(@now, point, camera) }
-  if input.hover is some(pixel) { picture.draw_tag(engine, lamp.setting, pixel, camera) }
+  if input.hover is some(pixel) { picture.draw_tag(engine, filter, pixel, camera) }
 }

@@ -44,6 +44,7 @@ pub type Contest {
   claim if @phase is :waiting { @played_ms == 0 }
   // Nobody gets a fourth gulp, and the contest is over exactly when its minute is.
   claim every who: Contestant { gulps_taken(@sea.gulps, who) <= 3 }
+  claim @sea.gulps.size == Contestant.all.sum(who => gulps_taken(@sea.gulps, who))
   claim 0 <= @played_ms <= 60_000 and (@phase is :over) == (@played_ms == 60_000)
   claim every pub method { follows(old @sea, @sea) }
 

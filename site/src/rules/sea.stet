@@ -22,6 +22,9 @@ pub type Sea { pub readonly animals: List<Animal>, pub readonly gulps: List<Gulp
     gulp.haul.food == @animals.sum(animal => food_for(number, animal))
       and gulp.haul.junk == @animals.sum(animal => junk_for(number, animal))
   }
+  claim every gulp in @gulps {
+    0 <= gulp.haul.food <= 25 * @animals.size and 0 <= gulp.haul.junk <= 13 * @animals.size
+  }
   // Its counts are of those same animals, species by species and in all.
   claim every number, gulp in @gulps {
     every species: Species {

@@ -1,4 +1,5 @@
 import ./contestant { Contestant }
+import ./mouth { Haul }
 import ./sea { Gulp }
 
 // What an eel has earned: the food in its own gulps, less their junk and their seawater.
@@ -10,10 +11,25 @@ pub spec fn earned(gulps: [Gulp], who: Contestant) -> Int {
   })
 }
 
-pub fn total_of(gulps: [Gulp], who: Contestant) -> Int {
-  claim result == earned(gulps, who)
+// These are the most that one gulp could get from 100,000 animals.
+fn is_possible(haul: Haul) -> Bool {
+  0 <= haul.food <= 2_500_000 and 0 <= haul.junk <= 1_300_000 and 0 <= haul.water <= 10_000
+}
 
-  gulps.sum(gulp => if gulp.eater == who { gulp.haul.score() } else { 0 })
+// `Engine.scene` proves that the page's gulps always meet this `require`.
+pub fn total_of(gulps: [Gulp], who: Contestant) -> Int {
+  require gulps.size <= 12 and gulps.all(gulp => is_possible(gulp.haul))
+  claim result == earned(gulps, who)
+  claim never panics
+
+  var total = 0
+  for done, gulp in gulps {
+    invariant -2_500_000 * done <= total <= 2_500_000 * done
+
+    if gulp.eater == who { total += gulp.haul.score() }
+  }
+
+  total
 }
 
 // Eels that tie share a place.
