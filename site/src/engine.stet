@@ -63,6 +63,10 @@ export fn Engine.scene(self) -> Scene {
     and identical(result.player(), @contest.entrants[0].eel)
   claim identical(result.gulps, @contest.sea.gulps)
   claim (result.phase, result.played_ms) == (@contest.phase, @contest.played_ms)
+  claim if @contest.entrants[0].eel.jaw is :digesting(meal)
+      and result.players_meal() returns shown {
+    identical(shown, some(@contest.sea.gulps[meal.gulp]))
+  }
 
   // No total that the page works out can overflow.
   claim every who: Contestant { standings.total_of(result.gulps, who) returns _ }

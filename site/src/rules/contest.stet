@@ -6,8 +6,8 @@ import ./fair_play { has_obeyed, is_blind_turn, played_blind }
 import ./filter { Filter }
 import ./lookout
 import ./promises {
-  all_gulped_as_drawn, follows, has_snapped, kept_time, player_gulped_as_drawn, snaps, stood_still,
-  swam_by, swam_by_players_lamp, swelled, took_turn,
+  all_gulped_as_drawn, follows, has_snapped, is_latest_gulp, kept_time, player_gulped_as_drawn,
+  snaps, stood_still, swam_by, swam_by_players_lamp, swelled, took_turn,
 }
 import ./rival { Rival, Situation, Temper }
 import ./sea { Gulp, Sea }
@@ -39,6 +39,13 @@ pub type Contest {
   claim every entrant in @entrants {
     if entrant.eel.jaw is :inflating(_) {
       @phase is :playing and gulps_taken(@sea.gulps, entrant.who) < 3
+    }
+  }
+  // What an eel is swallowing, and so what its chart shows, is its own latest gulp.
+  claim every entrant in @entrants {
+    if entrant.eel.jaw is :digesting(meal) {
+      is_latest_gulp(@sea.gulps, meal.gulp, entrant.who)
+        and meal.radius == @sea.gulps[meal.gulp].mouth.radius
     }
   }
   claim if @phase is :waiting { @played_ms == 0 }

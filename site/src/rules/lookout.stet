@@ -6,7 +6,16 @@ import ./vector { Vector }
 
 const sample_size = 2500
 
-pub fn sightings(animals: [Animal]) -> List<Motion> { sample(animals).filter_map(motion => motion) }
+pub fn sightings(animals: [Animal]) -> List<Motion> {
+  // Nothing is sighted but an animal that's still swimming.
+  claim every motion in result {
+    any animal in animals {
+      animal.fate is :swimming and identical(animal.motion, motion)
+    }
+  }
+
+  sample(animals).filter_map(motion => motion)
+}
 
 // A rival can't watch every animal, so it watches an even spread of them.
 fn sample(animals: [Animal]) -> List<Motion?> {

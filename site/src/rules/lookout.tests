@@ -1,3 +1,5 @@
+import ./samples { shrimp }
+
 fn hurrying_to(focus: Vector, count: Size) -> List<Motion> {
   List.filled_by(count, i => {
     // They're all on one side, so their middle is nowhere near the focus.
@@ -24,4 +26,15 @@ test "there's no stream in a calm sea or an empty one" {
 test "the liveliest patch is one that darts, and not just one that's crowded" {
   seen = idling(50.0, 50.0, 1.0, 90) + idling(-320.0, 130.0, 5.0, 10)
   expect liveliest_patch(seen, Vector {}) == Vector(-315.0, 135.0)
+}
+
+test "rivals watch an even spread of the animals, apart from the eaten" {
+  var animals = List.filled_by(7500, id => Animal {
+    traits: shrimp,
+    motion: Motion { position: Vector(F64(id), 0.0) },
+  })
+
+  animals[3].fate = :eaten(0)
+  places = sightings(animals).map(motion => motion.position.x)
+  expect places.size == 2499 and places[..3] == [0.0, 6.0, 9.0] and places.last() == 7497.0
 }

@@ -159,3 +159,9 @@ spec fn is_one_gulp(before: Sea, after: Sea, eater: Contestant, mouth: Mouth) ->
         == if mouth.catches(animal) { :eaten(before.gulps.size) } else { animal.fate }
     })
 }
+
+pub spec fn is_latest_gulp(gulps: [Gulp], number: Size, who: Contestant) -> Bool {
+  number < gulps.size
+    and gulps[number].eater == who
+    and (every later in number + 1..gulps.size { gulps[later].eater != who })
+}
