@@ -47,6 +47,7 @@ test "a gulp's figures match a count of the animals that were inside the outline
   expect text_of(tab, "#remark")
     == "{words.change(score)}! You swallowed {inside.size.with_commas()} animals, and your filter hid {hidden.with_commas()} of them."
   expect text_of(tab, ".score strong") == "{words.points(score)} | 0 | 0 | 0"
+  expect [1, 2, 3, 4].map(row => tab.count(css(".score:nth-child({row}) .spent"))) == [1, 0, 0, 0]
   tab.click("Light all")
   wait(250ms)
   expect text_of(tab, "#reading").starts_with("{(100_000 - inside.size).with_commas()} lit")

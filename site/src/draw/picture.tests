@@ -1,6 +1,6 @@
 import math { tau }
 import test_tabs { BrowserTab, TestColor, css, wait }
-import ../playing { canvas, gulp, start_contest }
+import ../playing { canvas, finish_contest, gulp, start_contest }
 
 with test_tabs
 
@@ -30,6 +30,23 @@ test "the canvas shows only what the filter does" {
   tab.click(css("#tune-sparkle"))
   wait(250ms)
   expect colors_round(tab, middle_of(tab), 110.0, 24).sum(color => color.r - color.b) < -500
+}
+
+test "the frozen sea is filmed again for each new filter" {
+  set_time_limit(240s)
+  tab = start_contest()
+  finish_contest(tab)
+  tab.click("Explore the frozen sea")
+  wait(1s)
+
+  // Nearly all the shrimp have been eaten by now, so this looks at a spiral of copepods.
+  spiral = Vector(786.0, 493.0)
+  tab.click(css("#tune-copepod"))
+  wait(250ms)
+  expect colors_round(tab, spiral, 12.0, 24).sum(color => color.r - color.b) > 1000
+  tab.click(css("#tune-sparkle"))
+  wait(250ms)
+  expect colors_round(tab, spiral, 12.0, 24).all(color => color.r < color.b)
 }
 
 test "the eel swims to a tap, and its outline is drawn there at its true size" {

@@ -36,3 +36,31 @@ test "an eaten animal is still a dot, in the mouth and then in the belly, whatev
   [(x, y)] = lit_pixels(contest, filter) else panic("there isn't just one dot")
   expect 63 <= x <= 70 and 58 <= y <= 62
 }
+
+test "a rival's catch goes to that rival's belly" {
+  var contest = Contest(Sea([placed(salp, -480.0, -300.0)]))  // That's Snap's home.
+  contest.start()
+  for _ in 0..250 { contest.advance(Orders {}, Filter.around(:shrimp), 100) }
+  expect contest.sea.animals[0].fate == :eaten(0) and contest.sea.gulps[0].eater == :snap
+
+  [(x, y)] = lit_pixels(contest, Filter {}) else panic("there isn't just one dot")
+  belly = view.to_screen(contest.entrants[1].eel.spine[4])
+  expect Vector(F64(x), F64(y)).distance_to(belly) < 5.0
+}
+
+test "a full pouch hides an animal that swims behind it, until it deflates" {
+  // The salps are out of the picture, and make the filter a narrow one that pulls hard.
+  filter = Filter.around(:shrimp)
+  var contest =
+    Contest(Sea([placed(shrimp, 115.0, 40.0)] + List.filled(9, placed(salp, 2000.0, 0.0))))
+  contest.start()
+  for _ in 0..10 {
+    contest.advance(Orders { grip: :held }, Filter.around(:jelly), 100)
+  }
+
+  for _ in 0..29 { contest.advance(Orders {}, filter, 100) }
+  expect contest.sea.animals[0].is_swimming() and lit_pixels(contest, filter).is_empty()
+
+  contest.advance(Orders {}, filter, 100)
+  expect not lit_pixels(contest, filter).is_empty()
+}
