@@ -1,0 +1,181 @@
+# Each mistake has a title, its file, the right text, the wrong text, and the check that should fail.
+
+# These five are of the kinds that got past the first tests.
+
+figures: the chart's costs lose their sign
+site/src/chart.stet
+- words.change(@sign * @points(haul))
++ words.change(@points(haul))
+stet test site/src/chart.tests
+
+histograms: every slider has the one for size
+site/src/views/trait_slider.stet
+- histograms[Int(kind)]
++ histograms[0]
+stet test site/src/lamp.tests --only histogram
+
+panning: a drag doesn't move the camera
+site/src/input.stet
+- if not @hands.is_holding_sea() {
++ if @hands.is_holding_sea() {
+stet test site/src/draw/picture.tests --only pans
+
+keys: W swims down
+site/src/input.stet
+- "KeyW"    => :up
++ "KeyW"    => :down
+stet test site/src/draw/picture.tests --only corner
+
+ghost: it lingers into the next contest
+site/src/explorer.stet
+- (@ghost, @tried, @best) = (first_ghost, none, none)
++ (@ghost, @best) = (first_ghost, none)
+stet test site/src/session.tests --only afresh
+
+# These break rules that are proved.
+
+engine: a frame of no time drops its orders
+site/src/engine.stet
+- 0..max(ms, 1) by
++ 0..ms by
+stet prove Engine.advance
+
+engine: a long frame loses time
+site/src/engine.stet
+- min(ms - done, longest_step_ms)
++ min(ms - done, 124)
+stet prove Engine.advance
+
+engine: the lamp isn't the filter
+site/src/engine.stet
+- advance(orders, filter,
++ advance(orders, filter.ignoring(:glow),
+stet prove Engine.advance
+
+page: the film ignores part of the filter
+site/src/session.stet
+- draw_animals(engine, @now, filter,
++ draw_animals(engine, @now, filter.ignoring(:glow),
+stet prove run_frame
+
+gulp: the animals move before the jaws shut
+site/src/rules/contest.stet
+-   @obey(0, orders, ms)
++   @move_animals(@sea.lamp(Vector {}, filter), 1); @obey(0, orders, ms)
+stet prove Contest.play
+
+gulp: the outline is smaller than the one drawn
+site/src/rules/contest.stet
+- @sea.gulp(entrant.who, mouth)
++ @sea.gulp(entrant.who, { var less = mouth; less.radius = max(less.radius - 1, 20); less })
+stet prove Contest.obey
+
+gulp: letting go of a very long hold does nothing
+site/src/rules/eel.stet
+- and held_ms >= shortest_hold_ms
++ and 59_950 > held_ms >= shortest_hold_ms
+stet prove Contest.obey
+
+rivals: a situation tells how many gulps the player has had
+site/src/rules/contest.stet
+-     gulps_taken: taken,
++     gulps_taken: max(taken, gulps_taken(@sea.gulps, :you)),
+stet prove Contest.move_rival
+
+rivals: a charge heads for the player
+site/src/rules/contest.stet
+-   situation = @situation(seat, ms)
++   situation = @situation(seat, ms); spot = @entrants[0].eel.position; if edit @entrants[seat].rival is some(spy) { spy.hunch = spot }
+stet prove Contest.move_rival
+
+lamp: it's on a rival's tail
+site/src/rules/contest.stet
+- @sea.lamp(@entrants[0]
++ @sea.lamp(@entrants[1]
+stet prove Contest.play
+
+worth: food is divided by 399
+site/src/rules/animal.stet
+- Int(@richness) / 400
++ Int(@richness) / 399
+stet prove Traits.food
+
+counts: jellies are counted as fireworms
+site/src/rules/mouth.stet
+- @counts[Int(traits.species)] += 1
++ @counts[min(Int(traits.species), 6)] += 1
+stet prove Mouth.appraise
+
+total: a very bad gulp is forgiven
+site/src/rules/standings.stet
+- total += gulp.haul.score()
++ total += max(gulp.haul.score(), -9000)
+stet prove total_of
+
+scene: the player is told of the first gulp, whoever took it
+site/src/scene.stet
+- { @gulps[meal.gulp] }
++ { @gulps[min(meal.gulp, 0)] }
+stet prove Engine.scene
+
+meal: it has the wrong number
+site/src/rules/contest.stet
+- Meal { gulp: @sea.gulps.size,
++ Meal { gulp: gulps_taken(@sea.gulps, entrant.who),
+stet prove Contest.obey
+
+# These break rules that are only tested.
+
+outline: its edge is outside
+site/src/rules/mouth.stet
+- offset.dot(offset) <= F64
++ offset.dot(offset) < F64
+stet test site/src/rules
+
+lure: idle swimming gives richness away
+site/src/rules/swimming.stet
+- animal.traits.species.pace, step.clock
++ animal.traits.species.pace + F64(animal.traits.richness) / 999.0, step.clock
+stet test site/src/rules
+
+lure: the lamp repels
+site/src/rules/swimming.stet
+- wanted += lured_velocity
++ wanted -= lured_velocity
+stet test site/src/rules
+
+sightings: rivals see the eaten
+site/src/rules/lookout.stet
+- { animal.motion } else { none }
++ { animal.motion } else { Motion { position: animal.motion.position } }
+stet test site/src/rules
+
+scene: it freezes before the last gulp is swallowed
+site/src/scene.stet
+- @entrants.all(entrant => entrant.eel.jaw is :shut)
++ @entrants.any(entrant => entrant.eel.jaw is :shut)
+stet test site/src/scene.tests
+
+belly: every catch goes to the player's
+site/src/light/swallowing.stet
+- contest.entrants[Int(gulp.eater)].eel
++ contest.entrants[0].eel
+stet test site/src/light/exposure.tests
+
+scoreboard: every eel has the player's pips
+site/src/views/scoreboard.stet
+- session.now.gulps_left(who)
++ session.now.gulps_left(:you)
+stet test site/src/commentary.tests --only figures
+
+pouch: it hides nothing
+site/src/light/exposure.stet
+- if filter.shows(animal.traits) and not is_behind(pouches, animal) {
++ if filter.shows(animal.traits) {
+stet test site/src/light/exposure.tests
+
+film: a frozen sea isn't filmed again for a new filter
+site/src/draw/picture.stet
+- if @filmed != (scene, filter, lens) {
++ if @filmed?.0 != scene or @filmed?.2 != lens {
+stet test site/src/draw/picture.tests --only frozen
