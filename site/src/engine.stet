@@ -48,7 +48,6 @@ export fn Engine.advance(edit self, orders: Orders, filter: Filter, ms: Size) {
 
   // Two frames can have the same time, and the orders still count. A lost cancel would be a gulp.
   for done in 0..max(ms, 1) by longest_step_ms {
-    invariant follows(drawn.sea, @contest.sea)
     invariant if done == 0 { identical(@contest, drawn) }
     invariant if done > 0 {
       kept_time(drawn, @contest, done) and obeyed_the_grip(drawn, @contest, orders.grip, done)

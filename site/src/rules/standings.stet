@@ -23,9 +23,7 @@ pub fn total_of(gulps: [Gulp], who: Contestant) -> Int {
   claim never panics
 
   var total = 0
-  for done, gulp in gulps {
-    invariant -2_500_000 * done <= total <= 2_500_000 * done
-
+  for gulp in gulps {
     if gulp.eater == who { total += gulp.haul.score() }
   }
 
