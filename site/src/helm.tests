@@ -1,3 +1,5 @@
+import ./rules/eel { Eel }
+
 // One pixel is two units of the sea.
 const view = Camera { frame: Vector(720.0, 540.0) }
 
@@ -61,4 +63,43 @@ test "the keys take over from a tap, and the eel stops when they're let go" {
   helm.let_go(:left)
   helm.let_go(:down)
   expect helm.after(16).target is none
+}
+
+// A helm and an eel on a page whose frames are `gaps` apart, in turn. Each event is heard `lag` ms
+// after it happened.
+type SlowPage {
+  gaps: List<Int>,
+  lag: Int = 0,
+  helm: Helm = Helm(),
+  eel: Eel = Eel(Vector {}, 0.0, 100.0),
+  now: Int = 0,
+  frames: Int = 0,
+  last_frame: Int = 0,
+  snaps: Int = 0,
+}
+
+fn SlowPage.wait(edit self, ms: Int) {
+  @now += ms
+  loop {
+    gap = @gaps[@frames % @gaps.size]
+    if @last_frame + gap > @now + @lag { return }
+    @frames += 1
+    @last_frame += gap
+    orders = @helm.next_orders(Vector {}, view, gap)
+    @snaps += Int(@eel.work_jaw(orders.grip, gap) is not none)
+  }
+}
+
+fn SlowPage.press_sea_for(edit self, ms: Int) {
+  @helm.press_sea(Vector(400.0, 270.0))
+  @wait(ms)
+  @helm.lift_press(view)
+}
+
+test "a tap that comes at the end of a long frame is still a tap" {
+  var page = SlowPage { gaps: [250] }
+  page.wait(220)
+  page.press_sea_for(60)
+  page.wait(500)
+  expect page.snaps == 0 and page.helm.target == Vector(80.0, 0.0)
 }
