@@ -103,3 +103,52 @@ test "a tap that comes at the end of a long frame is still a tap" {
   page.wait(500)
   expect page.snaps == 0 and page.helm.target == Vector(80.0, 0.0)
 }
+
+type Gesture =
+  | tap(BriefPress)
+  | drag(Hesitation)
+  | slip(Slip)
+  | hold_sea(u8)
+  | hold_key(u8)
+  | rest(u8)
+
+type BriefPress = Int where 0 <= it < 450
+type Hesitation = Int where 0 <= it < 250
+type Slip = Int where 0 <= it < 200
+type Gap = Int where 4 <= it <= 250
+
+fn SlowPage.press_key_for(edit self, ms: Int) {
+  @helm.pull(:gulp_key)
+  @wait(ms)
+  @helm.let_go(:gulp_key)
+}
+
+fn SlowPage.drag_after(edit self, ms: Int) {
+  @helm.press_sea(Vector(400.0, 270.0))
+  @wait(ms)
+  @helm.move_press(Vector {})
+  @wait(1000)
+  @helm.lift_press(view)
+}
+
+test "each long hold gulps once and nothing brief does, wherever the frames fall" (
+  gestures: List<Gesture>,
+  gaps: List<Gap>,
+  last_gap: Gap,
+  lag: u8,
+) {
+  var page = SlowPage { gaps: gaps.map(gap => Int(gap)) + [last_gap], lag }
+  for gesture in gestures {
+    match gesture {
+      :tap(ms) => page.press_sea_for(ms)
+      :drag(ms) => page.drag_after(ms)
+      :slip(ms) => page.press_key_for(ms)
+      :hold_sea(extra) => page.press_sea_for(1000 + Int(extra))
+      :hold_key(extra) => page.press_key_for(750 + Int(extra))
+      :rest(ms) => page.wait(ms)
+    }
+  }
+
+  page.wait(500)
+  expect page.snaps == gestures.count(gesture => gesture is :hold_sea(_) | :hold_key(_))
+}
