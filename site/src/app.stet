@@ -40,7 +40,7 @@ fn press_key(event: KeyEvent) {
   is_plain = not (event.ctrl or event.meta or event.alt)
   if is_plain and input.lever_of(event.code) is some(lever) and is_in_use(lever) {
     // A key that's still down after a gulp was called off mustn't begin another by repeating.
-    if not event.repeat { input.pull(lever) }
+    if not event.repeat { input.pull(lever, event.time_stamp) }
     event.prevent_default()
   } else if @listener.press(event, commands.all) is some(chosen) {
     commands.run(chosen)
@@ -49,7 +49,7 @@ fn press_key(event: KeyEvent) {
 
 fn release_key(event: KeyEvent) {
   lever = input.lever_of(event.code) else return
-  input.let_go(lever)
+  input.let_go(lever, event.time_stamp)
 
   // Otherwise Space would also click whichever button has the focus.
   if is_in_use(lever) { event.prevent_default() }

@@ -1,6 +1,7 @@
-// Turns what the player's hands are doing into orders for the eel.
+// Turns what the player's hands are doing into orders for the eel. Each `time` is when
+// something happened, in ms on the frames' clock. That can be well before it's heard of.
 import ./camera { Camera }
-import ./rules/eel { Orders }
+import ./rules/eel { Grip, Orders, shortest_hold_ms }
 import ./rules/vector { Vector }
 
 // A press on the sea that stays put for this long is a hold, and no longer a tap or a drag.
@@ -16,57 +17,88 @@ pub table Lever | push: Vector      | inflates: Bool {
   gulp_button   | Vector(0.0, 0.0)  | true
 }
 
-type Press { pixel: Vector, ms: Int = 0 }
+type Press { pixel: Vector, hold_at: Int, is_hold: Bool = false }
 
 pub type Helm {
   pub readonly target: Vector? = none,
   press: Press? = none,
   levers: Set<Lever> = Set(),
-  was_canceled: Bool = false,
+  held_since: Int? = none,
+
+  // How a hold has ended since the last frame. It's reported even if another hold has begun.
+  ending: Grip? = none,
 }
 
 pub fn Helm.new() -> Helm { Helm {} }
 
-pub fn Helm.pull(edit self, lever: Lever) { @levers.add(lever) }
-pub fn Helm.let_go(edit self, lever: Lever) { @levers.swap_remove(lever) }
-
-pub fn Helm.is_holding_sea(self) -> Bool { (@press?.ms else 0) >= hold_delay_ms }
-
-pub fn Helm.press_sea(edit self, pixel: Vector) { @press = Press { pixel } }
-
-// A hold that moves steers the eel. Any other press that moves is a drag, which isn't for the eel.
-pub fn Helm.move_press(edit self, pixel: Vector) {
-  @press = if @is_holding_sea() { Press { pixel, ms: hold_delay_ms } } else { none }
+pub fn Helm.pull(edit self, lever: Lever, time: Int) {
+  @levers.add(lever)
+  @track_hold(time)
 }
 
-pub fn Helm.lift_press(edit self, camera: Camera) {
+pub fn Helm.let_go(edit self, lever: Lever, time: Int) {
+  @levers.swap_remove(lever)
+  @track_hold(time)
+}
+
+pub fn Helm.is_holding_sea(self) -> Bool { @press?.is_hold else false }
+
+pub fn Helm.press_sea(edit self, pixel: Vector, time: Int) {
+  @press = Press { pixel, hold_at: time + hold_delay_ms }
+}
+
+// A hold that moves steers the eel. Any other press that moves is a drag, which isn't for the eel.
+pub fn Helm.move_press(edit self, pixel: Vector, time: Int) {
+  @catch_up(time)
   press = @press else return
-  @target = if @is_holding_sea() { none } else { camera.to_sea(press.pixel) }
-  @press = none
+  @press = if time >= press.hold_at { Press { ..press, pixel } } else { none }
+  @track_hold(time)
+}
+
+pub fn Helm.lift_press(edit self, camera: Camera, time: Int) {
+  press = @press.take() else return
+  @target = if time >= press.hold_at { none } else { camera.to_sea(press.pixel) }
+  @track_hold(time)
 }
 
 // Lets go of everything, without spending a gulp.
-pub fn Helm.cancel(edit self) { self = Helm { target: @target, was_canceled: true } }
+pub fn Helm.cancel(edit self) {
+  claim @ending == :canceled
+
+  self = Helm { target: @target, ending: :canceled }
+}
+
+// Turns a press that has lasted into a hold.
+pub fn Helm.catch_up(edit self, time: Int) {
+  press = @press else return
+  if time < press.hold_at { return }
+  @press = Press { ..press, is_hold: true }
+  @track_hold(press.hold_at)
+}
 
 // Call this once a frame. `position` is where the eel is.
-pub fn Helm.next_orders(edit self, position: Vector, camera: Camera, ms: Int) -> Orders {
-  claim if old @was_canceled { result.grip is :canceled }
+pub fn Helm.next_orders(edit self, position: Vector, camera: Camera) -> Orders {
+  claim if old @ending is some(ended) { result.grip == ended }
 
-  if edit @press is some(press) {
-    press.ms += ms
-    if press.ms >= hold_delay_ms { @target = camera.to_sea(press.pixel) }
-  }
+  if @press is some(press) and press.is_hold { @target = camera.to_sea(press.pixel) }
 
-  var push = Vector {}, is_held = @is_holding_sea()
-  for lever in @levers {
-    push += lever.push
-    is_held = is_held or lever.inflates
-  }
+  var push = Vector {}
+  for lever in @levers { push += lever.push }
 
-  grip: eel.Grip = if @was_canceled { :canceled } else if is_held { :held } else { :released }
-  @was_canceled = false
+  grip: Grip = @ending.take() else if @is_held() { :held } else { :released }
   if push == Vector {} { return Orders { target: @target, grip } }
 
   @target = none
   Orders { target: position + push * 100.0, grip }
+}
+
+fn Helm.is_held(self) -> Bool { @is_holding_sea() or @levers.any(lever => lever.inflates) }
+
+// The eel counts a hold in whole frames, so after a long frame only the helm can tell a slip.
+fn Helm.track_hold(edit self, time: Int) {
+  if @is_held() {
+    @held_since = @held_since else time
+  } else if @held_since.take() is some(since) and @ending is none {
+    @ending = if time - since >= shortest_hold_ms { :released } else { :canceled }
+  }
 }

@@ -3,66 +3,69 @@ import ./rules/eel { Eel }
 // One pixel is two units of the sea.
 const view = Camera { frame: Vector(720.0, 540.0) }
 
-fn Helm.after(edit self, ms: Int) -> Orders { @next_orders(Vector(5.0, 5.0), view, ms) }
+fn Helm.orders_at(edit self, time: Int) -> Orders {
+  @catch_up(time)
+  @next_orders(Vector(5.0, 5.0), view)
+}
 
 fn pressed() -> Helm {
   var helm = Helm()
-  helm.press_sea(Vector(400.0, 270.0))
+  helm.press_sea(Vector(400.0, 270.0), 0)
   helm
 }
 
 test "a tap sends the eel there, and doesn't inflate it" {
   var helm = pressed()
-  expect helm.after(249) == Orders {}
-  helm.lift_press(view)
-  expect helm.after(1000) == Orders { target: Vector(80.0, 0.0) }
+  expect helm.orders_at(249) == Orders {}
+  helm.lift_press(view, 249)
+  expect helm.orders_at(1249) == Orders { target: Vector(80.0, 0.0) }
 }
 
 test "a hold inflates the eel and steers it, until it's lifted" {
   var helm = pressed()
-  expect helm.after(250) == Orders { target: Vector(80.0, 0.0), grip: :held }
-  helm.move_press(Vector(360.0, 300.0))
-  expect helm.after(16) == Orders { target: Vector(0.0, 60.0), grip: :held }
-  helm.lift_press(view)
-  expect helm.after(16) == Orders {}
+  expect helm.orders_at(250) == Orders { target: Vector(80.0, 0.0), grip: :held }
+  helm.move_press(Vector(360.0, 300.0), 250)
+  expect helm.orders_at(450) == Orders { target: Vector(0.0, 60.0), grip: :held }
+  helm.lift_press(view, 450)
+  expect helm.orders_at(466) == Orders {}
 }
 
 test "a drag neither steers nor inflates, however long it lasts" {
   var helm = pressed()
-  helm.move_press(Vector(300.0, 300.0))
-  expect helm.after(1000) == Orders {}
-  helm.lift_press(view)
-  expect helm.after(16) == Orders {}
+  helm.move_press(Vector(300.0, 300.0), 0)
+  expect helm.orders_at(1000) == Orders {}
+  helm.lift_press(view, 1000)
+  expect helm.orders_at(1016) == Orders {}
 }
 
 test "the mouth stays open until the last thing that holds it is let go" {
   var helm = Helm()
-  helm.pull(:gulp_key)
-  helm.pull(:gulp_button)
-  helm.let_go(:gulp_key)
-  expect helm.after(16).grip == :held
-  helm.let_go(:gulp_button)
-  expect helm.after(16).grip == :released
+  helm.pull(:gulp_key, 0)
+  helm.pull(:gulp_button, 100)
+  helm.let_go(:gulp_key, 150)
+  expect helm.orders_at(200).grip == :held
+  helm.let_go(:gulp_button, 200)
+  expect helm.orders_at(216).grip == :released
 }
 
 test "a cancel is reported once, even if the press is lifted before the next frame" {
   var helm = pressed()
-  _ = helm.after(1000)
+  _ = helm.orders_at(1000)
   helm.cancel()
-  helm.lift_press(view)
-  expect helm.after(16).grip == :canceled
-  expect helm.after(16).grip == :released
+  helm.lift_press(view, 1000)
+  expect helm.orders_at(1016).grip == :canceled
+  expect helm.orders_at(1032).grip == :released
 }
 
 test "the keys take over from a tap, and the eel stops when they're let go" {
   var helm = pressed()
-  helm.lift_press(view)
-  helm.pull(:left)
-  helm.pull(:down)
-  expect helm.after(16).target == Vector(-95.0, 105.0)
-  helm.let_go(:left)
-  helm.let_go(:down)
-  expect helm.after(16).target is none
+  helm.lift_press(view, 0)
+  helm.pull(:left, 0)
+  helm.pull(:down, 0)
+  expect helm.orders_at(16).target == Vector(-95.0, 105.0)
+  helm.let_go(:left, 16)
+  helm.let_go(:down, 16)
+  expect helm.orders_at(32).target is none
 }
 
 // A helm and an eel on a page whose frames are `gaps` apart, in turn. Each event is heard `lag` ms
@@ -85,15 +88,15 @@ fn SlowPage.wait(edit self, ms: Int) {
     if @last_frame + gap > @now + @lag { return }
     @frames += 1
     @last_frame += gap
-    orders = @helm.next_orders(Vector {}, view, gap)
+    orders = @helm.orders_at(@last_frame)
     @snaps += Int(@eel.work_jaw(orders.grip, gap) is not none)
   }
 }
 
 fn SlowPage.press_sea_for(edit self, ms: Int) {
-  @helm.press_sea(Vector(400.0, 270.0))
+  @helm.press_sea(Vector(400.0, 270.0), @now)
   @wait(ms)
-  @helm.lift_press(view)
+  @helm.lift_press(view, @now)
 }
 
 test "a tap that comes at the end of a long frame is still a tap" {
@@ -118,17 +121,17 @@ type Slip = Int where 0 <= it < 200
 type Gap = Int where 4 <= it <= 250
 
 fn SlowPage.press_key_for(edit self, ms: Int) {
-  @helm.pull(:gulp_key)
+  @helm.pull(:gulp_key, @now)
   @wait(ms)
-  @helm.let_go(:gulp_key)
+  @helm.let_go(:gulp_key, @now)
 }
 
 fn SlowPage.drag_after(edit self, ms: Int) {
-  @helm.press_sea(Vector(400.0, 270.0))
+  @helm.press_sea(Vector(400.0, 270.0), @now)
   @wait(ms)
-  @helm.move_press(Vector {})
+  @helm.move_press(Vector {}, @now)
   @wait(1000)
-  @helm.lift_press(view)
+  @helm.lift_press(view, @now)
 }
 
 test "each long hold gulps once and nothing brief does, wherever the frames fall" (

@@ -12,18 +12,19 @@ var pointers = gestures.Pointers.new()
 pub var hover: Vector? = none
 pub live destination = @hands.target
 
-pub fn next_orders(position: Vector, ms: Int) -> Orders {
-  @hands.next_orders(position, viewport.shown, ms)
-}
+pub fn begin_frame(time: Int) { @hands.catch_up(time) }
+pub fn next_orders(position: Vector) -> Orders { @hands.next_orders(position, viewport.shown) }
 
 // Where the ghost mouth goes next. It jumps to a tap, and the keys slide it.
 pub fn steer_ghost(center: Vector, ms: Int) -> Vector {
-  target = next_orders(center, ms).target else return center
+  target = next_orders(center).target else return center
   @hands.target else center.toward(target, F64(ms) / 400.0 / viewport.shown.zoom)
 }
 
-pub fn pull(lever: Lever) { @hands.pull(lever) }
-pub fn let_go(lever: Lever) { @hands.let_go(lever) }
+pub fn whole_ms(time_stamp: F64) -> Int { time_stamp.round().to_int_clamped() }
+
+pub fn pull(lever: Lever, time_stamp: F64) { @hands.pull(lever, whole_ms(time_stamp)) }
+pub fn let_go(lever: Lever, time_stamp: F64) { @hands.let_go(lever, whole_ms(time_stamp)) }
 pub fn cancel() { @hands.cancel() }
 pub fn reset() { @hands = Helm() }
 
@@ -39,19 +40,23 @@ task cancel_on_leaving {
 pub fn press_pointer(event: PointerEvent) {
   if event.button != 0 { return }
   @pointers.press(event)
-  if @pointers.count() == 1 { @hands.press_sea(Vector(event.x, event.y)) } else { cancel() }
+  if @pointers.count() == 1 {
+    @hands.press_sea(Vector(event.x, event.y), whole_ms(event.time_stamp))
+  } else {
+    cancel()
+  }
 }
 
 pub fn move_pointer(event: PointerEvent) {
   @hover = if @pointers.count() == 0 { Vector(event.x, event.y) } else { none }
   motion = @pointers.move(event) else return
-  @hands.move_press(Vector(event.x, event.y))
+  @hands.move_press(Vector(event.x, event.y), whole_ms(event.time_stamp))
   if not @hands.is_holding_sea() { viewport.follow(motion) }
 }
 
 pub fn lift_pointer(event: PointerEvent) {
   @pointers.lift(event)
-  @hands.lift_press(viewport.shown)
+  @hands.lift_press(viewport.shown, whole_ms(event.time_stamp))
 }
 
 pub fn leave_sea() { @hover = none }

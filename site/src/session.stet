@@ -106,12 +106,13 @@ pub fn run(canvas: HTMLCanvasElement) {
       if @round.number != number { break }
       ms = if @is_paused { 0 } else { (frame - last_frame).clamp(0, longest_frame_ms) }
       last_frame = frame
+      input.begin_frame(frame)
       run_frame(edit engine, edit picture, lamp.setting, ms)
     }
   }
 }
 
-fn next_frame_ms() -> Int { (await Window.next_frame()).round().to_int_clamped() }
+fn next_frame_ms() -> Int { input.whole_ms(await Window.next_frame()) }
 
 fn run_frame(edit engine: Engine, edit picture: Picture, filter: Filter, ms: Size) {
   // One filter lures the animals, counts them and films them.
@@ -131,7 +132,7 @@ fn run_frame(edit engine: Engine, edit picture: Picture, filter: Filter, ms: Siz
 
 fn advance(edit engine: Engine, filter: Filter, ms: Size) {
   if @round.is_started { engine.start() }
-  orders = input.next_orders(@now.player().position, ms)
+  orders = input.next_orders(@now.player().position)
   engine.advance(
     orders,
     filter,
