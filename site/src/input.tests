@@ -69,3 +69,13 @@ test "the wheel zooms in as far as the limit" {
   for _ in 0..30 { tab.scroll_by(canvas, 0.0, -200.0) }
   expect tab.is_disabled("Zoom in") and tab.is_enabled("Zoom out")
 }
+
+test "a second finger that brushes the button doesn't end the first one's hold" {
+  tab = start_contest()
+  tab.finger_down(css("#gulp"), 30.0, 20.0)
+  wait(500ms)
+  tab.finger_down(css("#gulp"), 130.0, 20.0, finger: 2)
+  tab.finger_up(finger: 2)
+  wait(250ms)
+  expect gulps_left(tab) == "3 gulps left"
+}
