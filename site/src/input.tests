@@ -79,3 +79,37 @@ test "a second finger that brushes the button doesn't end the first one's hold" 
   wait(250ms)
   expect gulps_left(tab) == "3 gulps left"
 }
+
+type Holder = finger_on_sea | finger_on_button | space
+
+test "a hold lasts until its own finger or key is lifted, whatever else is" {
+  set_time_limit(240s)
+  holder = each(Holder.all)
+  tab = start_contest()
+  match holder {
+    :finger_on_sea => tab.finger_down(canvas, 400.0, 400.0)
+    :finger_on_button => tab.finger_down(css("#gulp"), 30.0, 20.0)
+    :space => tab.key_down("space")
+  }
+
+  wait(750ms)
+  for place in [canvas, css("#gulp")] {
+    tab.right_click(place)
+    tab.hover(css("[role=timer]"))
+    tab.pointer_down()
+    tab.point_at(place, 130.0, 20.0)
+    tab.pointer_up()
+
+    // Two fingers on the sea would be a pinch.
+    if place == canvas and holder is :finger_on_sea { continue }
+    tab.finger_down(place, 130.0, 20.0, finger: 2)
+    tab.finger_up(finger: 2)
+  }
+
+  tab.press(if holder is :space { "left" } else { "space" })
+  wait(250ms)
+  expect (text_of(tab, "#gulp"), gulps_left(tab)) == ("Let go to snap!", "3 gulps left")
+  if holder is :space { tab.key_up("space") } else { tab.finger_up() }
+  wait(250ms)
+  expect gulps_left(tab) == "2 gulps left"
+}
