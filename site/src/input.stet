@@ -7,6 +7,7 @@ import ./viewport
 
 var hands = Helm()
 var pointers = gestures.Pointers.new()
+var button_pointers = Set<Int>()
 
 // The pixel that a mouse is resting on.
 pub var hover: Vector? = none
@@ -25,8 +26,16 @@ pub fn whole_ms(time_stamp: F64) -> Int { time_stamp.round().to_int_clamped() }
 
 pub fn pull(lever: Lever, time_stamp: F64) { @hands.pull(lever, whole_ms(time_stamp)) }
 pub fn let_go(lever: Lever, time_stamp: F64) { @hands.let_go(lever, whole_ms(time_stamp)) }
-pub fn cancel() { @hands.cancel() }
-pub fn reset() { @hands = Helm() }
+
+pub fn cancel() {
+  @hands.cancel()
+  @button_pointers.clear()
+}
+
+pub fn reset() {
+  @hands = Helm()
+  @button_pointers.clear()
+}
 
 // A key that's let go in another window is never reported.
 task cancel_on_leaving {
@@ -56,7 +65,9 @@ pub fn move_pointer(event: PointerEvent) {
 
 pub fn lift_pointer(event: PointerEvent) {
   @pointers.lift(event)
-  @hands.lift_press(viewport.shown, whole_ms(event.time_stamp))
+  if @pointers.count() == 0 {
+    @hands.lift_press(viewport.shown, whole_ms(event.time_stamp))
+  }
 }
 
 pub fn leave_sea() { @hover = none }
@@ -64,6 +75,17 @@ pub fn leave_sea() { @hover = none }
 pub fn cancel_pointer(event: PointerEvent) {
   @pointers.cancel(event)
   cancel()
+}
+
+pub fn press_button(event: PointerEvent) {
+  if event.button != 0 { return }
+  @button_pointers.add(event.id)
+  pull(:gulp_button, event.time_stamp)
+}
+
+pub fn lift_button(event: PointerEvent) {
+  @button_pointers.swap_remove(event.id)
+  if @button_pointers.is_empty() { let_go(:gulp_button, event.time_stamp) }
 }
 
 // Call this round a slider, whose arrow keys would otherwise steer.

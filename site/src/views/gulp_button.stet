@@ -30,9 +30,9 @@ view HoldButton() {
     class="primary"
     autofocus
     disabled={session.gulps_left == 0 or session.now.phase is :over}
-    on.pointerdown={if event.button == 0 { input.pull(:gulp_button, event.time_stamp) }}
+    on.pointerdown={input.press_button(event)}
     on.pointermove={}
-    on.pointerup={input.let_go(:gulp_button, event.time_stamp)}
+    on.pointerup={input.lift_button(event)}
     on.pointercancel={input.cancel()}
     on.contextmenu.prevent={}
   >
