@@ -48,3 +48,14 @@ test "a worse total leaves the best one alone, and a new sea is another sea" {
   expect text_of(tab, "#reading").starts_with("100,000 lit")
   expect text_of(tab, "#tune-shrimp") != "Shrimp 8,057" and tab.address() != "/?sea=1"
 }
+
+test "Space that's held through the bell doesn't dismiss the results" {
+  set_time_limit(240s)
+  tab = start_contest()
+  wait(58s)
+  tab.key_down("space")
+  wait(7s)
+  tab.key_repeat("space")
+  tab.key_up("space")
+  expect tab.is_visible("Explore the frozen sea")
+}
