@@ -1,4 +1,4 @@
-import test_tabs { css, role, wait }
+import test_tabs { BrowserTab, becomes_true, css, role, wait }
 import ./playing { canvas, finish_contest, gulps_left, start_contest, text_of }
 
 with test_tabs
@@ -58,4 +58,29 @@ test "Space that's held through the bell doesn't dismiss the results" {
   tab.key_repeat("space")
   tab.key_up("space")
   expect tab.is_visible("Explore the frozen sea")
+}
+
+// Space goes down before `button` appears, and comes up after. Only a new press may press it.
+fn hold_space_until_visible(tab: BrowserTab, button: Str) {
+  tab.key_down("space")
+  expect becomes_true(20s, () => tab.is_visible(button))
+  tab.key_repeat("space")
+  tab.key_up("space")
+  expect tab.is_visible(button) and tab.is_enabled(button) and tab.is_focused(button)
+}
+
+test "each button that takes the focus by itself ignores a held Space, and obeys a new one" {
+  set_time_limit(240s)
+  tab = start_contest()
+  for _ in 0..3 {
+    expect becomes_true(5s, () => text_of(tab, "#gulp") == "Hold to gulp")
+    playing.gulp(tab, 250ms)
+  }
+
+  hold_space_until_visible(tab, "Skip to the bell")
+  tab.press("space")
+  expect tab.is_disabled("Skip to the bell")
+  hold_space_until_visible(tab, "Explore the frozen sea")
+  tab.press("space")
+  expect not tab.is_visible("Explore the frozen sea")
 }
