@@ -37,6 +37,7 @@ view Page() {
 }
 
 fn press_key(event: KeyEvent) {
+  input.ignore_held_space(event)
   is_plain = not (event.ctrl or event.meta or event.alt)
   if is_plain and input.lever_of(event.code) is some(lever) and is_in_use(lever) {
     // A key that's still down after a gulp was called off mustn't begin another by repeating.

@@ -93,6 +93,11 @@ pub fn keep_arrows(event: KeyEvent) {
   if event.key.starts_with("Arrow") { event.stop_propagation() }
 }
 
+// Call this round a button that takes the focus by itself. Space may be down when it does.
+pub fn ignore_held_space(event: KeyEvent) {
+  if event.repeat and event.code == "Space" { event.prevent_default() }
+}
+
 pub table lever_of(key_code: Str) -> Lever? {
   "ArrowLeft" or "KeyA"  => :left
   "ArrowRight" or "KeyD" => :right

@@ -1,5 +1,6 @@
 import extra/data_table { column }
 import widgets/dialog
+import ../input
 import ../results
 import ../session
 import ../words
@@ -34,7 +35,7 @@ pub view ResultsDialog(on.close) {
         "That was sea {session.round.seed}. Your best total in any sea is {words.points(best)}."
       </p>
     }
-    <footer>
+    <footer on.keydown={input.ignore_held_space(event)}>
       <button class="primary" autofocus on.click={on.close()}>"Explore the frozen sea"</button>
       <button on.click={session.play_again()}>"Same sea"</button>
       <button on.click={session.play_new_sea()}>"New sea"</button>
