@@ -30,3 +30,8 @@ test "the best mouthful just fits a clean crowd, and passes over a dirty one and
 test "in an empty sea the best mouthful is the smallest sip of water" {
   expect best_mouthful([]).haul == Haul { water: 100 }
 }
+
+test "a crowd in the sea's corner beats a smaller one in its middle" {
+  best = best_mouthful(ring(shrimp, corner, 45.0, 400) + ring(shrimp, Vector {}, 45.0, 200))
+  expect best.haul.food == 4400
+}
