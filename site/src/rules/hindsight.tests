@@ -35,3 +35,31 @@ test "a crowd in the sea's corner beats a smaller one in its middle" {
   best = best_mouthful(ring(shrimp, corner, 45.0, 400) + ring(shrimp, Vector {}, 45.0, 200))
   expect best.haul.food == 4400
 }
+
+type Across = Int where -720 <= it <= 720
+type Down = Int where -540 <= it <= 540
+type Crowd { x: Across, y: Down, radius: Radius }
+
+fn Crowd.mouth(self) -> Mouth { Mouth { center: Vector(F64(@x), F64(@y)), radius: @radius } }
+
+// An even disc of shrimp, which is worth nearly three times its seawater.
+fn Crowd.animals(self) -> List<Animal> {
+  count = @radius * @radius / 16
+  List.filled_by(count, i => {
+    offset = Vector.at_angle(F64(i) * 2.4) * F64(@radius) * (F64(i) / F64(count)).sqrt()
+    Animal { traits: shrimp, motion: Motion { position: @mouth().center + offset } }
+  })
+}
+
+test "the search gets nine tenths of the better of two crowds, wherever an eel left them" (
+  one: Crowd,
+  other: Crowd,
+) {
+  set_time_limit(240s)
+  animals = one.animals() + other.animals()
+  found = best_mouthful(animals)
+  expect found.mouth.center == within_sea(found.mouth.center)
+  for crowd in [one, other] {
+    expect found.haul.score() * 10 >= crowd.mouth().appraise(animals).score() * 9
+  }
+}
