@@ -34,10 +34,14 @@ fn nudges(mouth: Mouth, step: Int) -> List<Mouth> {
 }
 
 const cell_size = 10
-const columns = 144
-const rows = 108
 
-expect Vector(F64(columns), F64(rows)) * F64(cell_size) == corner * 2.0
+// A mouth at the edge of the sea reaches past it, so the grid has a margin of this many cells.
+const margin = largest_radius / cell_size
+const columns = 144 + 2 * margin
+const rows = 108 + 2 * margin
+const grid_corner = corner + Vector(1.0, 1.0) * F64(largest_radius)
+
+expect Vector(F64(columns), F64(rows)) * F64(cell_size) == grid_corner * 2.0
 
 // Each row has the worth of all that's to the left of each cell, so a run of cells is one
 // subtraction.
@@ -46,7 +50,7 @@ type Grid { worth_before: List<List<Int>> }
 fn Grid.of(animals: [Animal]) -> Grid {
   var worth = List.filled(rows, List.filled(columns + 1, 0))
   for animal in animals {
-    cell = (animal.motion.position + corner) / F64(cell_size)
+    cell = (animal.motion.position + grid_corner) / F64(cell_size)
     column = cell.x.floor().to_int(low: 0, high: columns - 1) else continue
     row = cell.y.floor().to_int(low: 0, high: rows - 1) else continue
     if animal.is_swimming() {
@@ -65,12 +69,15 @@ fn Grid.best_mouth(self) -> Mouth {
   var best = Mouth { center: Vector {}, radius: smallest_radius }, best_score = Int.min_value()
   for radius in smallest_radius..=largest_radius by cell_size {
     disc = half_widths(radius / cell_size)
-    for row in 0..=rows {
-      for column in 0..=columns {
+    for row in margin..=rows - margin {
+      for column in margin..=columns - margin {
         score = @worth_within(column, row, disc) - Haul.of_water(radius).water
         if score <= best_score { continue }
         best_score = score
-        best = Mouth { center: Vector(F64(column), F64(row)) * F64(cell_size) - corner, radius }
+        best = Mouth {
+          center: Vector(F64(column), F64(row)) * F64(cell_size) - grid_corner,
+          radius,
+        }
       }
     }
   }
