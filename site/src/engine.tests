@@ -25,3 +25,14 @@ test "a cancel counts even in a frame that takes no time" {
   engine.advance(Orders {}, Filter {}, 16)
   expect engine.scene().gulps.is_empty()
 }
+
+test "the bell's gulp has the outline that was last drawn, even at four frames a second" {
+  set_time_limit(120s)
+  var engine = Engine(1)
+  engine.start()
+  engine.advance(Orders {}, Filter {}, 59_250)
+  engine.advance(Orders { grip: :held }, Filter {}, 500)
+  drawn = engine.scene().player().open_mouth() else panic("the mouth isn't open")
+  engine.advance(Orders { grip: :held }, Filter {}, 250)
+  expect engine.scene().players_meal()?.mouth == drawn
+}
