@@ -44,7 +44,9 @@ export fn Engine.advance(edit self, orders: Orders, filter: Filter, ms: Size) {
   // A long frame is cut into steps, and all that `Contest.advance` claims holds of each of them.
   claim before Contest.advance(_, given, lit, _) { identical(given, orders) and lit == filter }
   claim before Sea.swim(_, lamp, _) { lamp.filter == filter }
-  claim if ms <= 125 { all_gulped_as_drawn(drawn, @contest) }
+
+  // The page never asks for more than this at once, unless it's skipping to the bell.
+  claim if ms <= 250 { all_gulped_as_drawn(drawn, @contest) }
 
   // Two frames can have the same time, and the orders still count. A lost cancel would be a gulp.
   for done in 0..max(ms, 1) by longest_step_ms {

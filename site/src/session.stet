@@ -22,6 +22,7 @@ const longest_frame_ms = 250
 const skipping_speed = 8
 const longest_skip_ms = 1000
 
+type FrameMs = Int where 0 <= it <= longest_frame_ms
 pub type Screen = welcome | contest | aftermath
 
 // A new `number` tells the frame loop to stock a new sea.
@@ -114,7 +115,7 @@ pub fn run(canvas: HTMLCanvasElement) {
 
 fn next_frame_ms() -> Int { input.whole_ms(await Window.next_frame()) }
 
-fn run_frame(edit engine: Engine, edit picture: Picture, filter: Filter, ms: Size) {
+fn run_frame(edit engine: Engine, edit picture: Picture, filter: Filter, ms: FrameMs) {
   // One filter lures the animals, counts them and films them.
   claim before Engine.advance(_, _, lit, _) { lit == filter }
   claim before Engine.census(_, counted) { counted == filter }
@@ -125,18 +126,26 @@ fn run_frame(edit engine: Engine, edit picture: Picture, filter: Filter, ms: Siz
     last input.next_orders returned given and identical(given, orders)
   }
 
-  if @now.is_frozen() { explorer.update(engine, ms) } else { advance(edit engine, filter, ms) }
+  if @now.is_frozen() {
+    explorer.update(engine, ms)
+  } else {
+    advance(edit engine, filter, ms, @round.is_skipping)
+  }
+
   recount(engine, filter)
   draw(edit picture, engine, filter, ms)
 }
 
-fn advance(edit engine: Engine, filter: Filter, ms: Size) {
+fn advance(edit engine: Engine, filter: Filter, ms: FrameMs, is_skipping: Bool) {
+  // In a frame that's this short, every gulp is just as it was last drawn.
+  claim before Engine.advance(_, _, _, asked) { asked <= 250 or is_skipping }
+
   if @round.is_started { engine.start() }
   orders = input.next_orders(@now.player().position)
   engine.advance(
     orders,
     filter,
-    if @round.is_skipping { min(ms * skipping_speed, longest_skip_ms) } else { ms },
+    if is_skipping { min(ms * skipping_speed, longest_skip_ms) } else { ms },
   )
 
   before = @now
