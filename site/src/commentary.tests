@@ -33,10 +33,10 @@ test "a gulp's figures match a count of the animals that were inside the outline
 
   // The same sea is played up to the moment of release. A second's hold makes a radius of 103.
   var replay = Contest(Sea(shoals.stock(1, 100_000)))
-  for _ in 0..4 { replay.advance(Orders {}, Filter {}, 125) }
+  for _ in 0..2 { replay.advance(Orders {}, Filter {}, 250) }
   replay.start()
-  for _ in 0..2 { replay.advance(Orders {}, Filter {}, 125) }
-  for _ in 0..8 { replay.advance(Orders {}, Filter.around(:shrimp), 125) }
+  replay.advance(Orders {}, Filter {}, 250)
+  for _ in 0..4 { replay.advance(Orders {}, Filter.around(:shrimp), 250) }
 
   inside = replay.sea.animals
     .filter(animal => animal.motion.position.distance_to(Vector(0.0, 40.0)) <= 103.0)

@@ -16,7 +16,7 @@ import ./vector { Vector }
 
 pub const gulps_each = 3
 pub const contest_ms = 60_000
-pub const longest_step_ms = 125
+pub const longest_step_ms = 250
 
 pub type StepMs = Int where 0 <= it <= longest_step_ms
 pub type Phase = waiting | playing | over
