@@ -36,3 +36,9 @@ test "the bell's gulp has the outline that was last drawn, even at four frames a
   engine.advance(Orders { grip: :held }, Filter {}, 250)
   expect engine.scene().players_meal()?.mouth == drawn
 }
+
+test "no animal is tagged through a full pouch" {
+  var engine = holding_for(300)
+  engine.advance(Orders {}, Filter.around(:shrimp), 2000)
+  expect engine.nearest(Filter.around(:shrimp), engine.scene().player().position, 44.0) is none
+}
