@@ -42,3 +42,19 @@ test "no animal is tagged through a full pouch" {
   engine.advance(Orders {}, Filter.around(:shrimp), 2000)
   expect engine.nearest(Filter.around(:shrimp), engine.scene().player().position, 44.0) is none
 }
+
+test "whatever is tagged is on the film, at each stage of a gulp" {
+  filter = each(Filter.around(:shrimp), Filter {})
+  var engine = holding_for(500)
+  engine.advance(Orders {}, Filter.around(:shrimp), each(0, 1000, 2750, 3250, 4250))
+
+  // One pixel is one unit of the sea.
+  camera = Camera { frame: Vector(1440.0, 1080.0) }
+  pixels = engine.pixels(filter, camera)
+  for x in -100..=100 by 5 {
+    tagged = engine.nearest(filter, Vector(F64(x), 40.0), 200.0) else panic("none is tagged")
+    at = camera.to_screen(tagged.animal.motion.position)
+    first = (at.y.to_int_clamped() * 1440 + at.x.to_int_clamped()) * 4
+    expect pixels[first..first + 3] != [0, 0, 0]
+  }
+}
