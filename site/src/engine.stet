@@ -92,7 +92,8 @@ export fn Engine.appraise(self, ghost: Mouth) -> Haul { ghost.appraise(@contest.
 export fn Engine.best_mouthful(self) -> Mouthful { hindsight.best_mouthful(@contest.sea.animals) }
 
 export fn Engine.nearest(self, filter: Filter, point: Vector, reach: F64) -> Specimen? {
-  spotting.nearest(@contest.sea.animals, filter, point, reach)
+  pouches = exposure.full_pouches(@contest).map(pouch => pouch.mouth)
+  spotting.nearest(@contest.sea.animals, filter, pouches, point, reach)
 }
 
 export fn Engine.pixels(self, filter: Filter, camera: Camera) -> List<u8> {

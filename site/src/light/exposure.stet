@@ -49,10 +49,10 @@ pub fn expose(contest: Contest, filter: Filter, camera: Camera) -> Film {
 
 fn side(pixels: F64) -> u16 { u16(pixels.to_int_clamped(1, 0xffff)) }
 
-type Pouch { gulp: Size, mouth: Mouth }
+pub data Pouch { gulp: Size, mouth: Mouth }
 
 // These are in order from front to back, so the player's is first.
-fn full_pouches(contest: Contest) -> List<Pouch> {
+pub fn full_pouches(contest: Contest) -> List<Pouch> {
   contest.entrants.filter_map(entrant => {
     :digesting(meal) = entrant.eel.jaw else return none
     if meal.deflation() > 0.0 { return none }

@@ -8,6 +8,6 @@ test "an animal that's hidden, eaten or out of reach isn't picked out" {
     Animal { traits: shrimp, motion: Motion { position: Vector(3.0, 0.0) } },
     Animal { traits: shrimp, motion: Motion { position: Vector(4.0, 0.0) } },
   ]
-  expect nearest(animals, Filter.around(:shrimp), Vector {}, 9.0)?.id == 2
-  expect nearest(animals, Filter.around(:shrimp), Vector {}, 2.9) is none
+  expect nearest(animals, Filter.around(:shrimp), [], Vector {}, 9.0)?.id == 2
+  expect nearest(animals, Filter.around(:shrimp), [], Vector {}, 2.9) is none
 }
