@@ -4,13 +4,15 @@ import browser
 import math { tau }
 import ../camera { Camera }
 import ../chart { Part, hole_radius, rim_radius }
-import ../colors
+import ../colors { Color }
 import ../rules/eel { Meal }
 import ../rules/mouth { Haul }
 import ../rules/sea { Gulp }
 import ../rules/vector { Vector }
 import ../words
 import ./shapes { Pen, fill, label, stroke }
+
+const legend_size = Vector(344.0, 52.0)
 
 pub fn draw(pen: Pen, camera: Camera, gulp: Gulp, meal: Meal) {
   center = camera.to_screen(gulp.mouth.center)
@@ -21,9 +23,7 @@ pub fn draw(pen: Pen, camera: Camera, gulp: Gulp, meal: Meal) {
 
   size = (radius * 0.14).clamp(13.0, 40.0)
   label(pen, words.change(gulp.haul.score()), center, colors.white, size)
-  if gulp.eater is :you {
-    draw_legend(pen, center - Vector(0.0, radius + 52.0), gulp.haul)
-  }
+  if gulp.eater is :you { legend_of(camera, gulp).draw(pen) }
 
   pen.global_alpha = 1
 }
@@ -39,13 +39,28 @@ fn draw_wedge(pen: Pen, center: Vector, radius: F64, part: Part, haul: Haul) {
   stroke(pen, part.color, 1.5)
 }
 
-fn draw_legend(pen: Pen, at: Vector, haul: Haul) {
-  pen.begin_path()
-  pen.round_rect(at.x - 172.0, at.y - 16.0, 344, 52, 14)
-  fill(pen, colors.deep, opacity: 0.85)
+type Caption { text: Text, at: Vector, color: Color, size: F64 }
+type Legend { corner: Vector, size: Vector, captions: List<Caption> }
+
+fn legend_of(camera: Camera, gulp: Gulp) -> Legend {
+  top = camera.to_screen(gulp.mouth.center - Vector(0.0, F64(gulp.mouth.radius)))
+  corner = top - Vector(legend_size.x / 2.0, legend_size.y + 16.0)
+  var captions = List<Caption>()
   for part in Part.all {
-    column = at + Vector(F64(Int(part) - 1) * 112.0, 0.0)
-    label(pen, part.label, column, part.color, 13.0)
-    label(pen, part.figure(haul), column + Vector(0.0, 20.0), part.color, 19.0)
+    for (text, down, size) in [("{part.label}", 16.0, 13.0), (part.figure(gulp.haul), 36.0, 19.0)] {
+      at = corner + Vector(60.0 + F64(Int(part)) * 112.0, down)
+      captions.push(Caption { text, at, color: part.color, size })
+    }
+  }
+
+  Legend { corner, size: legend_size, captions }
+}
+
+fn Legend.draw(self, pen: Pen) {
+  pen.begin_path()
+  pen.round_rect(@corner.x, @corner.y, @size.x, @size.y, 14)
+  fill(pen, colors.deep, opacity: 0.85)
+  for caption in @captions {
+    label(pen, caption.text, caption.at, caption.color, caption.size)
   }
 }

@@ -1,0 +1,16 @@
+import ../rules/mouth { Mouth, Radius }
+
+fn legend_in_close_up(frame: Vector, radius: Radius) -> Legend {
+  mouth = Mouth { center: Vector(300.0, -100.0), radius }
+  haul = Haul { food: 123_456, junk: 7890, water: 2500 }
+  legend_of(Camera { frame }.framing(mouth), Gulp { eater: :you, mouth, haul })
+}
+
+test "the legend has each part's figure under its name" {
+  captions = legend_in_close_up(Vector(900.0, 700.0), 100).captions
+  expect captions.map(caption => caption.text)
+    == ["Food", "+123,456", "Junk", "−7,890", "Seawater", "−2,500"]
+  for pair in captions.chunks(2) {
+    expect pair[0].at.x == pair[1].at.x and pair[0].at.y < pair[1].at.y
+  }
+}
