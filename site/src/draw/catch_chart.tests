@@ -14,3 +14,8 @@ test "the legend has each part's figure under its name" {
     expect pair[0].at.x == pair[1].at.x and pair[0].at.y < pair[1].at.y
   }
 }
+
+test "the legend's names are on the canvas of a small phone" {
+  name = legend_in_close_up(Vector(320.0, 234.0), 40).captions[0]
+  expect name.at.y >= name.size / 2.0
+}
