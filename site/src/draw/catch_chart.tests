@@ -19,3 +19,18 @@ test "the legend's names are on the canvas of a small phone" {
   name = legend_in_close_up(Vector(320.0, 234.0), 40).captions[0]
   expect name.at.y >= name.size / 2.0
 }
+
+type Side = Int where 100 <= it <= 4000
+
+test "every word of the legend is on the canvas, whatever its size" (
+  width: Side,
+  height: Side,
+  radius: Radius,
+) {
+  screen = Camera { frame: Vector(F64(width), F64(height)) }
+  for caption in legend_in_close_up(screen.frame, radius).captions {
+    // A bold digit is at most 0.7 of its font's size across.
+    reach = Vector(0.7 * F64(caption.text.char_count()), 1.0) * caption.size / 2.0
+    expect screen.shows(caption.at - reach) and screen.shows(caption.at + reach)
+  }
+}
