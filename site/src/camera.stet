@@ -21,6 +21,11 @@ pub fn Camera.shows(self, pixel: Vector) -> Bool {
   0.0 <= pixel.x <= @frame.x and 0.0 <= pixel.y <= @frame.y
 }
 
+pub fn Camera.kept_inside(self, pixel: Vector, margin: Vector) -> Vector {
+  far = @frame - margin
+  Vector(max(min(pixel.x, far.x), margin.x), max(min(pixel.y, far.y), margin.y))
+}
+
 // The further out the camera is, the nearer it has to stay to the middle of the sea.
 pub fn Camera.aimed_at(self, point: Vector, wanted_zoom: F64) -> Camera {
   zoom = wanted_zoom.clamp(1.0, closest_zoom)

@@ -42,18 +42,21 @@ fn draw_wedge(pen: Pen, center: Vector, radius: F64, part: Part, haul: Haul) {
 type Caption { text: Text, at: Vector, color: Color, size: F64 }
 type Legend { corner: Vector, size: Vector, captions: List<Caption> }
 
+// It goes above the chart, and moves or shrinks as far as it must to stay on the canvas.
 fn legend_of(camera: Camera, gulp: Gulp) -> Legend {
   top = camera.to_screen(gulp.mouth.center - Vector(0.0, F64(gulp.mouth.radius)))
-  corner = top - Vector(legend_size.x / 2.0, legend_size.y + 16.0)
+  scale = min(camera.frame.x / legend_size.x, 1.0)
+  half = legend_size * scale / 2.0
+  corner = camera.kept_inside(top - Vector(0.0, half.y + 16.0), half) - half
   var captions = List<Caption>()
   for part in Part.all {
     for (text, down, size) in [("{part.label}", 16.0, 13.0), (part.figure(gulp.haul), 36.0, 19.0)] {
-      at = corner + Vector(60.0 + F64(Int(part)) * 112.0, down)
-      captions.push(Caption { text, at, color: part.color, size })
+      at = corner + Vector(60.0 + F64(Int(part)) * 112.0, down) * scale
+      captions.push(Caption { text, at, color: part.color, size: size * scale })
     }
   }
 
-  Legend { corner, size: legend_size, captions }
+  Legend { corner, size: legend_size * scale, captions }
 }
 
 fn Legend.draw(self, pen: Pen) {

@@ -14,7 +14,7 @@ pub fn draw_name(pen: Pen, camera: Camera, entrant: Entrant) {
   color = colors.of_eel(entrant.who)
   head = camera.to_screen(entrant.eel.position)
   if not camera.shows(head) {
-    at = kept_inside(camera, head, Vector(52.0, 38.0))
+    at = camera.kept_inside(head, Vector(52.0, 38.0))
     way = (head - at).unit()
     base = at + Vector(way.x * 34.0, way.y * 16.0)
     lines(pen, [
@@ -41,7 +41,7 @@ pub fn draw_specimen(pen: Pen, camera: Camera, specimen: Specimen) {
   circle(pen, at, radius)
   stroke(pen, colors.white, 1.5, opacity: 0.8)
 
-  tag = kept_inside(camera, at - Vector(0.0, radius + 32.0), Vector(135.0, 30.0))
+  tag = camera.kept_inside(at - Vector(0.0, radius + 32.0), Vector(135.0, 30.0))
   pen.begin_path()
   pen.round_rect(tag.x - 130.0, tag.y - 25.0, 260, 50, 12)
   fill(pen, colors.deep, opacity: 0.9)
@@ -63,9 +63,4 @@ fn describe(specimen: Specimen) -> (Text, Text) {
     "{traits.species.name} no. {(specimen.id + 1).with_commas()}: {worth}",
     "size {traits.size} · glow {traits.glow} · richness {traits.richness}",
   )
-}
-
-fn kept_inside(camera: Camera, pixel: Vector, margin: Vector) -> Vector {
-  far = camera.frame - margin
-  Vector(max(min(pixel.x, far.x), margin.x), max(min(pixel.y, far.y), margin.y))
 }
