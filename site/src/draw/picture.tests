@@ -120,3 +120,13 @@ test "a long search draws an arrow in Snap's lime green" {
     expect ring.any(color => color.g > 200 and color.r < color.g and color.b < 100) == is_long
   }
 }
+
+test "the keys pan the sea, and leave the eel where it was" {
+  tab = start_contest()
+  for key in ["e", "j", "j", "i"] { tab.press(key) }
+  tab.key_down("space")
+  wait(1s)
+
+  center = middle_of(tab) + Vector(0.0, 52.0) + Vector(64.0, 32.0)
+  expect colors_round(tab, center, 133.9, 4).all(color => color == players_pink)
+}
