@@ -130,3 +130,55 @@ test "the keys pan the sea, and leave the eel where it was" {
   center = middle_of(tab) + Vector(0.0, 52.0) + Vector(64.0, 32.0)
   expect colors_round(tab, center, 133.9, 4).all(color => color == players_pink)
 }
+
+// This ring crosses the tag of an animal that's in the middle.
+fn glance(tab: BrowserTab) -> List<TestColor> {
+  wait(250ms)
+  colors_round(tab, middle_of(tab) - Vector(0.0, 50.0), 30.0, 16)
+}
+
+type Look = zoom_in | zoom_out | drag(Vector) | tag
+
+fn look_by_mouse(tab: BrowserTab, look: Look) {
+  match look {
+    :zoom_in => tab.click("Zoom in")
+    :zoom_out => tab.click("Zoom out")
+    :tag => tab.point_at(canvas, middle_of(tab).x, middle_of(tab).y)
+    :drag(shift) => {
+      tab.point_at(canvas, 100.0, 100.0)
+      tab.pointer_down()
+      tab.point_at(canvas, 100.0 + shift.x, 100.0 + shift.y)
+      tab.pointer_up()
+    }
+  }
+}
+
+fn go_to_close_up(tab: BrowserTab) {
+  tab.click("Show all")
+  for _ in 0..4 { tab.press("e") }
+  wait(250ms)
+}
+
+test "each way that a mouse can look at the frozen sea has a key that shows the same" {
+  set_time_limit(240s)
+  tab = start_contest()
+  wait(64s)  // Gulps would leave nothing in the middle to look at.
+  tab.click("Explore the frozen sea")
+  for _ in 0..4 { tab.press("e") }
+  close_up = glance(tab)
+  for (key, look) in [
+    ("e", Look.zoom_in), ("q", Look.zoom_out), ("t", Look.tag),
+    ("i", Look.drag(Vector(0.0, 32.0))), ("k", Look.drag(Vector(0.0, -32.0))),
+    ("j", Look.drag(Vector(32.0, 0.0))), ("l", Look.drag(Vector(-32.0, 0.0))),
+  ] {
+    tab.press(key)
+    by_key = glance(tab)
+    if look is :tag { tab.press(key) }
+    go_to_close_up(tab)
+    expect glance(tab) == close_up
+
+    look_by_mouse(tab, look)
+    expect (key, glance(tab)) == (key, by_key) and by_key != close_up
+    go_to_close_up(tab)
+  }
+}
