@@ -3,15 +3,21 @@ import widgets/shortcuts { Command }
 import ./input
 import ./lamp
 import ./rules/species { Species }
+import ./rules/vector { Vector }
 import ./session
 import ./viewport
 
-pub type Action = tune(Species) | light_all | zoom_in | zoom_out | find_eel | cancel_gulp | pause
+pub type Action = tune(Species) | light_all | zoom_in | zoom_out | look(Vector) | read_tag | find_eel | cancel_gulp | pause
 
 pub const all = List.filled_by(Species.all.size, index => tuning(Species.all[index])) + [
   Command { id: Action.light_all, label: "Light all", keys: "0" },
   Command { id: Action.zoom_in, label: "Zoom in", keys: "e" },
   Command { id: Action.zoom_out, label: "Zoom out", keys: "q" },
+  Command { id: Action.look(Vector(0.0, -1.0)), label: "Look up", keys: "i" },
+  Command { id: Action.look(Vector(-1.0, 0.0)), label: "Look left", keys: "j" },
+  Command { id: Action.look(Vector(0.0, 1.0)), label: "Look down", keys: "k" },
+  Command { id: Action.look(Vector(1.0, 0.0)), label: "Look right", keys: "l" },
+  Command { id: Action.read_tag, label: "Tag, up close", keys: "t" },
   Command { id: Action.find_eel, label: "Find your eel", keys: "f" },
   Command { id: Action.cancel_gulp, label: "Call off a gulp", keys: "escape" },
   Command { id: Action.pause, label: "Pause", keys: "p" },
@@ -28,6 +34,8 @@ pub fn run(chosen: Action) {
     :light_all => lamp.open_wide()
     :zoom_in => viewport.zoom_by(2.0)
     :zoom_out => viewport.zoom_by(0.5)
+    :look(way) => viewport.pan(way)
+    :read_tag => input.toggle_hover()
     :find_eel => viewport.center_on(session.now.player().position)
     :cancel_gulp => input.cancel()
     :pause => session.pause()

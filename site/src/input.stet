@@ -9,7 +9,7 @@ var hands = Helm()
 var pointers = gestures.Pointers.new()
 var button_pointers = Set<Int>()
 
-// The pixel that a mouse is resting on.
+// The pixel that a mouse is resting on, or that the keys have chosen.
 pub var hover: Vector? = none
 pub live destination = @hands.target
 
@@ -71,6 +71,11 @@ pub fn lift_pointer(event: PointerEvent) {
 }
 
 pub fn leave_sea() { @hover = none }
+
+pub fn toggle_hover() {
+  middle = viewport.shown.frame / 2.0
+  @hover = if @hover == middle { none } else { middle }
+}
 
 pub fn cancel_pointer(event: PointerEvent) {
   @pointers.cancel(event)

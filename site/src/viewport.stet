@@ -4,6 +4,8 @@ import ./camera { Camera }
 import ./rules/mouth { Mouth }
 import ./rules/vector { Vector }
 
+const pan_pixels = 32.0
+
 // The camera glides toward its goal, unless it's being dragged.
 pub var goal = Camera { frame: Vector(1.0, 1.0) }
 pub var shown = Camera { frame: Vector(1.0, 1.0) }
@@ -16,6 +18,8 @@ pub fn follow(motion: Motion) {
 }
 
 pub fn zoom_by(factor: F64) { @goal = @goal.moved(@goal.frame / 2.0, Vector {}, factor) }
+
+pub fn pan(way: Vector) { @goal = @goal.moved(@goal.frame / 2.0, way * -pan_pixels, 1.0) }
 
 pub fn center_on(point: Vector) { @goal = @goal.aimed_at(point, @goal.zoom) }
 pub fn look_at(mouth: Mouth) { @goal = @goal.framing(mouth) }
