@@ -87,9 +87,22 @@ export fn Engine.hidden_in(self, gulp: Size, filter: Filter) -> Int {
   )
 }
 
-export fn Engine.appraise(self, ghost: Mouth) -> Haul { ghost.appraise(@contest.sea.animals) }
+export fn Engine.appraise(self, ghost: Mouth) -> Haul {
+  claim @would_get(ghost, result)
 
-export fn Engine.best_mouthful(self) -> Mouthful { hindsight.best_mouthful(@contest.sea.animals) }
+  ghost.appraise(@contest.sea.animals)
+}
+
+export fn Engine.best_mouthful(self) -> Mouthful {
+  claim @would_get(result.mouth, result.haul)
+
+  hindsight.best_mouthful(@contest.sea.animals)
+}
+
+// This is what `Sea.gulp` credits a real mouth with.
+spec fn Engine.would_get(self, ghost: Mouth, haul: Haul) -> Bool {
+  haul == ghost.appraise(@contest.sea.animals)
+}
 
 export fn Engine.nearest(self, filter: Filter, point: Vector, reach: F64) -> Specimen? {
   pouches = exposure.full_pouches(@contest).map(pouch => pouch.mouth)
