@@ -43,7 +43,7 @@ stet prove Engine.advance
 engine: a long frame loses time
 site/src/engine.stet
 - min(ms - done, longest_step_ms)
-+ min(ms - done, 124)
++ min(ms - done, 249)
 stet prove Engine.advance
 
 engine: the lamp isn't the filter
@@ -124,7 +124,37 @@ site/src/rules/contest.stet
 + Meal { gulp: gulps_taken(@sea.gulps, entrant.who),
 stet prove Contest.obey
 
+rivals: one reads its meal's number
+site/src/rules/rival.stet
+-     self = Rival { temper: @temper }
++     self = Rival { temper: @temper, is_charging: eel.jaw is :digesting(meal) and meal.gulp > 9 }
+stet prove site/src/rules/fair_play.stet
+
+ghost: the engine appraises a smaller mouth than the one drawn
+site/src/engine.stet
+-   ghost.appraise(
++   Mouth { ..ghost, radius: min(ghost.radius, 190) }.appraise(
+stet prove Engine.appraise
+
 # These break rules that are only tested.
+
+outline: a big mouth misses its lowest sliver
+site/src/rules/mouth.stet
+- <= F64(@radius * @radius)
++ <= F64(@radius * @radius) and offset.y < 195.0
+stet test site/src/rules/sea.tests
+
+rivals: Morag gets no arrow
+site/src/draw/arrows.stet
+- if rival.suspicion < 0.15 or
++ if rival.suspicion < 0.15 or entrant.who is :morag or
+stet test site/src/draw/picture.tests --only arrow
+
+rivals: Barrel gets no arrow
+site/src/draw/arrows.stet
+- if rival.suspicion < 0.15 or
++ if rival.suspicion < 0.15 or entrant.who is :barrel or
+stet test site/src/draw/picture.tests --only arrow
 
 outline: its edge is outside
 site/src/rules/mouth.stet

@@ -1,5 +1,6 @@
 import math { tau }
 import test_tabs { BrowserTab, TestColor, css, wait }
+import ../colors
 import ../playing { canvas, finish_contest, gulp, start_contest }
 
 with test_tabs
@@ -110,7 +111,14 @@ test "the chart has food first and seawater last, in a close-up" {
   expect ring[39].b > 140
 }
 
-test "a long search draws an arrow in Snap's lime green" {
+fn is_shade_of(seen: TestColor, color: colors.Color) -> Bool {
+  shade = F64(seen.b) / F64(color.blue)
+  shade > 0.4
+    and (F64(seen.r) - F64(color.red) * shade).abs() < 15.0
+    and (F64(seen.g) - F64(color.green) * shade).abs() < 15.0
+}
+
+test "a long search draws an arrow in each rival's color" {
   set_time_limit(120s)
   tab = start_contest()
   tab.click(css("#tune-shrimp"))
@@ -118,6 +126,12 @@ test "a long search draws an arrow in Snap's lime green" {
     wait(if is_long { 6500ms } else { 250ms })
     ring = colors_round(tab, middle_of(tab) + Vector(0.0, 26.0), 80.0, 150)
     expect ring.any(color => color.g > 200 and color.r < color.g and color.b < 100) == is_long
+    expect ring.any(color => is_shade_of(color, colors.of_eel(:morag))) == is_long
+
+    // Barrel is the most patient, so its arrow takes longer to brighten.
+    if is_long { wait(3s) }
+    later = colors_round(tab, middle_of(tab) + Vector(0.0, 26.0), 35.0, 100)
+    expect later.any(color => is_shade_of(color, colors.of_eel(:barrel))) == is_long
   }
 }
 

@@ -1,3 +1,4 @@
+import math { tau }
 import ./samples { placed, salp, shrimp }
 
 const mouth_at_origin = Mouth { center: Vector {}, radius: 50 }
@@ -46,6 +47,15 @@ test "the outline is a circle" (x: i8, y: i8, center_x: i8, center_y: i8, radius
   (across, down) = (Int(x) - center_x, Int(y) - center_y)
   expect outline.covers(Vector(F64(x), F64(y)))
     == (across * across + down * down <= radius * radius)
+}
+
+test "every size of outline is true to a hundredth of a unit, all the way round" {
+  outline = Mouth { center: Vector(-700.0, 500.0), radius: each(20..=200) }
+  for degrees in 0..360 {
+    way = Vector.at_angle(F64(degrees) * tau / 360.0)
+    expect outline.covers(outline.center + way * (F64(outline.radius) - 0.01))
+    expect not outline.covers(outline.center + way * (F64(outline.radius) + 0.01))
+  }
 }
 
 test "the lamp gathers what its filter shows, and leaves the rest and the eaten behind" {
