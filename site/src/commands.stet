@@ -7,7 +7,16 @@ import ./rules/vector { Vector }
 import ./session
 import ./viewport
 
-pub type Action = tune(Species) | light_all | zoom_in | zoom_out | look(Vector) | read_tag | find_eel | cancel_gulp | pause
+pub type Action =
+  | tune(Species)
+  | light_all
+  | zoom_in
+  | zoom_out
+  | look(Vector)
+  | read_tag
+  | find_eel
+  | cancel_gulp
+  | pause
 
 pub const all = List.filled_by(Species.all.size, index => tuning(Species.all[index])) + [
   Command { id: Action.light_all, label: "Light all", keys: "0" },

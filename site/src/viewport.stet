@@ -19,7 +19,9 @@ pub fn follow(motion: Motion) {
 
 pub fn zoom_by(factor: F64) { @goal = @goal.moved(@goal.frame / 2.0, Vector {}, factor) }
 
-pub fn pan(way: Vector) { @goal = @goal.moved(@goal.frame / 2.0, way * -pan_pixels, 1.0) }
+pub fn pan(way: Vector) {
+  @goal = @goal.moved(@goal.frame / 2.0, way * -pan_pixels, 1.0)
+}
 
 pub fn center_on(point: Vector) { @goal = @goal.aimed_at(point, @goal.zoom) }
 pub fn look_at(mouth: Mouth) { @goal = @goal.framing(mouth) }
