@@ -9,26 +9,33 @@ import ./shapes { Pen, lines, neon_stroke, stroke }
 
 const chevron_spacing = 24.0
 
-pub fn draw(pen: Pen, camera: Camera, entrant: Entrant, clock: F64) {
-  rival = entrant.rival else return
-  if rival.suspicion < 0.15 or entrant.eel.jaw is not :shut { return }
+// `start` and `length` are in pixels, and `strength` is from 0 to 1.
+type Arrow { start: Vector, forward: Vector, length: F64, strength: F64 }
+
+fn arrow_of(camera: Camera, entrant: Entrant) -> Arrow? {
+  rival = try entrant.rival
+  if rival.suspicion < 0.15 or entrant.eel.jaw is not :shut { return none }
 
   forward = (rival.hunch - entrant.eel.position).unit()
   start = camera.to_screen(entrant.eel.position + forward * 45.0)
   length = (camera.to_screen(rival.hunch) - start).dot(forward) * min(rival.suspicion * 1.2, 0.8)
-  if length < chevron_spacing { return }
+  if length < chevron_spacing { return none }
+  Arrow { start, forward, length, strength: rival.suspicion }
+}
 
+pub fn draw(pen: Pen, camera: Camera, entrant: Entrant, clock: F64) {
+  Arrow { start, forward, length, strength } = arrow_of(camera, entrant) else return
   color = colors.of_eel(entrant.who)
-  size = 4.0 + 6.0 * rival.suspicion
+  size = 4.0 + 6.0 * strength
   var along = (clock * 70.0).floor_mod(chevron_spacing)
   while along < length - size {
     tip = start + forward * along
-    opacity = rival.suspicion * (0.5 + 0.5 * along / length)
+    opacity = strength * (0.5 + 0.5 * along / length)
     if camera.shows(tip) { draw_chevron(pen, tip, forward * size, color, opacity) }
     along += chevron_spacing
   }
 
-  draw_chevron(pen, start + forward * length, forward * size * 2.0, color, rival.suspicion)
+  draw_chevron(pen, start + forward * length, forward * size * 2.0, color, strength)
 }
 
 // A dark edge keeps it readable over a bright stream.
