@@ -1,5 +1,8 @@
-// Animals for tests, whose worth is easy to add up by hand.
+// Animals for tests, whose worth is easy to add up by hand, and whole seas of them.
 import ./animal { Motion, Traits }
+import ./contest { Contest }
+import ./sea { Sea }
+import ./shoals
 import ./vector { Vector }
 
 // Worth 11 points.
@@ -10,4 +13,11 @@ pub const salp = Traits { species: :salp, size: 24, glow: 10, richness: 5 }
 
 pub fn placed(traits: Traits, x: F64, y: F64) -> (Traits, Motion) {
   (traits, Motion { position: Vector(x, y) })
+}
+
+// A contest in one of the page's own seas, which has just begun.
+pub fn started_in(seed: Int) -> Contest {
+  var contest = Contest(Sea(shoals.stock(seed, 100_000)))
+  contest.start()
+  contest
 }
