@@ -3,7 +3,7 @@ import ../rules/contestant { Contestant }
 import ../rules/eel { Orders }
 import ../rules/filter { Filter }
 import ../rules/samples { started_in }
-import ../rules/species { Span }
+import ../rules/species { Level, Span }
 
 const laptop = Camera { frame: Vector(936.0, 738.0) }
 
@@ -43,7 +43,7 @@ test "so does a search for 1,000 animals, of which the rivals happen to watch ve
     (21, Filter { size: Span(0, 57), glow: Span(39, 53), richness: Span(69, 75) }),
   )
   contest = started_in(seed)
-  expect contest.sea.animals.count(animal => filter.shows(animal.traits)) >= 1000
+  expect lit_by(contest, filter) >= 1000
   expect left_without_arrow(contest, filter, 100) == []
 }
 
@@ -56,4 +56,41 @@ test "a lamp that's dark or wide open draws no arrow all minute" {
     contest.advance(Orders {}, filter, step)
     expect contest.entrants.all(entrant => arrow_of(laptop, entrant) is none)
   }
+}
+
+type Lit = Int where 1000 <= it <= 67_000
+type Step = Int where 16 <= it <= 250
+type Side = Int where 180 <= it <= 2000
+
+// The filters round `middle` grow by one level of one trait at a time, until they're wide open.
+fn filter_round(middle: (Level, Level, Level), growth: Int) -> Filter {
+  spans = List.filled_by(3, kind => {
+    (level, reach) = (Int([middle.0, middle.1, middle.2][kind]), (growth + kind) / 3)
+    Span(max(level - reach, 0), min(level + reach, 99))
+  })
+
+  Filter { size: spans[0], glow: spans[1], richness: spans[2] }
+}
+
+fn lit_by(contest: Contest, filter: Filter) -> Int {
+  contest.sea.animals.count(animal => filter.shows(animal.traits))
+}
+
+test "any filter that lights 1,000 to 67,000 draws every arrow, on any canvas and at any frame rate" (
+  seed: u16,
+  middle: (Level, Level, Level),
+  wanted: Lit,
+  step: Step,
+  width: Side,
+  height: Side,
+) {
+  set_time_limit(240s)
+  contest = started_in(seed)
+  filters = List.filled_by(300, growth => filter_round(middle, growth))
+  first = filters.partition_point(filter => lit_by(contest, filter) < wanted)
+  filter = filters[if lit_by(contest, filters[first]) > 67_000 { first - 1 } else { first }]
+  expect 1000 <= lit_by(contest, filter) <= 67_000
+
+  camera = Camera { frame: Vector(F64(width), F64(height)) }
+  expect left_without_arrow(contest, filter, step, camera: camera) == []
 }
