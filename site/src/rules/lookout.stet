@@ -43,10 +43,20 @@ pub proof fn only_movement_is_seen(one: [Animal], other: [Animal]) {
   prove identical(sample(one), sample(other))
 }
 
-// Animals that are hurrying to one place. `clarity`, from 0 to 1, is how plain that is to see.
+// Animals that are heading for one place. `clarity`, from 0 to 1, is how plain that is to see.
 pub data Stream { focus: Vector, clarity: F64, has_gathered: Bool }
 
+// A drift is plain enough to draw arrows, but a rival is usually hungry before it would charge.
+const drift_clarity = 0.35
+
 pub fn find_stream(sightings: [Motion]) -> Stream? {
+  rush = find_rush(sightings)
+  if rush is some(seen) and seen.clarity >= drift_clarity { return rush }
+  if find_drift(sightings) is some(drift) { drift } else { rush }
+}
+
+// A narrow filter makes its animals hurry.
+fn find_rush(sightings: [Motion]) -> Stream? {
   hurriers = sightings.filter(motion => motion.velocity.length() > hurrying_speed)
   focus = try crossing_point(hurriers)
   arriving =
@@ -77,6 +87,43 @@ fn crossing_point(movers: [Motion]) -> Vector? {
   determinant = xx * yy - xy * xy
   if determinant < 1.0 { return none }
   Vector(yy * sum.x - xy * sum.y, xx * sum.y - xy * sum.x) / determinant
+}
+
+// A wide filter pulls too gently to hurry anything. But idle darting cancels out over many animals,
+// and leaves the drift. That's too slow to wait for, so it counts as gathered.
+fn find_drift(sightings: [Motion]) -> Stream? {
+  var flows = List.filled(patch_columns * patch_rows, Vector {}), net_flow = Vector {}
+  for motion in sightings {
+    flows[patch_of(motion.position)] += motion.velocity
+    net_flow += motion.velocity
+  }
+
+  var focus = Vector {}
+  for reach in [400.0, 160.0, 60.0, 20.0] { focus = busiest_spot(flows, focus, reach) }
+
+  // Animals that all go the same way aren't closing in on anything.
+  closing = inflow(flows, focus)
+  if closing <= net_flow.length() { return none }
+
+  // A lamp that's wide open draws each animal in at about 0.3, and darting puts the sum out by
+  // about 2.7 times the root of their number. This is well clear of both.
+  count = F64(sightings.size)
+  if closing <= 0.35 * count + 11.0 * count.sqrt() { return none }
+  Stream { focus, clarity: drift_clarity, has_gathered: true }
+}
+
+// Of `middle` and the eight spots round it, the one with the most inflow.
+fn busiest_spot(flows: [Vector], middle: Vector, reach: F64) -> Vector {
+  spots = List.filled_by(9, i => middle + Vector(F64(i % 3 - 1), F64(i / 3 - 1)) * reach)
+  spots.max_by(spot => inflow(flows, spot)) else panic("there are nine spots")
+}
+
+// The sum of the animals' speeds toward `spot`. `flows` has the sum of their velocities in each
+// patch.
+fn inflow(flows: [Vector], spot: Vector) -> F64 {
+  var total = 0.0
+  for patch, flow in flows { total += flow.dot((spot - center_of(patch)).unit()) }
+  total
 }
 
 const patch_size = 90.0

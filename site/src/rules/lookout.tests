@@ -38,3 +38,24 @@ test "rivals watch an even spread of the animals, apart from the eaten" {
   places = sightings(animals).map(motion => motion.position.x)
   expect places.size == 2499 and places[..3] == [0.0, 6.0, 9.0] and places.last() == 7497.0
 }
+
+// The animals are all over the sea and dart every way, and each is also drawn toward `focus`.
+fn drifting_to(focus: Vector, speed: F64) -> List<Motion> {
+  List.filled_by(2500, i => {
+    position = Vector(F64(i % 50) * 28.0 - 686.0, F64(i / 50) * 21.0 - 514.5)
+    Motion {
+      position,
+      velocity: Vector.at_angle(F64(i) * 2.4) * 4.0 + (focus - position).unit() * speed,
+    }
+  })
+}
+
+test "a drift shows where it's going, though no animal hurries" {
+  focus = each(Vector(0.0, 40.0), Vector(-430.0, 250.0), Vector(600.0, -400.0))
+  stream = find_stream(drifting_to(focus, 0.8)) else panic("no stream")
+  expect stream.focus.distance_to(focus) < 40.0
+}
+
+test "the pull of a lamp that's wide open is no stream" {
+  expect find_stream(drifting_to(Vector(0.0, 40.0), 0.4)) is none
+}
