@@ -5,6 +5,13 @@ import ./swimming { crowd_radius, hurrying_speed }
 import ./vector { Vector }
 
 const sample_size = 2500
+const closer_sample_size = 10_000
+
+// This many animals are enough to show where a stream is going.
+const telltale_count = 16
+
+// A lamp that's wide open makes a few animals hurry, but none this fast.
+const dashing_speed = 12.0
 
 pub fn sightings(animals: [Animal]) -> List<Motion> {
   // Nothing is sighted but an animal that's still swimming.
@@ -14,12 +21,32 @@ pub fn sightings(animals: [Animal]) -> List<Motion> {
     }
   }
 
-  sample(animals).filter_map(motion => motion)
+  watched = sample(animals, sample_size).filter_map(motion => motion)
+  lacking = telltale_count - watched.count(is_dashing)
+  if lacking <= 0 { return watched }
+
+  // What a narrow filter lights can slip between the watched animals, so a rival looks closer.
+  dashers = sample(animals, closer_sample_size).filter_map(motion => motion).filter(is_dashing)
+  watched + spread_of(dashers, min(lacking, dashers.size))
+}
+
+fn is_dashing(motion: Motion) -> Bool {
+  motion.velocity.dot(motion.velocity) > dashing_speed * dashing_speed
+}
+
+fn spread_of(motions: [Motion], count: Size) -> List<Motion> {
+  claim every picked in result {
+    any motion in motions { identical(motion, picked) }
+  }
+
+  List.filled_by(count, i => motions[i * motions.size / count])
 }
 
 // A rival can't watch every animal, so it watches an even spread of them.
-fn sample(animals: [Animal]) -> List<Motion?> {
-  stride = max(animals.size / sample_size, 1)
+fn sample(animals: [Animal], size: Size) -> List<Motion?> {
+  require size > 0
+
+  stride = max(animals.size / size, 1)
   List.filled_by(animals.size / stride, i => seen(animals[i * stride]))
 }
 
@@ -40,7 +67,8 @@ pub proof fn only_movement_is_seen(one: [Animal], other: [Animal]) {
 
   claim identical(sightings(one), sightings(other))
 
-  prove identical(sample(one), sample(other))
+  prove identical(sample(one, sample_size), sample(other, sample_size))
+  prove identical(sample(one, closer_sample_size), sample(other, closer_sample_size))
 }
 
 // Animals that are heading for one place. `clarity`, from 0 to 1, is how plain that is to see.

@@ -59,3 +59,12 @@ test "a drift shows where it's going, though no animal hurries" {
 test "the pull of a lamp that's wide open is no stream" {
   expect find_stream(drifting_to(Vector(0.0, 40.0), 0.4)) is none
 }
+
+test "rivals look closer for animals that dash, until they have 16" {
+  (watched, unwatched, seen) = each((0, 0, 0), (0, 3, 3), (0, 90, 16), (20, 90, 20))
+  var animals =
+    List.filled(100_000, Animal { traits: shrimp, motion: Motion { position: Vector {} } })
+  for i in 0..watched { animals[i * 40].motion.velocity = Vector(20.0, 0.0) }
+  for i in 0..unwatched { animals[i * 40 + 10].motion.velocity = Vector(20.0, 0.0) }
+  expect sightings(animals).count(motion => motion.velocity.x > 0.0) == seen
+}
