@@ -19,7 +19,9 @@ fn arrow_of(camera: Camera, entrant: Entrant) -> Arrow? {
   forward = (rival.hunch - entrant.eel.position).unit()
   start = camera.to_screen(entrant.eel.position + forward * 45.0)
   length = (camera.to_screen(rival.hunch) - start).dot(forward) * min(rival.suspicion * 1.2, 0.8)
-  if length < chevron_spacing { return none }
+
+  // On a small canvas there may be room for nothing but its head.
+  if length <= 0.0 { return none }
   Arrow { start, forward, length, strength: rival.suspicion }
 }
 

@@ -47,6 +47,12 @@ test "so does a search for 1,000 animals, of which the rivals happen to watch ve
   expect left_without_arrow(contest, filter, 100) == []
 }
 
+test "a rival that's only a few pixels from the player gets an arrow too" {
+  filter = Filter { size: Span(13, 99), glow: Span(28, 99), richness: Span(0, 55) }
+  camera = Camera { frame: Vector(180.0, 1000.0) }
+  expect left_without_arrow(started_in(9), filter, 81, camera: camera) == []
+}
+
 test "a lamp that's dark or wide open draws no arrow all minute" {
   set_time_limit(120s)
   filter = each(Filter {}, Filter { size: Span(99, 99), glow: Span(0, 0) })
