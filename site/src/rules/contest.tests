@@ -1,5 +1,6 @@
-import ./samples { placed, salp, shrimp }
+import ./samples { placed, salp, shrimp, started_in }
 import ./shoals
+import ./species { Span }
 
 fn started(take sea: Sea) -> Contest {
   var contest = Contest(sea)
@@ -110,4 +111,16 @@ test "a long search brings a rival to the player's crowd, even if it's all junk"
   contest.run(25_000, filter: Filter.around(each(:shrimp, :jelly)))
   player = contest.entrants[0].eel.position
   expect contest.sea.gulps.any(gulp => gulp.mouth.center.distance_to(player) < 60.0)
+}
+
+test "each rival has used all its gulps by the bell, even if the lure is in a corner" {
+  set_time_limit(120s)
+  (seed, filter, target) = each<(Int, Filter, Vector?)>(
+    (1, Filter.around(:krill), shoals.corner),
+    (4, Filter.around(:krill), shoals.corner),
+    (2, Filter { glow: Span(0, 60) }, none),
+  )
+  var contest = started_in(seed)
+  while contest.phase is :playing { contest.advance(Orders { target }, filter, 125) }
+  expect Contestant.all.map(who => gulps_taken(contest.sea.gulps, who)) == [0, 3, 3, 3]
 }
