@@ -3,7 +3,7 @@
 import ./camera { Camera }
 import ./light/exposure
 import ./rules/census { Census }
-import ./rules/contest { Contest, longest_step_ms }
+import ./rules/contest { Contest, gulps_taken, longest_step_ms }
 import ./rules/contestant { Contestant }
 import ./rules/eel { Orders }
 import ./rules/filter { Filter }
@@ -19,6 +19,10 @@ import ./scene { Scene }
 
 pub unique type Engine { contest: Contest }
   claim @contest.sea.animals.size == 100_000
+  // By the bell every rival has used its three gulps, whatever the player has done.
+  claim every who: Contestant {
+    if @contest.phase is :over and who is not :you { gulps_taken(@contest.sea.gulps, who) == 3 }
+  }
   claim every method { follows(old @contest.sea, @contest.sea) }
 
 export fn Engine.new(seed: Int) -> Engine {
