@@ -10,6 +10,7 @@ import ./rules/filter { Filter }
 import ./rules/hindsight { Mouthful }
 import ./rules/mouth { Haul, Mouth }
 import ./rules/promises { all_gulped_as_drawn, follows, kept_time, obeyed_the_grip }
+import ./rules/punctuality { rivals_are_on_time }
 import ./rules/sea { Sea }
 import ./rules/shoals
 import ./rules/spotting { Specimen }
@@ -23,6 +24,7 @@ pub unique type Engine { contest: Contest }
   claim every who: Contestant {
     if @contest.phase is :over and who is not :you { gulps_taken(@contest.sea.gulps, who) == 3 }
   }
+  claim rivals_are_on_time(@contest)
   claim every method { follows(old @contest.sea, @contest.sea) }
 
 export fn Engine.new(seed: Int) -> Engine {
@@ -54,6 +56,7 @@ export fn Engine.advance(edit self, orders: Orders, filter: Filter, ms: Size) {
 
   // Two frames can have the same time, and the orders still count. A lost cancel would be a gulp.
   for done in 0..max(ms, 1) by longest_step_ms {
+    invariant rivals_are_on_time(@contest)
     invariant if done == 0 { identical(@contest, drawn) }
     invariant if done > 0 {
       kept_time(drawn, @contest, done) and obeyed_the_grip(drawn, @contest, orders.grip, done)

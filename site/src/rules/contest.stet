@@ -9,6 +9,7 @@ import ./promises {
   all_gulped_as_drawn, follows, has_snapped, is_latest_gulp, kept_time, player_gulped_as_drawn,
   snaps, stood_still, swam_by, swam_by_players_lamp, swelled, took_turn,
 }
+import ./punctuality { rivals_are_on_time }
 import ./rival { Rival, Situation, Temper }
 import ./sea { Gulp, Sea }
 import ./swimming { Lamp, Step }
@@ -109,6 +110,9 @@ pub fn Contest.advance(edit self, orders: Orders, filter: Filter, ms: StepMs) {
     }
   }
 
+  // A rival never leaves itself too little time for its gulps.
+  claim if rivals_are_on_time(old self) { rivals_are_on_time(self) }
+
   // Nothing lures an animal but the player's lamp, which is off until the start.
   claim if old @phase is :playing {
     swam_by_players_lamp(old self, self, filter, min(ms, 60_000 - old @played_ms))
@@ -138,7 +142,11 @@ pub fn Contest.advance(edit self, orders: Orders, filter: Filter, ms: StepMs) {
 
   match @phase {
     :waiting => @move_animals(Lamp { position: Vector {}, filter, pull: 0.0 }, ms)
-    :playing => @play(orders, filter, min(ms, contest_ms - @played_ms))
+    :playing => {
+      step = min(ms, contest_ms - @played_ms)
+      @play(orders, filter, step)
+      proof punctuality.rivals_stay_on_time(old self, self, step)
+    }
     :over => {
       for edit entrant in @entrants {
         _ = entrant.eel.work_jaw(:canceled, ms)

@@ -1,14 +1,17 @@
 // A rival's mind. It's given its own eel, the time and some sightings, and never the player's eel,
 // the filter or an animal's traits.
 import ./animal { Motion }
-import ./eel { Eel, Orders }
+import ./contest { contest_ms, gulps_each, longest_step_ms }
+import ./eel { Eel, Orders, digest_ms }
 import ./lookout { Stream }
-import ./mouth { Radius }
 import ./vector { Vector }
+
+// The radius of a gulp. A much smaller one would be a slip, and a bigger would make a rival late.
+type Bite = Int where 50 <= it <= 120
 
 // `patience` is how many seconds of a clear stream make it charge. If no stream tempts it, it gulps
 // what it can find near its `home` every `hunger_ms`.
-pub data Temper { home: Vector, patience: F64, bite: Radius, hunger_ms: Int }
+pub data Temper { home: Vector, patience: F64, bite: Bite, hunger_ms: Int }
 
 // `hunch` is where it thinks that the animals are going, and `suspicion`, from 0 to 1, is how sure
 // it is.
@@ -30,6 +33,10 @@ const foraging_bite = 58
 // If a stream's focus gets this far from a rival's hunch, the rival is losing the trail.
 const trail_width = 150.0
 
+// The widest bite takes 1,200 ms to open, which can run a step over, and one more step to snap.
+const longest_bite_ms = 1200 + 2 * longest_step_ms
+const longest_swallow_ms = digest_ms + longest_step_ms
+
 pub fn Rival.decide(edit self, situation: Situation, sightings: [Motion]) -> Orders {
   eel = situation.eel
   if eel.jaw is :digesting(_) or not situation.can_gulp {
@@ -44,6 +51,7 @@ pub fn Rival.decide(edit self, situation: Situation, sightings: [Motion]) -> Ord
     return Orders { grip: if mouth.radius < bite { :held } else { :released } }
   }
 
+  if situation.is_last_chance() { return Orders { grip: :held } }
   if @is_charging { return pounce(eel, @hunch, stream?.has_gathered else false) }
 
   patch = lookout.liveliest_patch(sightings, @temper.home)
@@ -52,6 +60,13 @@ pub fn Rival.decide(edit self, situation: Situation, sightings: [Motion]) -> Ord
   }
 
   prowl(patch, situation.played_ms)
+}
+
+// Whether waiting for one more step could leave a gulp unspent at the bell.
+fn Situation.is_last_chance(self) -> Bool {
+  left = gulps_each - @gulps_taken
+  needed_ms = left * longest_bite_ms + (left - 1) * longest_swallow_ms
+  @played_ms + longest_step_ms + needed_ms > contest_ms
 }
 
 fn prowl(spot: Vector, played_ms: Int) -> Orders {
