@@ -1,4 +1,7 @@
+import ./rules/contest { Contest, contest_ms, gulps_taken }
 import ./rules/eel { Eel }
+import ./rules/filter { Filter }
+import ./rules/sea { Sea }
 
 // One pixel is two units of the sea.
 const view = Camera { frame: Vector(720.0, 540.0) }
@@ -154,4 +157,47 @@ test "each long hold gulps once and nothing brief does, wherever the frames fall
 
   page.wait(500)
   expect page.snaps == gestures.count(gesture => gesture is :hold_sea(_) | :hold_key(_))
+}
+
+const last_second_ms = 1000
+
+// When the clock runs out, counting from the start of its last second. As on the page, a frame
+// counts for at most 250 ms.
+fn bell_after(gaps: [Int]) -> Int {
+  var now = 0, left = last_second_ms, frames = 0
+  loop {
+    gap = gaps[frames % gaps.size]
+    if min(gap, 250) >= left { return now + left }
+    (now, left, frames) = (now + gap, left - min(gap, 250), frames + 1)
+  }
+}
+
+// Space goes down `lead` ms before the bell, and stays down for `hold` ms. The frames of the last
+// second are `gaps` apart, in turn, and each event is heard by a frame up to `early` ms before it.
+fn gulps_at_bell(gaps: [Int], lead: Int, hold: Int = 60_000, early: Int = 0) -> Int {
+  var contest = Contest(Sea([]))
+  contest.start()
+  while contest.played_ms < contest_ms - last_second_ms {
+    contest.advance(Orders {}, Filter {}, 250)
+  }
+
+  down = bell_after(gaps) - lead
+  var helm = Helm(), now = 0, frames = 0, heard = -1
+  while contest.phase is :playing {
+    gap = gaps[frames % gaps.size]
+    (now, frames) = (now + gap, frames + 1)
+    if heard < down <= now + early { helm.pull(:gulp_key, down) }
+    if heard < down + hold <= now + early { helm.let_go(:gulp_key, down + hold) }
+    heard = now + early
+    contest.advance(helm.orders_at(now), Filter {}, min(gap, 250))
+  }
+
+  gulps_taken(contest.sea.gulps, :you)
+}
+
+test "Space that goes down at the very end of a long frame, just before the bell, spends no gulp" {
+  // The last frame but one ends 100 ms before the bell.
+  gaps = [150, 250, 250, 250, 250]
+  expect gulps_at_bell(gaps, 100) == 0
+  expect gulps_at_bell(gaps, 600) == 1
 }

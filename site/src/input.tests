@@ -113,3 +113,18 @@ test "a hold lasts until its own finger or key is lifted, whatever else is" {
   wait(250ms)
   expect gulps_left(tab) == "2 gulps left"
 }
+
+// A page test draws a frame at each key, but a press on the sea becomes a hold 250 ms later.
+test "a hold that begins 100 ms before the bell spends no gulp, and one that begins 600 before does" {
+  set_time_limit(240s)
+  (lead, left) = each((100ms, "3 gulps left"), (600ms, "2 gulps left"))
+  tab = playing.open_sea()
+
+  // This makes a 250 ms frame end 100 ms before the bell.
+  wait(100ms)
+  tab.click("Start the contest")
+  wait(60s - lead - 250ms)
+  tab.finger_down(canvas, 400.0, 400.0)
+  wait(1500ms)
+  expect text_of(tab, "[role=timer]") == "0" and gulps_left(tab) == left
+}
