@@ -201,3 +201,24 @@ test "Space that goes down at the very end of a long frame, just before the bell
   expect gulps_at_bell(gaps, 100) == 0
   expect gulps_at_bell(gaps, 600) == 1
 }
+
+type GapOrStall = Int where 4 <= it <= 1500
+
+test "no hold that began under a fifth of a second before the bell gulps, however it ends" (
+  gaps: List<GapOrStall>,
+  last_gap: GapOrStall,
+  lead: Slip,
+  hold: u16,
+  early: u8,
+) {
+  frames = gaps.map(gap => Int(gap)) + [last_gap]
+  expect gulps_at_bell(frames, lead, hold: hold, early: early) == 0
+}
+
+test "a hold that began well before the bell gulps once, wherever the frames fall" (
+  gaps: List<Gap>,
+  last_gap: Gap,
+  extra: u8,
+) {
+  expect gulps_at_bell(gaps.map(gap => Int(gap)) + [last_gap], 450 + Int(extra)) == 1
+}
