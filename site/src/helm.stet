@@ -24,6 +24,7 @@ pub type Helm {
   press: Press? = none,
   levers: Set<Lever> = Set(),
   held_since: Int? = none,
+  bell_at: Int? = none,
 
   // How a hold has ended since the last frame. It's reported even if another hold has begun.
   ending: Grip? = none,
@@ -76,6 +77,9 @@ pub fn Helm.catch_up(edit self, time: Int) {
   @track_hold(press.hold_at)
 }
 
+// Call this once a frame, with the earliest that the bell can ring.
+pub fn Helm.expect_bell(edit self, time: Int) { @bell_at = time }
+
 // Call this once a frame. `position` is where the eel is.
 pub fn Helm.next_orders(edit self, position: Vector, camera: Camera) -> Orders {
   claim if old @ending is some(ended) { result.grip == ended }
@@ -85,7 +89,7 @@ pub fn Helm.next_orders(edit self, position: Vector, camera: Camera) -> Orders {
   var push = Vector {}
   for lever in @levers { push += lever.push }
 
-  grip: Grip = @ending.take() else if @is_held() { :held } else { :released }
+  grip: Grip = @ending.take() else if @is_held() and not @is_too_late() { :held } else { :released }
   if push == Vector {} { return Orders { target: @target, grip } }
 
   @target = none
@@ -93,6 +97,11 @@ pub fn Helm.next_orders(edit self, position: Vector, camera: Camera) -> Orders {
 }
 
 fn Helm.is_held(self) -> Bool { @is_holding_sea() or @levers.any(lever => lever.inflates) }
+
+// The bell would make a slip of this hold, so it mustn't open the mouth.
+fn Helm.is_too_late(self) -> Bool {
+  @held_since is some(since) and @bell_at is some(bell) and bell - since < shortest_hold_ms
+}
 
 // The eel counts a hold in whole frames, so after a long frame only the helm can tell a slip.
 fn Helm.track_hold(edit self, time: Int) {

@@ -189,7 +189,9 @@ fn gulps_at_bell(gaps: [Int], lead: Int, hold: Int = 60_000, early: Int = 0) -> 
     if heard < down <= now + early { helm.pull(:gulp_key, down) }
     if heard < down + hold <= now + early { helm.let_go(:gulp_key, down + hold) }
     heard = now + early
-    contest.advance(helm.orders_at(now), Filter {}, min(gap, 250))
+    ms = min(gap, 250)
+    helm.expect_bell(now + contest_ms - contest.played_ms - ms)
+    contest.advance(helm.orders_at(now), Filter {}, ms)
   }
 
   gulps_taken(contest.sea.gulps, :you)

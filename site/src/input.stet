@@ -13,7 +13,12 @@ var button_pointers = Set<Int>()
 pub var hover: Vector? = none
 pub live destination = @hands.target
 
-pub fn begin_frame(time: Int) { @hands.catch_up(time) }
+// `ms_left` is what will be left of the contest after this frame.
+pub fn begin_frame(time: Int, ms_left: Int) {
+  @hands.catch_up(time)
+  @hands.expect_bell(time + ms_left)
+}
+
 pub fn next_orders(position: Vector) -> Orders { @hands.next_orders(position, viewport.shown) }
 
 // Where the ghost mouth goes next. It jumps to a tap, and the keys slide it.

@@ -26,7 +26,8 @@ pub fn Scene.opening() -> Scene { Scene.of(Contest(Sea([]))) }
 
 pub fn Scene.player(self) -> Eel { @entrants[Int(Contestant.you)].eel }
 pub fn Scene.gulps_left(self, who: Contestant) -> Int { gulps_each - gulps_taken(@gulps, who) }
-pub fn Scene.seconds_left(self) -> Int { (contest_ms - @played_ms).ceil_div(1000) }
+pub fn Scene.ms_left(self) -> Int { contest_ms - @played_ms }
+pub fn Scene.seconds_left(self) -> Int { @ms_left().ceil_div(1000) }
 
 // After the bell, any last gulps are still swallowed before everything stops.
 pub fn Scene.is_frozen(self) -> Bool {

@@ -107,7 +107,7 @@ pub fn run(canvas: HTMLCanvasElement) {
       if @round.number != number { break }
       ms = if @is_paused { 0 } else { (frame - last_frame).clamp(0, longest_frame_ms) }
       last_frame = frame
-      input.begin_frame(frame)
+      input.begin_frame(frame, @now.ms_left() - ms)
       run_frame(edit engine, edit picture, lamp.setting, ms)
     }
   }
