@@ -1,4 +1,4 @@
-import test_tabs { wait }
+import test_tabs { css, wait }
 import ./playing { gulps_left, start_contest, text_of }
 
 with test_tabs
@@ -45,4 +45,23 @@ test "E and Q zoom in and out" {
   expect tab.is_enabled("Zoom out")
   tab.press("q")
   expect tab.is_disabled("Zoom out")
+}
+
+test "+ and = zoom in as far as E does, and - zooms out as far as Q does" {
+  tab = start_contest()
+  for key in ["+", "="] {
+    tab.press(key)
+    expect tab.is_enabled("Zoom out")
+    tab.press("q")
+    expect tab.is_disabled("Zoom out")
+    tab.press("e")
+    tab.press("-")
+    expect tab.is_disabled("Zoom out")
+  }
+}
+
+test "the help lists the keys that zoom" {
+  tab = start_contest()
+  tab.press("p")
+  expect tab.has_text(css(".shortcuts"), "Zoom in E Zoom in + Zoom in = Zoom out Q Zoom out -")
 }
