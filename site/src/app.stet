@@ -43,7 +43,7 @@ fn press_key(event: KeyEvent) {
     // A key that's still down after a gulp was called off mustn't begin another by repeating.
     if not event.repeat { input.pull(lever, event.time_stamp) }
     event.prevent_default()
-  } else if @listener.press(event, commands.all) is some(chosen) {
+  } else if commands.chosen_by(edit @listener, event) is some(chosen) {
     commands.run(chosen)
   }
 }

@@ -1,5 +1,5 @@
 // The keys that act once. Those that act while they're held are levers of the helm.
-import widgets/shortcuts { Command }
+import widgets/shortcuts { Command, Listener }
 import ./input
 import ./lamp
 import ./rules/species { Species }
@@ -35,6 +35,8 @@ pub const all = List.filled_by(Species.all.size, index => tuning(Species.all[ind
 fn tuning(kind: Species) -> Command<Action> {
   Command { id: Action.tune(kind), label: kind.label, keys: "{Int(kind) + 1}" }
 }
+
+pub fn chosen_by(edit listener: Listener, event: KeyEvent) -> Action? { listener.press(event, all) }
 
 // The lamp is off limits until the start, since looking has to cost something.
 pub fn run(chosen: Action) {

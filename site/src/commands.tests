@@ -65,3 +65,21 @@ test "the help lists the keys that zoom" {
   tab.press("p")
   expect tab.has_text(css(".shortcuts"), "Zoom in E Zoom in + Zoom in = Zoom out Q Zoom out -")
 }
+
+fn choice_for(event: KeyEvent) -> Action? {
+  var listener = Listener()
+  chosen_by(edit listener, event)
+}
+
+// AZERTY has - where QWERTY has 6, and a Swiss keyboard has + on Shift and 1.
+const places = List.filled_by(10, digit => "Digit{digit}") + [
+  "Minus", "Equal", "Slash", "Quote", "BracketLeft", "BracketRight", "NumpadAdd", "NumpadSubtract",
+]
+
+test "+, = and - zoom from wherever a layout has them, unless Ctrl or Command is down" {
+  (key, zoom) = each(("+", Action.zoom_in), ("=", Action.zoom_in), ("-", Action.zoom_out))
+  event = KeyEvent { key, code: each(places), shift: each(false, true) }
+  expect input.lever_of(event.code) is none and choice_for(event) == zoom
+  expect choice_for(KeyEvent { ..event, ctrl: true }) is none
+  expect choice_for(KeyEvent { ..event, meta: true }) is none
+}
