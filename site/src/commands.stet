@@ -21,7 +21,10 @@ pub type Action =
 pub const all = List.filled_by(Species.all.size, index => tuning(Species.all[index])) + [
   Command { id: Action.light_all, label: "Light all", keys: "0" },
   Command { id: Action.zoom_in, label: "Zoom in", keys: "e" },
+  Command { id: Action.zoom_in, label: "Zoom in", keys: "plus" },
+  Command { id: Action.zoom_in, label: "Zoom in", keys: "=" },
   Command { id: Action.zoom_out, label: "Zoom out", keys: "q" },
+  Command { id: Action.zoom_out, label: "Zoom out", keys: "-" },
   Command { id: Action.look(Vector(0.0, -1.0)), label: "Look up", keys: "i" },
   Command { id: Action.look(Vector(-1.0, 0.0)), label: "Look left", keys: "j" },
   Command { id: Action.look(Vector(0.0, 1.0)), label: "Look down", keys: "k" },
@@ -32,11 +35,16 @@ pub const all = List.filled_by(Species.all.size, index => tuning(Species.all[ind
   Command { id: Action.pause, label: "Pause", keys: "p" },
 ]
 
+// Many layouts type + with Shift, which makes it another shortcut. The help needn't list it twice.
+const heard = all + [Command { id: Action.zoom_in, label: "Zoom in", keys: "shift+plus" }]
+
 fn tuning(kind: Species) -> Command<Action> {
   Command { id: Action.tune(kind), label: kind.label, keys: "{Int(kind) + 1}" }
 }
 
-pub fn chosen_by(edit listener: Listener, event: KeyEvent) -> Action? { listener.press(event, all) }
+pub fn chosen_by(edit listener: Listener, event: KeyEvent) -> Action? {
+  listener.press(event, heard)
+}
 
 // The lamp is off limits until the start, since looking has to cost something.
 pub fn run(chosen: Action) {

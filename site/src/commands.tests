@@ -1,4 +1,4 @@
-import test_tabs { css, wait }
+import test_tabs { wait }
 import ./playing { gulps_left, start_contest, text_of }
 
 with test_tabs
@@ -63,7 +63,7 @@ test "+ and = zoom in as far as E does, and - zooms out as far as Q does" {
 test "the help lists the keys that zoom" {
   tab = start_contest()
   tab.press("p")
-  expect tab.has_text(css(".shortcuts"), "Zoom in E Zoom in + Zoom in = Zoom out Q Zoom out -")
+  expect text_of(tab, ".shortcuts").contains("Zoom in E Zoom in + Zoom in = Zoom out Q Zoom out -")
 }
 
 fn choice_for(event: KeyEvent) -> Action? {
