@@ -1,7 +1,7 @@
 import math { tau }
 import test_tabs { BrowserTab, TestColor, css, wait }
 import ../colors
-import ../playing { canvas, finish_contest, gulp, start_contest }
+import ../playing { canvas, finish_contest, gulp, start_contest, text_of }
 
 with test_tabs
 
@@ -195,4 +195,57 @@ test "each way that a mouse can look at the frozen sea has a key that shows the 
     expect (key, glance(tab)) == (key, by_key) and by_key != close_up
     go_to_close_up(tab)
   }
+}
+
+// These are pixels of `frozen_close_up`.
+const a_sparkle = Vector(466.0, 297.0)
+const empty_water = Vector(780.0, 400.0)
+
+fn frozen_close_up() -> BrowserTab {
+  tab = start_contest()
+  wait(64s)
+  tab.click("Explore the frozen sea")
+  tab.click(css("#tune-sparkle"))
+  tab.type("Mouth", "20")
+  for _ in 0..6 { tab.press("e") }
+  wait(250ms)
+  tab
+}
+
+fn tap_sea(tab: BrowserTab, pixel: Vector) {
+  tab.finger_down(canvas, pixel.x, pixel.y)
+  tab.finger_up()
+  wait(250ms)
+}
+
+// This row of pixels runs through the white title of that sparkle's tag.
+fn tags_title(tab: BrowserTab) -> List<TestColor> {
+  List.filled_by(40, step => tab.color_at(canvas, a_sparkle.x - 40.0 + F64(step) * 2.0, 224.0))
+}
+
+fn is_tagged(tab: BrowserTab) -> Bool { tags_title(tab).count(color => color.r > 200) > 5 }
+
+test "a finger's tap tags an animal and moves the ghost, and a tap on empty water takes the tag off" {
+  set_time_limit(240s)
+  tab = frozen_close_up()
+  figures = text_of(tab, "dd")
+  expect not is_tagged(tab)
+  tap_sea(tab, a_sparkle)
+  wait(1s)
+  expect is_tagged(tab) and text_of(tab, "dd") != figures
+  tap_sea(tab, empty_water)
+  expect not is_tagged(tab)
+
+  // A tap from afar tags nothing, then or later.
+  tab.click("Show all")
+  wait(250ms)
+  tap_sea(tab, a_sparkle)
+  untagged = tags_title(tab)
+  tab.point_at(canvas, 5.0, 5.0)
+  wait(250ms)
+  expect tags_title(tab) == untagged
+  tap_sea(tab, a_sparkle)
+  for _ in 0..6 { tab.press("e") }
+  wait(250ms)
+  expect not is_tagged(tab)
 }
