@@ -249,3 +249,38 @@ test "a finger's tap tags an animal and moves the ghost, and a tap on empty wate
   wait(250ms)
   expect not is_tagged(tab)
 }
+
+type Touch = resting | hold | drag | pinch | interrupted
+
+test "a tap shows the tag that a mouse does, until any other touch on the sea" {
+  set_time_limit(240s)
+  tab = frozen_close_up()
+  tab.point_at(canvas, a_sparkle.x, a_sparkle.y)
+  wait(250ms)
+  by_mouse = tags_title(tab)
+  expect is_tagged(tab)
+  tab.hover(css("[role=timer]"))
+  for touch in Touch.all {
+    tap_sea(tab, a_sparkle)
+    tab.tap(css("#hunt"))
+    expect (touch, tags_title(tab) == by_mouse) == (touch, true)
+
+    tab.finger_down(canvas, a_sparkle.x, a_sparkle.y)
+    match touch {
+      :resting => expect not is_tagged(tab)
+      :hold => wait(500ms)
+      :drag => for x in [400.0, a_sparkle.x] { tab.finger_move(canvas, x, a_sparkle.y) }
+      :pinch => {
+        tab.finger_down(canvas, empty_water.x, empty_water.y, finger: 2)
+        tab.finger_up(finger: 2)
+      }
+      :interrupted => tab.cancel_touch()
+    }
+
+    if touch is not :interrupted { tab.finger_up() }
+    wait(250ms)
+
+    // A finger that only rested for a moment has tapped again.
+    expect (touch, is_tagged(tab)) == (touch, touch is :resting)
+  }
+}
