@@ -11,6 +11,9 @@ pub data Camera { frame: Vector, center: Vector = Vector {}, zoom: F64 = 1.0 }
 // How many pixels there are to a unit of the sea.
 pub fn Camera.scale(self) -> F64 { min(@frame.x / corner.x, @frame.y / corner.y) / 2.0 * @zoom }
 
+// Whether it's close enough to tell one animal from another.
+pub fn Camera.is_up_close(self) -> Bool { @scale() >= 5.0 }
+
 pub fn Camera.to_screen(self, point: Vector) -> Vector {
   (point - @center) * @scale() + @frame / 2.0
 }

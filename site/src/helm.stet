@@ -56,10 +56,13 @@ pub fn Helm.move_press(edit self, pixel: Vector, time: Int) {
   @track_hold(time)
 }
 
-pub fn Helm.lift_press(edit self, camera: Camera, time: Int) {
-  press = @press.take() else return
-  @target = if time >= press.hold_at { none } else { camera.to_sea(press.pixel) }
+// Returns whether the press was a tap.
+pub fn Helm.lift_press(edit self, camera: Camera, time: Int) -> ignorable Bool {
+  press = @press.take() else return false
+  is_tap = time < press.hold_at
+  @target = if is_tap { camera.to_sea(press.pixel) } else { none }
   @track_hold(time)
+  is_tap
 }
 
 // Lets go of everything, without spending a gulp.

@@ -9,7 +9,7 @@ var hands = Helm()
 var pointers = gestures.Pointers.new()
 var button_pointers = Set<Int>()
 
-// The pixel that a mouse is resting on, or that the keys have chosen.
+// The pixel that a mouse is resting on, or that a finger or the keys have chosen.
 pub var hover: Vector? = none
 pub live destination = @hands.target
 
@@ -53,6 +53,7 @@ task cancel_on_leaving {
 // A second finger begins a pinch, which shouldn't cost a gulp.
 pub fn press_pointer(event: PointerEvent) {
   if event.button != 0 { return }
+  if event.touch { @hover = none }
   @pointers.press(event)
   if @pointers.count() == 1 {
     @hands.press_sea(Vector(event.x, event.y), whole_ms(event.time_stamp))
@@ -70,12 +71,15 @@ pub fn move_pointer(event: PointerEvent) {
 
 pub fn lift_pointer(event: PointerEvent) {
   @pointers.lift(event)
-  if @pointers.count() == 0 {
-    @hands.lift_press(viewport.shown, whole_ms(event.time_stamp))
-  }
+  if @pointers.count() > 0 { return }
+  is_tap = @hands.lift_press(viewport.shown, whole_ms(event.time_stamp))
+  if is_tap and event.touch and viewport.shown.is_up_close() { @hover = Vector(event.x, event.y) }
 }
 
-pub fn leave_sea() { @hover = none }
+// A finger leaves whenever it's lifted, and its tag has to outlast that.
+pub fn leave_sea(event: PointerEvent) {
+  if not event.touch { @hover = none }
+}
 
 pub fn toggle_hover() {
   middle = viewport.shown.frame / 2.0

@@ -79,9 +79,9 @@ pub fn Picture.draw_destination(self, scene: Scene, destination: Vector, camera:
   if is_on_the_way { markers.draw_destination(@pen, camera, destination) }
 }
 
-// Names the animal under the pointer, once the camera is close enough to tell one from another.
+// Names the animal under the pointer.
 pub fn Picture.draw_tag(self, engine: Engine, filter: Filter, pointer: Vector, camera: Camera) {
-  if camera.scale() < 5.0 { return }
+  if not camera.is_up_close() { return }
   specimen = engine.nearest(filter, camera.to_sea(pointer), 4.0) else return
   markers.draw_specimen(@pen, camera, specimen)
 }

@@ -15,7 +15,7 @@ pub view Stage() {
       on.pointerdown={input.press_pointer(event)}
       on.pointermove={input.move_pointer(event)}
       on.pointerup={input.lift_pointer(event)}
-      on.pointerleave={input.leave_sea()}
+      on.pointerleave={input.leave_sea(event)}
       on.pointercancel={input.cancel_pointer(event)}
       on.contextmenu.prevent={}
       on.wheel.prevent={viewport.follow(gestures.wheel(event, always_zooms: true))}
