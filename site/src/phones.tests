@@ -61,3 +61,48 @@ test "on a small phone the results open showing who won" {
   expect tab.texts(css("dialog h2")) == ["You win!"]
   expect shows_winner(tab, window_of(width, height))
 }
+
+// Each has to be wholly in view, with nothing on top of it. The chart, its legend and the eels'
+// names are on the canvas.
+const parts = [
+  "[role=timer]", ".score", ".arena button", "canvas", "#remark", "#reading", ".kind", ".trait",
+  "#gulp",
+]
+
+// The parts that are out of view, too narrow for their words, or on top of one another.
+fn faults_in(tab: BrowserTab, window: BoundingBox) -> List<Text> {
+  var faults = List<Text>(), placed = List<(Text, BoundingBox)>()
+  for part in parts {
+    if tab.overflows_horizontally(css(part)) { faults.push("{part} overflows") }
+    for box in tab.bounding_boxes(css(part)) {
+      if not is_inside(box, window) { faults.push("{part} is out of view") }
+      for (other, earlier) in placed {
+        if box.overlaps(earlier) { faults.push("{part} is on {other}") }
+      }
+
+      placed.push((part, box))
+    }
+  }
+
+  faults
+}
+
+const phones = [
+  (320, 568), (320, 640), (360, 640), (375, 667), (360, 740), (390, 664), (390, 800), (430, 932),
+]
+
+test "no part of a phone's screen covers another, whichever way up it is" {
+  set_time_limit(120s)
+  tab = swallowing_on_phone(390, 800)
+  for (short, long) in phones {
+    for (width, height) in [(short, long), (long, short)] {
+      tab.resize(width, height)
+      expect tab.has_text(css("#remark"), "You swallowed")
+      expect (width, height, faults_in(tab, window_of(width, height))) == (width, height, [])
+
+      // A tag needs 270 pixels, and the chart and its legend 200.
+      sea = tab.bounding_box(canvas)
+      expect (width, height, sea.width >= 270.0 and sea.height >= 200.0) == (width, height, true)
+    }
+  }
+}

@@ -34,3 +34,14 @@ test "every word of the legend is on the canvas, whatever its size" (
     expect screen.shows(caption.at - reach) and screen.shows(caption.at + reach)
   }
 }
+
+test "the legend is clear of the chart, whatever the canvas's size" (
+  width: Side,
+  height: Side,
+  radius: Radius,
+) {
+  frame = Vector(F64(width), F64(height))
+  scale = Camera { frame }.framing(Mouth { center: Vector {}, radius }).scale()
+  legend = legend_in_close_up(frame, radius)
+  expect legend.corner.y + legend.size.y <= frame.y / 2.0 - F64(radius) * scale + 0.01
+}
