@@ -23,7 +23,13 @@ main {
   background: var(--deep);
 }
 
-.arena { display: grid; grid-area: arena; grid-template: auto minmax(0, 1fr) / minmax(0, 1fr) }
+/* On a phone, the rail is the strip of buttons beside the sea. */
+.arena {
+  --rail: 2.5rem;
+  display: grid;
+  grid-area: arena;
+  grid-template: auto minmax(0, 1fr) / minmax(0, 1fr);
+}
 
 aside {
   display: flex;
@@ -95,4 +101,23 @@ dialog footer {
   }
 
   aside { gap: 0.5rem; padding: 0.6rem 0.75rem; border-top: 1px solid var(--line); border-right: 0 }
+}
+
+@media (width < 760px) and (orientation: landscape) {
+  main { grid-template-columns: clamp(16rem, 45vw, 21.5rem) minmax(0, 1fr) }
+}
+
+/* The smallest phones still have to show all three sliders and the gulp button. */
+@media (height < 370px) or ((width < 760px) and (height < 700px)) {
+  aside { gap: 0.25rem; padding: 0.35rem }
+}
+
+/* The results have to fit, or focusing their first button would scroll the winner out of sight. */
+@media (height < 700px) {
+  #results { padding: 0.5rem }
+  #results h2 { margin: 0 0 0.25rem; font-size: 1.5rem }
+  #results :is(th, td) { height: auto; padding-block: 0.2rem }
+  #results th * { min-height: 0 }
+  #results > p { margin: 0.25rem 0; font-size: 0.8rem }
+  #results footer { margin-top: 0.5rem }
 }

@@ -1,5 +1,5 @@
 // The layout on small phones.
-import test_tabs { BoundingBox, BrowserTab, css, open_blank_tab, wait }
+import test_tabs { BoundingBox, BrowserTab, css, open_blank_tab, role, wait }
 import ./playing { canvas, gulp }
 
 with test_tabs
@@ -103,6 +103,22 @@ test "no part of a phone's screen covers another, whichever way up it is" {
       // A tag needs 270 pixels, and the chart and its legend 200.
       sea = tab.bounding_box(canvas)
       expect (width, height, sea.width >= 270.0 and sea.height >= 200.0) == (width, height, true)
+    }
+  }
+}
+
+test "on any phone the results show the winner, and the frozen sea's panel is wide enough" {
+  set_time_limit(240s)
+  tab = swallowing_on_phone(390, 800)
+  wait(54s)
+  for (short, long) in phones {
+    for (width, height) in [(short, long), (long, short)] {
+      tab.click("Explore the frozen sea")
+      tab.resize(width, height)
+      expect (width, tab.overflows_horizontally(css("html, aside, .score"))) == (width, false)
+      tab.click(role(:button, "Results"))
+      wait(250ms)
+      expect (width, height, shows_winner(tab, window_of(width, height))) == (width, height, true)
     }
   }
 }

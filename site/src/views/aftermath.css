@@ -8,3 +8,7 @@ footer {
   background: var(--panel);
   box-shadow: 0 0.5rem 0 0.75rem var(--panel);
 }
+
+@media (width < 760px) and (orientation: landscape) {
+  button { padding-inline: 0.6rem; font-size: 0.85rem }
+}

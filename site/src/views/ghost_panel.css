@@ -1,5 +1,6 @@
 section {
   display: grid;
+  grid-template-columns: minmax(0, 1fr);
   gap: 0.45rem;
   padding-bottom: 0.75rem;
   border-bottom: 1px solid var(--line);
@@ -22,3 +23,8 @@ dd { margin: 0; font-size: 0.82rem; font-weight: 700 }
 
 .tools, label { display: flex; align-items: center; gap: 0.6rem }
 label, input { flex: 1; min-width: 0 }
+
+@media (width < 760px) and (orientation: landscape) {
+  h2 { font-size: 1rem }
+  dd, label { font-size: 0.72rem }
+}

@@ -10,3 +10,7 @@ button {
   user-select: none;
   -webkit-user-select: none;
 }
+
+@media (height < 370px) or ((width < 760px) and (height < 700px)) {
+  button { min-height: 2.75rem }
+}

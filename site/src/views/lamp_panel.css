@@ -62,3 +62,13 @@ path { fill: none; stroke: currentColor; stroke-width: 0.03; stroke-linecap: rou
   .kind { padding: 0.15rem 0 }
   svg { height: 1.25rem }
 }
+
+@media (height < 370px) or ((width < 760px) and (height < 700px)) {
+  section, .kinds { gap: 0.15rem }
+  section { flex: 1 0 auto; align-content: space-evenly }
+  header { gap: 0; font-size: 0.7rem }
+  header button { height: 1.75rem; min-height: 0; padding: 0 0.4rem; font-size: inherit }
+  .kinds { grid-template-columns: 0.65rem repeat(4, minmax(0, 1fr)) }
+  .kind { padding: 0.1rem 0; font-size: 0.6rem; letter-spacing: -0.02em }
+  svg { height: 1rem }
+}

@@ -47,8 +47,13 @@ i { width: 0.6em; height: 0.6em; border: 1px solid; border-radius: 50%; backgrou
 
 .tools { display: flex }
 
-/* There's no room in the row on a phone, so the buttons hang below it, over the sea's empty corner. */
-@media (width < 900px) {
-  header { position: relative }
+/* There's no room in the row on a phone, so the buttons hang below it, beside the sea. */
+@media (width < 900px) or (height < 500px) {
+  header { position: relative; gap: 0.25rem; padding: 0.25rem }
+  [role="timer"] { font-size: clamp(1.3rem, 3.5vw, 2rem) }
+  ul { gap: 0.2rem }
+  li { padding-inline: 0.3em; font-size: clamp(0.6rem, 1.3vw, 0.8rem) }
+  strong { font-size: 1.2em }
   .tools { position: absolute; inset: 100% 0 auto auto; z-index: 1; flex-direction: column }
+  .tools button { width: var(--rail); min-width: 0 }
 }

@@ -1,4 +1,5 @@
-.stage { position: relative; overflow: hidden }
+.stage { position: relative; display: grid; grid-template-rows: minmax(0, 1fr); overflow: hidden }
+.sea { position: relative }
 
 canvas {
   position: absolute;
@@ -33,4 +34,28 @@ canvas {
 
 @media (width < 1000px) {
   #remark { inset: auto 8.5rem 0.5rem 0.5rem; margin: 0; font-size: 0.72rem; text-align: left }
+}
+
+/* A small sea has no room to spare, so the buttons go beside it and the remark below it. */
+@media (width < 900px) or (height < 500px) {
+  canvas { width: calc(100% - var(--rail)) }
+  .sea :global(.zoomable-buttons) { inset: auto 0.25rem 0.25rem auto; flex-direction: column }
+
+  /* It's always two lines high, so that a new remark doesn't resize the sea. */
+  #remark {
+    position: static;
+    box-sizing: content-box;
+    align-content: center;
+    width: auto;
+    min-height: 2lh;
+    margin: 0;
+    padding: 0.15rem 0.5rem;
+    border-width: 1px 0 0;
+    border-radius: 0;
+    font-size: 0.72rem;
+    line-height: 1.25;
+    text-align: center;
+  }
+
+  #remark.alarm { box-shadow: none }
 }

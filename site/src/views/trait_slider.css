@@ -34,3 +34,9 @@ svg {
   small { display: none }
   svg { height: 1.1rem }
 }
+
+@media (height < 370px) or ((width < 760px) and (height < 700px)) {
+  .trait { grid-template-columns: 4rem minmax(0, 1fr) }
+  h3 { font-size: 0.72rem }
+  svg { height: 0.8rem }
+}
