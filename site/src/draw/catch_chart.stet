@@ -42,12 +42,13 @@ fn draw_wedge(pen: Pen, center: Vector, radius: F64, part: Part, haul: Haul) {
 type Caption { text: Text, at: Vector, color: Color, size: F64 }
 type Legend { corner: Vector, size: Vector, captions: List<Caption> }
 
-// It goes above the chart, and moves or shrinks as far as it must to stay on the canvas.
+// It goes above the chart, and moves or shrinks as far as it must to fit there in a close-up.
 fn legend_of(camera: Camera, gulp: Gulp) -> Legend {
-  top = camera.to_screen(gulp.mouth.center - Vector(0.0, F64(gulp.mouth.radius)))
-  scale = min(camera.frame.x / legend_size.x, 1.0)
+  top = gulp.mouth.center - Vector(0.0, F64(gulp.mouth.radius))
+  headroom = camera.framing(gulp.mouth).to_screen(top).y
+  scale = min(min(camera.frame.x / legend_size.x, headroom / legend_size.y), 1.0)
   half = legend_size * scale / 2.0
-  corner = camera.kept_inside(top - Vector(0.0, half.y + 16.0), half) - half
+  corner = camera.kept_inside(camera.to_screen(top) - Vector(0.0, half.y + 16.0), half) - half
   var captions = List<Caption>()
   for part in Part.all {
     for (text, down, size) in [("{part.label}", 16.0, 13.0), (part.figure(gulp.haul), 36.0, 19.0)] {
