@@ -4,17 +4,31 @@ import ../camera { Camera }
 import ../colors
 import ../light/bodies { length_of }
 import ../rules/contest { Entrant }
+import ../rules/eel { Eel }
+import ../rules/sea { Gulp }
 import ../rules/spotting { Specimen }
 import ../rules/vector { Vector }
 import ../words
 import ./shapes { Pen, circle, fill, label, lines, neon_stroke, stroke }
 
-// An eel's name goes over its head. If that's out of view, it points the way from the edge.
-pub fn draw_name(pen: Pen, camera: Camera, entrant: Entrant) {
+// Half the size of the longest name, in pixels.
+const name_reach = Vector(26.0, 9.0)
+
+// An eel's name goes over its head, or at the edge if that's out of view. `shown` is the gulp whose
+// chart the player is reading.
+fn place_of_name(camera: Camera, eel: Eel, shown: Gulp?) -> Vector? {
+  head = camera.to_screen(eel.position)
+  if not camera.shows(head) { return camera.kept_inside(head, Vector(52.0, 38.0)) }
+  if eel.jaw is :digesting(_) { return none }
+  head - Vector(0.0, eel.bulge() * camera.scale() + 22.0)
+}
+
+// The name of an eel that's out of view points the way to it.
+pub fn draw_name(pen: Pen, camera: Camera, entrant: Entrant, shown: Gulp?) {
+  at = place_of_name(camera, entrant.eel, shown) else return
   color = colors.of_eel(entrant.who)
   head = camera.to_screen(entrant.eel.position)
   if not camera.shows(head) {
-    at = camera.kept_inside(head, Vector(52.0, 38.0))
     way = (head - at).unit()
     base = at + Vector(way.x * 34.0, way.y * 16.0)
     lines(pen, [
@@ -23,11 +37,9 @@ pub fn draw_name(pen: Pen, camera: Camera, entrant: Entrant) {
       base - way.quarter_turn() * 6.0,
     ])
     fill(pen, color)
-    label(pen, entrant.who.label, at, color, 13.0)
-  } else if entrant.eel.jaw is not :digesting(_) {
-    height = entrant.eel.bulge() * camera.scale() + 22.0
-    label(pen, entrant.who.label, head - Vector(0.0, height), color, 13.0)
   }
+
+  label(pen, entrant.who.label, at, color, 13.0)
 }
 
 pub fn draw_destination(pen: Pen, camera: Camera, destination: Vector) {

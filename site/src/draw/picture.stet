@@ -97,7 +97,7 @@ fn Picture.leave_out_players_pouch(self, scene: Scene, camera: Camera) {
 fn Picture.draw_entrant(self, entrant: Entrant, scene: Scene, camera: Camera) {
   if scene.phase is :playing { arrows.draw(@pen, camera, entrant, scene.clock()) }
   eels.draw(@pen, camera, entrant, scene.clock())
-  markers.draw_name(@pen, camera, entrant)
+  markers.draw_name(@pen, camera, entrant, scene.players_meal())
   if entrant.eel.jaw is :digesting(meal) {
     catch_chart.draw(@pen, camera, scene.gulps[meal.gulp], meal)
   }
