@@ -28,6 +28,21 @@ pub fn draw(pen: Pen, camera: Camera, gulp: Gulp, meal: Meal) {
   pen.global_alpha = 1
 }
 
+// Whether the player's chart or its legend overlaps the box that has this `reach` from `middle`.
+pub fn overlaps(camera: Camera, gulp: Gulp, middle: Vector, reach: Vector) -> Bool {
+  legend = legend_of(camera, gulp)
+  half = legend.size / 2.0
+  gap_between(legend.corner + half, middle, reach + half) == 0.0
+    or gap_between(camera.to_screen(gulp.mouth.center), middle, reach)
+      <= F64(gulp.mouth.radius) * camera.scale()
+}
+
+// How far `point` is from the box that has this `reach` from `middle`.
+fn gap_between(point: Vector, middle: Vector, reach: Vector) -> F64 {
+  offset = point - middle
+  Vector(max(offset.x.abs() - reach.x, 0.0), max(offset.y.abs() - reach.y, 0.0)).length()
+}
+
 fn draw_wedge(pen: Pen, center: Vector, radius: F64, part: Part, haul: Haul) {
   wedge = part.wedge(haul)
   (from, to) = ((wedge.from - 0.25) * tau, (wedge.to - 0.25) * tau)

@@ -9,18 +9,26 @@ import ../rules/sea { Gulp }
 import ../rules/spotting { Specimen }
 import ../rules/vector { Vector }
 import ../words
+import ./catch_chart
 import ./shapes { Pen, circle, fill, label, lines, neon_stroke, stroke }
 
 // Half the size of the longest name, in pixels.
 const name_reach = Vector(26.0, 9.0)
 
-// An eel's name goes over its head, or at the edge if that's out of view. `shown` is the gulp whose
-// chart the player is reading.
+// An eel's name goes over its head, or at the edge if that's out of view. It's left off the
+// chart of the gulp that's `shown` to the player.
 fn place_of_name(camera: Camera, eel: Eel, shown: Gulp?) -> Vector? {
   head = camera.to_screen(eel.position)
-  if not camera.shows(head) { return camera.kept_inside(head, Vector(52.0, 38.0)) }
-  if eel.jaw is :digesting(_) { return none }
-  head - Vector(0.0, eel.bulge() * camera.scale() + 22.0)
+  at = if not camera.shows(head) {
+    camera.kept_inside(head, Vector(52.0, 38.0))
+  } else if eel.jaw is :digesting(_) {
+    return none
+  } else {
+    camera.kept_inside(head - Vector(0.0, eel.bulge() * camera.scale() + 22.0), name_reach)
+  }
+
+  if shown is some(gulp) and catch_chart.overlaps(camera, gulp, at, name_reach) { return none }
+  at
 }
 
 // The name of an eel that's out of view points the way to it.
