@@ -209,3 +209,21 @@ site/src/draw/picture.stet
 - if @filmed != (scene, filter, lens) {
 + if @filmed?.0 != scene or @filmed?.2 != lens {
 stet test site/src/draw/picture.tests --only frozen
+
+words: the canvas paints none
+site/src/draw/shapes.stet
+- pen.fill_text(text,
++ pen.fill_text("",
+stet test site/src/draw/catch_chart.tests --only score
+
+words: only a rival's chart has a legend
+site/src/draw/catch_chart.stet
+- is :you { legend_of
++ is not :you { legend_of
+stet test site/src/draw/catch_chart.tests --only score
+
+words: the middle of a chart gives its food
+site/src/draw/catch_chart.stet
+- label(pen, words.change(gulp.haul.score()),
++ label(pen, words.change(gulp.haul.food),
+stet test site/src/draw/catch_chart.tests --only score

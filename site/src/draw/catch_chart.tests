@@ -1,4 +1,7 @@
+import test_tabs { css, open_blank_tab, wait }
+import ../playing { canvas, text_of }
 import ../rules/mouth { Mouth, Radius }
+import ./reading { seems_to_say }
 
 fn legend_in_close_up(frame: Vector, radius: Radius) -> Legend {
   mouth = Mouth { center: Vector(300.0, -100.0), radius }
@@ -44,4 +47,33 @@ test "the legend is clear of the chart, whatever the canvas's size" (
   scale = Camera { frame }.framing(Mouth { center: Vector {}, radius }).scale()
   legend = legend_in_close_up(frame, radius)
   expect legend.corner.y + legend.size.y <= frame.y / 2.0 - F64(radius) * scale + 0.01
+}
+
+test "the canvas has my score in the middle of the chart, and its parts in the legend"
+    with test_tabs {
+  set_time_limit(300s)
+  tab = open_blank_tab()
+  tab.resize(900, 600, pixel_ratio: 2.0)
+  tab.set_frame_rate(10)
+  tab.visit("/?sea=42")
+  wait(1s)
+  tab.click("Start the contest")
+  wait(500ms)
+  tab.click(css("#tune-shrimp"))
+  wait(7s)
+  tab.key_down("space")
+  wait(1100ms)
+  tab.key_up("space")
+  wait(2s)
+  expect text_of(tab, ".score strong") == "42,517 | 0 | 0 | 0"
+
+  box = tab.bounding_box(canvas)
+  frame = Vector(box.width, box.height)
+  expect seems_to_say(tab, "+42,517", frame / 2.0, 22.0)
+
+  // A hold of 1.1 seconds makes a radius of 111.
+  captions = legend_in_close_up(frame, 111).captions
+  for index, text in ["Food", "+54,220", "Junk", "−8,623", "Seawater", "−3,080"] {
+    expect (text, seems_to_say(tab, text, captions[index].at, captions[index].size)) == (text, true)
+  }
 }
