@@ -15,6 +15,17 @@ import ./shapes { Pen, fill, label, stroke }
 const legend_size = Vector(344.0, 52.0)
 
 pub fn draw(pen: Pen, camera: Camera, gulp: Gulp, meal: Meal) {
+  // The middle of every eel's chart says what its gulp scored.
+  claim any label(_, text, at, _, _) returned _ {
+    text == words.change(gulp.haul.score()) and identical(at, camera.to_screen(gulp.mouth.center))
+  }
+
+  claim if gulp.eater is :you {
+    every part: Part {
+      any label(_, text, _, _, _) returned _ { text == part.figure(gulp.haul) }
+    }
+  }
+
   center = camera.to_screen(gulp.mouth.center)
   radius = F64(gulp.mouth.radius) * camera.scale()
   pen.global_alpha =

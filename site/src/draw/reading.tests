@@ -42,7 +42,8 @@ fn loops_at(tab: BrowserTab, middle: Vector, reach: Vector, step: F64) -> List<I
   // The first region is the background. Each later blank one is a loop of the glyph just above it.
   firsts = regions_of(is_ink, rows)
   starts = List.filled_by(firsts.size, spot => spot).filter(spot => firsts[spot] == spot)
-  starts.filter(glyph => is_ink[glyph])
+  starts
+    .filter(glyph => is_ink[glyph])
     .map(glyph => starts.count(gap => gap > 0 and not is_ink[gap] and firsts[gap - 1] == glyph))
 }
 
