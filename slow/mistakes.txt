@@ -136,6 +136,12 @@ site/src/engine.stet
 +   Mouth { ..ghost, radius: min(ghost.radius, 190) }.appraise(
 stet prove Engine.appraise
 
+late: a rival leaves too little time for its last gulps
+site/src/rules/rival.stet
+- = digest_ms + longest_step_ms
++ = digest_ms
+stet prove site/src/rules/punctuality.stet
+
 # These break rules that are only tested.
 
 outline: a big mouth misses its lowest sliver
@@ -227,3 +233,15 @@ site/src/draw/catch_chart.stet
 - label(pen, words.change(gulp.haul.score()),
 + label(pen, words.change(gulp.haul.food),
 stet test site/src/draw/catch_chart.tests --only score
+
+late: the helm expects the bell a frame late
+site/src/session.stet
+- @now.ms_left() - ms)
++ @now.ms_left())
+stet test site/src/input.tests --only bell
+
+drift: a wide-open lamp is noticed
+site/src/rules/lookout.stet
+- 0.35 * count + 11.0 * count.sqrt()
++ 0.2 * count
+stet test site/src/draw/arrows.tests --only dark
