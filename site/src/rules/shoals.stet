@@ -3,6 +3,9 @@
 import math { tau }
 import random { Rng }
 import ./animal { Motion, Traits }
+import ./depth { Depth }
+import ./filter { Filter }
+import ./mimicry { Mimicry, filter_around, foods }
 import ./species { Level, Span, Species }
 import ./vector { Vector }
 
@@ -15,17 +18,17 @@ const haze_share = 0.42
 type Shape = ring | spiral | flower | zigzag | cloud | lane
 type Shoal { shape: Shape, center: Vector, radius: F64, tilt: F64 }
 
-pub fn stock(seed: Int, population: Size) -> List<(Traits, Motion)> {
+pub fn stock(seed: Int, population: Size, depth: Depth = :twilight) -> List<(Traits, Motion)> {
   claim result.size == population
 
-  var rng = random.new(seed)
+  var rng = random.stream(seed, Int(depth))
   shoals = lay_out_shoals(edit rng)
   var animals = List<(Traits, Motion)>()
   for _ in 0..population {
     species = pick_species(edit rng)
     shoal = shoals[Int(species) * shoals_per_species + rng.below(shoals_per_species)]
     position = if rng.chance(haze_share) { haze_point(edit rng) } else { shoal.point(edit rng) }
-    animals.push((pick_traits(edit rng, species), Motion { position }))
+    animals.push((pick_traits(edit rng, species, Filter.around(species)), Motion { position }))
   }
 
   // Every pass over the sea is quicker if neighbors in the list are alike, and are drawn near each
@@ -33,17 +36,61 @@ pub fn stock(seed: Int, population: Size) -> List<(Traits, Motion)> {
   animals.sort_by(
     ((traits, motion)) => ((motion.position.y / 50.0).to_int_clamped(), Int(traits.species))
   )
-  animals
+  if Mimicry.of(seed, depth) is some(mimicry) {
+    disguise(edit rng, animals, mimicry)
+  } else {
+    animals
+  }
+}
+
+// Gives each animal its traits for a deep sea. Chance would nearly always leave each food a clean
+// filter, and this makes sure of it.
+fn disguise(
+  edit rng: Rng,
+  animals: [(Traits, Motion)],
+  mimicry: Mimicry,
+) -> List<(Traits, Motion)> {
+  var disguised = List<(Traits, Motion)>(), lit = [0; 4], dealt = [0; 4]
+  for (plain, motion) in animals {
+    species = plain.species
+    if not species.is_food {
+      disguised.push((pick_mimic(edit rng, species, mimicry), motion))
+      continue
+    }
+
+    (food, clean) = (Int(species), mimicry.clean_filter(species))
+    dealt[food] += 1
+    traits = if lit[food] * 3 < dealt[food] { pick_clean(edit rng, species, clean) } else { plain }
+    lit[food] += Int(clean.shows(traits))
+    disguised.push((traits, motion))
+  }
+
+  disguised
+}
+
+// The foods' spans overlap a little, so a mimic could stray into another food's clean filter.
+fn pick_mimic(edit rng: Rng, species: Species, mimicry: Mimicry) -> Traits {
+  loop {
+    traits = pick_traits(edit rng, species, filter_around(species, mimicry))
+    if not foods.any(food => mimicry.clean_filter(food).shows(traits)) { return traits }
+  }
+}
+
+fn pick_clean(edit rng: Rng, food: Species, clean: Filter) -> Traits {
+  loop {
+    traits = pick_traits(edit rng, food, Filter.around(food))
+    if clean.shows(traits) { return traits }
+  }
 }
 
 const species_by_percent = Species.all.flat_map(species => List.filled(species.percent, species))
 
 fn pick_species(edit rng: Rng) -> Species { species_by_percent[rng.below(100)] }
 
-fn pick_traits(edit rng: Rng, species: Species) -> Traits {
-  size = pick_level(edit rng, species.size)
-  glow = pick_level(edit rng, species.glow)
-  Traits { species, size, glow, richness: pick_level(edit rng, species.richness) }
+fn pick_traits(edit rng: Rng, species: Species, spans: Filter) -> Traits {
+  size = pick_level(edit rng, spans.size)
+  glow = pick_level(edit rng, spans.glow)
+  Traits { species, size, glow, richness: pick_level(edit rng, spans.richness) }
 }
 
 // The mean of two draws makes the middle of a span more common than its ends.
