@@ -1,5 +1,6 @@
 import ../rules/contest { Contest, StepMs }
 import ../rules/contestant { Contestant }
+import ../rules/depth { Depth }
 import ../rules/eel { Orders }
 import ../rules/filter { Filter }
 import ../rules/samples { started_in }
@@ -57,7 +58,7 @@ test "a lamp that's dark or wide open draws no arrow all minute" {
   set_time_limit(120s)
   filter = each(Filter {}, Filter { size: Span(99, 99), glow: Span(0, 0) })
   (seed, step) = each((1, 250), (2, 125))
-  var contest = started_in(seed)
+  var contest = started_in(seed, depth: each(Depth.all))
   while contest.phase is :playing {
     contest.advance(Orders {}, filter, step)
     expect contest.entrants.all(entrant => arrow_of(laptop, entrant) is none)
@@ -91,7 +92,7 @@ test "any filter that lights 1,000 to 67,000 draws every arrow, on any canvas an
   height: Side,
 ) {
   set_time_limit(240s)
-  contest = started_in(seed)
+  contest = started_in(seed, depth: each(Depth.all))
   filters = List.filled_by(300, growth => filter_round(middle, growth))
   first = filters.partition_point(filter => lit_by(contest, filter) < wanted)
   filter = filters[if lit_by(contest, filters[first]) > 67_000 { first - 1 } else { first }]

@@ -1,6 +1,7 @@
 // One contest: four eels, three gulps each, and a minute.
 import ./animal { Motion }
 import ./contestant { Contestant }
+import ./depth { Depth }
 import ./eel { Eel, Grip, Meal, Orders }
 import ./fair_play { has_obeyed, is_blind_turn, played_blind }
 import ./filter { Filter }
@@ -58,10 +59,15 @@ pub type Contest {
 
 pub fn gulps_taken(gulps: [Gulp], who: Contestant) -> Int { gulps.count(gulp => gulp.eater == who) }
 
-pub fn Contest.new(take sea: Sea) -> Contest {
+pub fn Contest.new(take sea: Sea, depth: Depth = :twilight) -> Contest {
   require sea.gulps.is_empty()
 
-  Contest { sea, entrants: starting_line }
+  var entrants = starting_line
+  for edit entrant in entrants {
+    if edit entrant.rival is some(rival) { rival.temper.patience *= depth.patience }
+  }
+
+  Contest { sea, entrants }
 }
 
 // These are in the order of `Contestant`.

@@ -1,6 +1,7 @@
 // Animals for tests, whose worth is easy to add up by hand, and whole seas of them.
 import ./animal { Motion, Traits }
 import ./contest { Contest }
+import ./depth { Depth }
 import ./sea { Sea }
 import ./shoals
 import ./vector { Vector }
@@ -16,8 +17,8 @@ pub fn placed(traits: Traits, x: F64, y: F64) -> (Traits, Motion) {
 }
 
 // A contest in one of the page's own seas, which has just begun.
-pub fn started_in(seed: Int) -> Contest {
-  var contest = Contest(Sea(shoals.stock(seed, 100_000)))
+pub fn started_in(seed: Int, depth: Depth = :twilight) -> Contest {
+  var contest = Contest(Sea(shoals.stock(seed, 100_000, depth: depth)), depth: depth)
   contest.start()
   contest
 }
