@@ -1,0 +1,121 @@
+// A dive is up to three contests, each a depth below the last.
+import ./contestant { Contestant }
+import ./depth { Depth }
+import ./sea { Gulp }
+import ./standings { earned }
+
+pub const target = 15_000
+
+// How the player stood at a contest's bell.
+pub data Finish { depth: Depth, total: Int, is_first: Bool }
+
+pub fn Finish.of(depth: Depth, gulps: [Gulp]) -> Finish {
+  claim result.depth == depth and result.total == earned(gulps, :you)
+  claim result.is_first == (every other: Contestant { earned(gulps, other) <= earned(gulps, :you) })
+
+  Finish {
+    depth,
+    total: standings.total_of(gulps, :you),
+    is_first: standings.place_of(gulps, :you) == 1,
+  }
+}
+
+pub fn Finish.is_pass(self) -> Bool {
+  claim result == (@is_first and @total >= 15_000)
+
+  @is_first and @total >= target
+}
+
+// It began at `top` and has come down to `depth`. Unless it began in the Twilight, it's only
+// practice.
+pub type Dive { top: Depth, pub readonly depth: Depth, finishes: List<Finish> }
+  // Each depth on the way has one finish, in order, and so has this one once its bell has rung.
+  claim Int(@top) <= Int(@depth) and 0 <= @finishes.size - (Int(@depth) - Int(@top)) <= 1
+  claim every index, finish in @finishes { Int(finish.depth) == Int(@top) + index }
+  // Nobody gets below a depth without passing it.
+  claim every finish in @finishes { finish.depth == @depth or finish.is_pass() }
+  // Practice stays practice, and no finish is ever replaced.
+  claim every method {
+    @top == old @top
+      and @finishes.size >= old @finishes.size
+      and (every index, finish in old @finishes { @finishes[index] == finish })
+  }
+
+pub fn Dive.new(depth: Depth) -> Dive {
+  claim result.depth == depth and result.finish() is none
+  claim result.is_practice() == (depth is not :twilight)
+
+  Dive { top: depth, depth, finishes: [] }
+}
+
+pub fn Dive.is_practice(self) -> Bool { @top is not :twilight }
+
+// How the contest at this depth ended. It's none until the bell.
+pub fn Dive.finish(self) -> Finish? { @finishes.get(Int(@depth) - Int(@top)) }
+
+// Only the first bell at each depth counts.
+pub fn Dive.ring_bell(edit self, gulps: [Gulp]) {
+  claim @depth == old @depth
+  claim if old @finish() is none {
+    @finish() == Finish.of(@depth, gulps)
+  } else {
+    identical(self, old self)
+  }
+
+  if @finish() is none { @finishes.push(Finish.of(@depth, gulps)) }
+}
+
+// The depth that's on offer, if this one has been passed and isn't the last.
+pub fn Dive.next_depth(self) -> Depth? {
+  claim (result is not none) == (@has_passed() and @depth is not :abyss)
+  claim if result is some(next) { Int(next) == Int(@depth) + 1 }
+
+  if @has_passed() { @depth.below() } else { none }
+}
+
+fn Dive.has_passed(self) -> Bool { @finish() is some(finish) and finish.is_pass() }
+
+// Returns false if there's no depth on offer.
+pub fn Dive.go_deeper(edit self) -> Bool {
+  claim result == (old @next_depth() is not none)
+  claim if result {
+    @depth == old @next_depth() and @finish() is none
+  } else {
+    identical(self, old self)
+  }
+
+  @depth = @next_depth() else return false
+  true
+}
+
+pub fn Dive.is_complete(self) -> Bool {
+  claim result == (@legs().size == 3 and @legs().all(leg => leg.is_pass()))
+
+  not @is_practice() and @depth is :abyss and @has_passed()
+}
+
+// The contests that count toward the sum. Practice has none.
+pub fn Dive.legs(self) -> List<Finish> {
+  claim result.size == if @is_practice() { 0 } else { Int(@depth) + Int(@finish() is not none) }
+  claim every index, leg in result { Int(leg.depth) == index }
+  claim every index, leg in result { index == result.size - 1 or leg.is_pass() }
+  claim if not @is_practice() and @finish() is some(finish) { result.last() == finish }
+
+  if @is_practice() { [] } else { @finishes }
+}
+
+pub fn Dive.sum(self) -> Int { @legs().sum(leg => leg.total) }
+
+// What the `best` dive becomes at a bell.
+pub fn Dive.best_with(self, best: Int?) -> Int? {
+  claim result == best or result == @legs().sum(leg => leg.total)
+  claim if not @is_practice() and @finish() is not none {
+    result is some(after) and after >= @legs().sum(leg => leg.total)
+  }
+
+  // Practice never changes the best dive, and nothing ever lowers it.
+  claim if @is_practice() { result == best }
+  claim if best is some(before) { result is some(after) and after >= before }
+
+  if @legs().is_empty() { best } else { max(best else @sum(), @sum()) }
+}

@@ -1,0 +1,49 @@
+import ./samples { scoring }
+
+// The player beats Snap with each of these totals in turn, and goes deeper between them.
+pub fn dived(top: Depth, totals: [Int]) -> Dive {
+  var dive = Dive(top)
+  for total in totals {
+    _ = dive.go_deeper()
+    dive.ring_bell(scoring(total, total - 1))
+  }
+
+  dive
+}
+
+test "it takes first place, alone or tied, and 15,000 to go deeper" {
+  (yours, snaps, passes) = each(
+    (15_000, 0, true),
+    (15_000, 15_000, true),
+    (14_999, 0, false),
+    (40_000, 40_001, false),
+    (0, -5, false),
+  )
+  var dive = Dive(each(Depth.twilight, Depth.midnight))
+  expect not dive.go_deeper()
+  dive.ring_bell(scoring(yours, snaps))
+  expect dive.go_deeper() == passes
+  expect not dive.go_deeper()
+}
+
+test "passing all three depths completes a dive, which then offers nothing deeper" {
+  dive = dived(:twilight, [42_517, 30_000, 20_000])
+  expect dive.is_complete() and dive.sum() == 92_517 and dive.next_depth() is none
+  expect dive.legs().map(leg => (leg.depth, leg.total))
+    == [(:twilight, 42_517), (:midnight, 30_000), (:abyss, 20_000)]
+}
+
+test "a failed depth ends the dive and counts in its sum, but can't lower the best" {
+  dive = dived(:twilight, [42_517, -3000, 20_000])
+  expect dive.legs().map(leg => leg.total) == [42_517, -3000] and dive.sum() == 39_517
+  expect not dive.is_complete() and dive.next_depth() is none
+  expect [dive.best_with(42_517), dive.best_with(100), dive.best_with(none)]
+    == [42_517, 39_517, 39_517]
+}
+
+test "practice can pass the Abyss, but completes no dive and sets no best" {
+  dive = each(dived(:midnight, [50_000, 60_000]), dived(:abyss, [60_000]))
+  expect dive.finish() == Finish { depth: :abyss, total: 60_000, is_first: true }
+  expect dive.is_practice() and not dive.is_complete() and dive.legs().is_empty()
+  expect dive.best_with(7) == 7 and dive.best_with(none) is none
+}
