@@ -1,6 +1,7 @@
 // How hard each depth is, for a player who keeps still.
 import ./contest { Contest }
 import ./contestant { Contestant }
+import ./depth { Depth }
 import ./eel { Grip, Orders }
 import ./filter { Filter }
 import ./mimicry { Mimicry, filter_around }
