@@ -49,7 +49,7 @@ pub fn chosen_by(edit listener: Listener, event: KeyEvent) -> Action? {
 // The lamp is off limits until the start, since looking has to cost something.
 pub fn run(chosen: Action) {
   match chosen {
-    :tune(kind) => if session.screen is not :welcome { lamp.toggle(kind) }
+    :tune(kind) => if session.screen is not :welcome { lamp.toggle(session.filter_for(kind)) }
     :light_all => lamp.open_wide()
     :zoom_in => viewport.zoom_by(2.0)
     :zoom_out => viewport.zoom_by(0.5)

@@ -5,6 +5,7 @@ import ./light/exposure
 import ./rules/census { Census }
 import ./rules/contest { Contest, gulps_taken, longest_step_ms }
 import ./rules/contestant { Contestant }
+import ./rules/depth { Depth }
 import ./rules/eel { Orders }
 import ./rules/filter { Filter }
 import ./rules/hindsight { Mouthful }
@@ -27,10 +28,10 @@ pub unique type Engine { contest: Contest }
   claim rivals_are_on_time(@contest)
   claim every method { follows(old @contest.sea, @contest.sea) }
 
-export fn Engine.new(seed: Int) -> Engine {
+export fn Engine.new(seed: Int, depth: Depth) -> Engine {
   claim result.contest.phase is :waiting and result.contest.sea.gulps.is_empty()
 
-  Engine { contest: Contest(Sea(shoals.stock(seed, 100_000))) }
+  Engine { contest: Contest(Sea(shoals.stock(seed, 100_000, depth: depth)), depth: depth) }
 }
 
 // The page calls this on every frame once Start has been pressed, so it mustn't reset anything.

@@ -1,5 +1,5 @@
 fn holding_for(ms: Size) -> Engine {
-  var engine = Engine(1)
+  var engine = Engine(1, :twilight)
   engine.start()
   engine.advance(Orders { grip: :held }, Filter.around(:shrimp), ms)
   engine
@@ -28,7 +28,7 @@ test "a cancel counts even in a frame that takes no time" {
 
 test "the bell's gulp has the outline that was last drawn, even at four frames a second" {
   set_time_limit(120s)
-  var engine = Engine(1)
+  var engine = Engine(1, :twilight)
   engine.start()
   engine.advance(Orders {}, Filter {}, 59_250)
   engine.advance(Orders { grip: :held }, Filter {}, 500)

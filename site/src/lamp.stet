@@ -1,7 +1,7 @@
 // The player's filter, which is also their tail lamp.
 import widgets/range_slider { Range }
 import ./rules/filter { Filter, Trait }
-import ./rules/species { Span, Species, top_level }
+import ./rules/species { Span, top_level }
 
 // There's one for each trait.
 var ranges = ranges_of(Filter {})
@@ -18,12 +18,11 @@ fn ranges_of(filter: Filter) -> List<Range> {
   Trait.all.map(kind => Range { low: filter.span(kind).low, high: filter.span(kind).high })
 }
 
-pub fn open_wide() { @ranges = ranges_of(Filter {}) }
+pub fn tune(filter: Filter) { @ranges = ranges_of(filter) }
+pub fn open_wide() { tune(Filter {}) }
 
-pub fn is_tuned_to(kind: Species) -> Bool { @setting == Filter.around(kind) }
-
-pub fn toggle(kind: Species) {
-  if is_tuned_to(kind) { open_wide() } else { @ranges = ranges_of(Filter.around(kind)) }
+pub fn toggle(filter: Filter) {
+  if @setting == filter { open_wide() } else { tune(filter) }
 }
 
 pub view Slider(kind: Trait) {

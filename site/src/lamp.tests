@@ -1,6 +1,7 @@
 import test_tabs { css, wait }
 import ./playing { start_contest, text_of }
 import ./rules/shoals
+import ./rules/species { Species }
 
 with test_tabs
 

@@ -66,7 +66,7 @@ test "on a small phone the results open showing who won" {
 // names are on the canvas.
 const parts = [
   "[role=timer]", ".score", ".arena button", "canvas", "#remark", "#reading", ".kind", ".trait",
-  "#gulp",
+  "#gulp", "#depth",
 ]
 
 // The parts that are out of view, too narrow for their words, or on top of one another.

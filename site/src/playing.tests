@@ -4,16 +4,16 @@ import test_tabs { BrowserTab, becomes_true, css, open_blank_tab, wait }
 pub const canvas = css("canvas")
 
 // Every frame draws the whole sea, so the tests have only four a second.
-pub fn open_sea() -> BrowserTab {
+pub fn open_sea(address: Str = "/?sea=1") -> BrowserTab {
   tab = open_blank_tab()
   tab.set_frame_rate(4)
-  tab.visit("/?sea=1")
+  tab.visit(address)
   wait(500ms)
   tab
 }
 
-pub fn start_contest() -> BrowserTab {
-  tab = open_sea()
+pub fn start_contest(address: Str = "/?sea=1") -> BrowserTab {
+  tab = open_sea(address: address)
   tab.click("Start the contest")
   wait(250ms)
   tab

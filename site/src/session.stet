@@ -10,7 +10,11 @@ import ./explorer
 import ./input
 import ./lamp
 import ./rules/census { Census }
+import ./rules/depth { Depth }
+import ./rules/dive { Dive }
 import ./rules/filter { Filter }
+import ./rules/mimicry { Mimicry, filter_around }
+import ./rules/species { Species }
 import ./rules/standings
 import ./scene { Scene }
 import ./speaker
@@ -29,6 +33,7 @@ pub type Screen = welcome | contest | aftermath
 pub data Round { seed: Int, number: Int = 1, is_started: Bool = false, is_skipping: Bool = false }
 
 pub var round = Round { seed: router.query("sea")?.to_int() else random_seed() }
+pub var descent = Dive(Depth.numbered(router.query("depth")))
 pub var now = Scene.opening()
 pub var counts = Census {}
 pub var is_paused = false
@@ -46,9 +51,13 @@ pub live screen: Screen = if @now.is_frozen() {
   :welcome
 }
 
+pub live disguises = Mimicry.of(@round.seed, @descent.depth)
 pub live gulps_left = @now.gulps_left(:you)
 pub live remark = commentary.remark_on(@now, @counts, @hidden_in_last_gulp)
 pub live best_total = storage.slot<Int?>("best-total", none)
+
+// What a species' button lights in this sea.
+pub fn filter_for(kind: Species) -> Filter { filter_around(kind, @disguises) }
 
 fn random_seed() -> Int { 1 + Random.below(99_999) }
 
@@ -61,8 +70,16 @@ fn reset_controls() {
 pub fn start() {
   reset_controls()
   speaker.wake()
-  router.replace("?sea={@round.seed}")
+  name_sea_in_address()
   @round.is_started = true
+}
+
+fn name_sea_in_address() {
+  if @descent.depth is :twilight {
+    router.replace("?sea={@round.seed}")
+  } else {
+    router.replace("?sea={@round.seed}&depth={@descent.depth.number}")
+  }
 }
 
 pub fn pause() {
@@ -72,10 +89,11 @@ pub fn pause() {
 
 pub fn carry_on() { @is_paused = false }
 pub fn skip_to_bell() { @round.is_skipping = true }
-pub fn play_again() { play(@round.seed) }
-pub fn play_new_sea() { play(random_seed()) }
+pub fn play_again() { play(@round.seed, @descent.depth) }
+pub fn play_new_sea() { play(random_seed(), :twilight) }
 
-fn play(seed: Int) {
+fn play(seed: Int, depth: Depth) {
+  @descent = Dive(depth)
   @round = Round { seed, number: @round.number + 1 }
   @now = Scene.opening()
   @counted_for = none
@@ -101,7 +119,7 @@ pub fn run(canvas: HTMLCanvasElement) {
   var picture = Picture.on(canvas)
   loop {
     number = @round.number
-    var engine = Engine(@round.seed), last_frame = await next_frame_ms()
+    var engine = Engine(@round.seed, @descent.depth), last_frame = await next_frame_ms()
     loop {
       frame = await next_frame_ms()
       if @round.number != number { break }

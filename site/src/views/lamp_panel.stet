@@ -50,8 +50,8 @@ view SpeciesButton(kind: Species) {
     class="plain kind"
     class.unlit={@count == 0}
     style.color="rgb({color.red} {color.green} {color.blue})"
-    aria-pressed={lamp.is_tuned_to(kind)}
-    on.click={lamp.toggle(kind)}
+    aria-pressed={lamp.setting == session.filter_for(kind)}
+    on.click={lamp.toggle(session.filter_for(kind))}
   >
     <svg viewBox="-0.7 -0.42 1.4 0.84" aria-hidden="true"><path d={outline_of(kind)}/></svg>
     <span>{kind.label}</span>

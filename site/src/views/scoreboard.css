@@ -47,12 +47,31 @@ i { width: 0.6em; height: 0.6em; border: 1px solid; border-radius: 50%; backgrou
 
 .tools { display: flex }
 
+#depth {
+  display: grid;
+  margin: 0;
+  color: var(--muted-foreground);
+  font-size: 0.75rem;
+  line-height: 1.3;
+  white-space: nowrap;
+}
+
+#depth b { color: white; font-size: 1.3em; text-shadow: 0 0 0.6em var(--cyan) }
+
+/* Where the row has no room for the depth, it gets a line of its own. */
+@media (width < 1200px) or (height < 500px) {
+  header { flex-wrap: wrap; row-gap: 0.1rem }
+  #depth { display: flex; flex-basis: 100%; order: -1; justify-content: space-between }
+  #depth b { font-size: 1em }
+}
+
 /* There's no room in the row on a phone, so the buttons hang below it, beside the sea. */
 @media (width < 900px) or (height < 500px) {
-  header { position: relative; gap: 0.25rem; padding: 0.25rem }
+  header { position: relative; gap: 0.1rem 0.25rem; padding: 0.1rem 0.25rem }
+  #depth { font-size: 0.68rem; line-height: 1.1 }
   [role="timer"] { font-size: clamp(1.3rem, 3.5vw, 2rem) }
   ul { gap: 0.2rem }
-  li { padding-inline: 0.3em; font-size: clamp(0.6rem, 1.3vw, 0.8rem) }
+  li { padding: 0.1em 0.3em; font-size: clamp(0.6rem, 1.3vw, 0.8rem) }
   strong { font-size: 1.2em }
   .tools { position: absolute; inset: 100% 0 auto auto; z-index: 1; flex-direction: column }
   .tools button { width: var(--rail); min-width: 0 }

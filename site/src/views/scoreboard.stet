@@ -2,6 +2,7 @@ import icons { Icon }
 import ../colors
 import ../rules/contest { gulps_each }
 import ../rules/contestant { Contestant }
+import ../rules/dive { target }
 import ../rules/standings
 import ../session
 import ../speaker
@@ -15,6 +16,13 @@ pub view Scoreboard() {
     <ul aria-label="Scores">
       for who in Contestant.all { <Score who={who}/> }
     </ul>
+    <p id="depth">
+      <b>{session.descent.depth.label}</b>
+      <span>
+        if session.descent.is_practice() { "Practice · " }
+        "Target: win with {words.points(target)}"
+      </span>
+    </p>
     <div class="tools">
       <button
         class="ghost icon"

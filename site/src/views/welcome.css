@@ -22,6 +22,8 @@ small {
 }
 
 .lead { margin: 0; font-size: 1rem; text-align: center }
+.deep { font-size: 2.3rem }
+#target { margin: 0; color: var(--food); font-weight: 700; text-align: center }
 .hint { margin: 0; color: var(--cyan); font-size: 0.78rem; text-align: center }
 button { min-height: 3.25rem; font-size: 1.1rem }
 
@@ -32,6 +34,7 @@ b { color: white }
 @media (width < 760px) {
   section { gap: 0.6rem; padding: 0 }
   h1 { font-size: 2rem }
-  .lead, ol { gap: 0.25rem; font-size: 0.75rem }
+  .deep { font-size: 1.6rem }
+  .lead, #target, ol { gap: 0.25rem; font-size: 0.75rem }
   button { min-height: 2.75rem }
 }

@@ -1,11 +1,17 @@
+import ../briefing
 import ../session
 
 pub view Welcome() {
+  live depth = session.descent.depth
+
   <section>
-    <h1><small>"The "</small>"Big Gulp"<small>" Contest"</small></h1>
-    <p class="lead">
-      "100,000 glowing animals. You're a gulper eel, with three gulps and one minute to outfeed your rivals."
-    </p>
+    if @depth is :twilight {
+      <h1><small>"The "</small>"Big Gulp"<small>" Contest"</small></h1>
+    } else {
+      <h1 class="deep">{@depth.label}</h1>
+    }
+    <p class="lead">{briefing.news_at(@depth)}</p>
+    <p id="target">{briefing.goal_of(session.descent)}</p>
     <button class="primary" autofocus on.click={session.start()}>"Start the contest"</button>
     <Steps/>
     <p class="hint">"Scroll or pinch the sea to meet them up close."</p>

@@ -1,0 +1,20 @@
+// What the player is told before a contest.
+import ./rules/depth { Depth }
+import ./rules/dive { Dive, target }
+import ./words
+
+pub table news_at(depth: Depth) -> Str {
+  :twilight => "100,000 glowing animals. You're a gulper eel, with three gulps and one minute to outfeed your rivals."
+  :midnight => "Junk mimics food here. Pick a food, find the histogram whose junk is all at one end, and slide that end off."
+  :abyss => "The mimics have new tells, and your rivals charge after half as long a look. Be quick, or bait them with junk."
+}
+
+pub fn goal_of(descent: Dive) -> Text {
+  terms = "Finish first with at least {words.points(target)}"
+  match (descent.is_practice(), descent.depth) {
+    (false, :abyss) => "{terms} to complete the dive."
+    (false, _) => "{terms} to dive deeper."
+    (true, :abyss) => "This is practice. {terms} to pass."
+    (true, _) => "This is practice. {terms} to go deeper."
+  }
+}
