@@ -114,10 +114,19 @@ dialog footer {
 
 /* The results have to fit, or focusing their first button would scroll the winner out of sight. */
 @media (height < 700px) {
-  #results { padding: 0.5rem }
+  #results { max-height: calc(100dvh - 0.5rem); padding: 0.5rem }
   #results h2 { margin: 0 0 0.25rem; font-size: 1.5rem }
   #results :is(th, td) { height: auto; padding-block: 0.2rem }
   #results th * { min-height: 0 }
   #results > p { margin: 0.25rem 0; font-size: 0.8rem }
   #results footer { margin-top: 0.5rem }
+}
+
+@media (height < 450px) {
+  #results { font-size: 0.75rem; line-height: 1.25 }
+  #results h2 { margin: 0; font-size: 1.25rem }
+  #results :is(th, td, th *) { padding-block: 0.05rem; font-size: 0.75rem }
+  #results > p { font-size: 0.75rem }
+  #results footer { gap: 0.4rem; margin-top: 0.25rem }
+  #results footer button { padding-inline: 0.75rem; font-size: 0.8rem }
 }

@@ -1,6 +1,9 @@
 // The depths and the dive, as the page shows them.
-import test_tabs { css, wait }
-import ./playing { open_sea, start_contest, text_of }
+import test_tabs { BrowserTab, css, open_blank_tab, wait }
+import ./playing {
+  finish_contest, gulps_left, number, open_sea, play_clean, start_contest, text_of,
+  wait_for_results, win_sea_42,
+}
 import ./rules/depth { Depth }
 import ./rules/shoals
 
@@ -13,7 +16,7 @@ test "the address names the depth, and a deep one is practice" {
   expect text_of(tab, "h1") == name
   expect text_of(tab, "#target") == "This is practice. Finish first with at least 15,000 to {aim}."
   tab.click("Start the contest")
-  expect text_of(tab, "#depth > *") == "{name} | Practice · Target: win with 15,000"
+  expect text_of(tab, "#depth p > *") == "{name} | Practice · Target: win with 15,000"
   expect tab.address() == "/?sea=42&depth={number}"
 }
 
@@ -22,7 +25,7 @@ test "any other depth, or none, is the Twilight" {
   tab = open_sea(address: "/?sea=42" + each("", "&depth=0", "&depth=4", "&depth=deep"))
   expect text_of(tab, "#target") == "Finish first with at least 15,000 to dive deeper."
   tab.click("Start the contest")
-  expect text_of(tab, "#depth > *") == "The Twilight | Target: win with 15,000"
+  expect text_of(tab, "#depth p > *") == "The Twilight | Target: win with 15,000"
   expect tab.address() == "/?sea=42"
 }
 
@@ -43,4 +46,105 @@ test "in the deep, a species' button or key lights all of it, and a food's light
     wait(250ms)
     expect text_of(tab, ".kind[aria-pressed=true]") == "Fireworms {fireworms}"
   }
+}
+
+fn dive_log(tab: BrowserTab) -> Text { text_of(tab, "#outcome, dialog dt, dialog dd") }
+fn my_total(tab: BrowserTab) -> Text { tab.texts(css(".score strong"))[0] }
+fn offers_deeper(tab: BrowserTab) -> Bool { tab.count(css("button", text: "Dive deeper")) > 0 }
+
+test "a win goes deeper, a failure ends the dive, and Same sea is then only practice" {
+  set_time_limit(600s)
+  tab = open_blank_tab()
+  win_sea_42(tab)
+  expect text_of(tab, "dialog h2") == "You win!" and offers_deeper(tab)
+  expect dive_log(tab)
+    == "You passed the Twilight. | The Twilight | 42,517 | Sum | 42,517 | Best dive | 42,517"
+
+  tab.set_frame_rate(4)
+  tab.click("Explore the frozen sea")
+  tab.click(css("#tune-jelly"))
+  tab.click("Dive deeper")
+  wait(3s)
+  expect tab.address() == "/?sea=42&depth=2" and text_of(tab, "h1") == "The Midnight"
+  expect text_of(tab, "#target") == "Finish first with at least 15,000 to dive deeper."
+  expect text_of(tab, "[role=timer]") == "60" and gulps_left(tab) == "3 gulps left"
+  expect text_of(tab, ".score strong") == "0 | 0 | 0 | 0"
+
+  tab.click("Start the contest")
+  wait(250ms)
+  expect text_of(tab, "#reading").starts_with("100,000 lit")
+  expect text_of(tab, "#depth p > *") == "The Midnight | Target: win with 15,000"
+  wait_for_results(tab)
+  expect text_of(tab, "#outcome") == "You needed first place and 15,000. The dive is over."
+  expect text_of(tab, "dialog dt") == "The Twilight | The Midnight | Sum | Best dive"
+  expect text_of(tab, "dialog dd") == "42,517 | 0 | 42,517 | 42,517" and not offers_deeper(tab)
+
+  tab.click("Same sea")
+  expect text_of(tab, "#depth p > *") == "The Midnight | Practice · Target: win with 15,000"
+  play_clean(tab, 42, :midnight, 7s)
+  expect number(my_total(tab)) > 42_517
+  expect dive_log(tab) == "You passed the Midnight, in practice. | Best dive | 42,517"
+  expect text_of(tab, "#record").ends_with("in any sea is {my_total(tab)}.")
+
+  tab.click(css("dialog button", text: "Dive deeper"))
+  expect text_of(tab, "#depth p > *") == "The Abyss | Practice · Target: win with 15,000"
+  tab.reload()
+  expect text_of(tab, "h1") == "The Abyss"
+  expect text_of(tab, "#best-dive") == "Your best dive is 42,517."
+}
+
+test "first place with no points doesn't go deeper, and Same sea begins another dive" {
+  set_time_limit(240s)
+  tab = start_contest()
+  tab.click(css("#tune-jelly"))
+  wait_for_results(tab)
+  expect text_of(tab, "dialog h2") == "You win!" and not offers_deeper(tab)
+  expect dive_log(tab)
+    == "You needed 15,000. The dive is over. | The Twilight | 0 | Sum | 0 | Best dive | 0"
+
+  tab.click("Same sea")
+  finish_contest(tab)
+  expect text_of(tab, "dialog dd") == List.filled(3, my_total(tab)).join(" | ")
+  expect offers_deeper(tab)
+}
+
+test "passing the Abyss by its address completes no dive, and New sea begins one" {
+  set_time_limit(240s)
+  tab = start_contest(address: "/?sea=42&depth=3")
+  play_clean(tab, 42, :abyss, 5s)
+  expect dive_log(tab) == "You passed the Abyss, in practice." and not offers_deeper(tab)
+
+  tab.click("New sea")
+  expect text_of(tab, "#depth p > *") == "The Twilight | Target: win with 15,000"
+  expect not tab.address().contains("depth")
+}
+
+test "a sum counts from the bell, and doesn't undo a better one that another tab has just saved" {
+  set_time_limit(240s)
+  (others, kept) = each((-99_000, false), (99_000, true))
+  tab = start_contest()
+  wait(59s)
+  tab.key_down("space")
+  tab.store(:local, "best-dive", "{others}", is_heard: false)
+  wait(1500ms)
+
+  // The bell's gulp is still being swallowed.
+  total = my_total(tab)
+  expect total != "0" and text_of(tab, "#gulp") == "Swallowing…"
+  tab.reload()
+  expect text_of(tab, "#best-dive") == "Your best dive is {if kept { "99,000" } else { total }}."
+}
+
+test "the keys go deeper, and an Enter that's still down doesn't start the next contest" {
+  set_time_limit(240s)
+  tab = start_contest()
+  finish_contest(tab)
+  tab.press("shift+tab")
+  tab.key_down("enter")
+  wait(1s)
+  tab.key_repeat("enter")
+  tab.key_up("enter")
+  expect text_of(tab, "h1") == "The Midnight" and tab.is_focused("Start the contest")
+  tab.press("enter")
+  expect tab.is_visible("Hold to gulp")
 }

@@ -112,6 +112,11 @@ pub fn ignore_held_space(event: KeyEvent) {
   if event.repeat and event.code == "Space" { event.prevent_default() }
 }
 
+// Call this round a button that takes the focus from one that Enter may just have pressed.
+pub fn ignore_held_enter(event: KeyEvent) {
+  if event.repeat and event.key == "Enter" { event.prevent_default() }
+}
+
 pub table lever_of(key_code: Str) -> Lever? {
   "ArrowLeft" or "KeyA"  => :left
   "ArrowRight" or "KeyD" => :right

@@ -1,5 +1,9 @@
 // Steps that the page tests share.
 import test_tabs { BrowserTab, becomes_true, css, open_blank_tab, wait }
+import ./rules/depth { Depth }
+import ./rules/filter { Trait }
+import ./rules/mimicry { Mimicry }
+import ./rules/species { Species }
 
 pub const canvas = css("canvas")
 
@@ -46,3 +50,43 @@ pub fn number(shown: Str) -> Int {
 pub fn gulps_left(tab: BrowserTab) -> Text { tab.name_of(css(".score:first-child .pips")) }
 
 pub fn text_of(tab: BrowserTab, selector: Str) -> Text { tab.texts(css(selector)).join(" | ") }
+
+// Sea 42 at ten frames a second: shrimp are lit for 7 seconds, and gulped for 42,517.
+pub fn win_sea_42(tab: BrowserTab) {
+  tab.set_frame_rate(10)
+  tab.visit("/?sea=42")
+  wait(1s)
+  tab.click("Start the contest")
+  wait(500ms)
+  tab.click(css("#tune-shrimp"))
+  wait(7s)
+  tab.key_down("space")
+  wait(1100ms)
+  tab.key_up("space")
+  wait_for_results(tab)
+}
+
+pub fn wait_for_results(tab: BrowserTab) {
+  expect becomes_true(70s, () => tab.is_visible("Explore the frozen sea"))
+}
+
+// Gulps shrimp, lanternfish and krill, each after a look with its clean filter, and skips to the
+// bell.
+pub fn play_clean(tab: BrowserTab, seed: Int, depth: Depth, look: Duration) {
+  mimicry = Mimicry.of(seed, depth) else panic("the deep has mimics")
+  for food in [Species.shrimp, Species.lanternfish, Species.krill] {
+    clean = mimicry.clean_filter(food)
+    for kind in Trait.all {
+      tab.type("Least {kind.name}", "{clean.span(kind).low}")
+      tab.type("Most {kind.name}", "{clean.span(kind).high}")
+    }
+
+    wait(look)
+    gulp(tab, 1100ms)
+    tab.click("Light all")
+    wait(4s)
+  }
+
+  tab.click("Skip to the bell")
+  wait_for_results(tab)
+}

@@ -1,6 +1,7 @@
 // What the results say.
 import fields
 import ./rules/contestant { Contestant }
+import ./rules/dive { Dive, Finish, target }
 import ./rules/sea { Gulp }
 import ./rules/standings
 import ./words
@@ -33,6 +34,24 @@ pub fn verdict(gulps: [Gulp]) -> Text {
     [rival] => "{rival.label} wins"
     several => "{several.map(who => who.label).join(" and ")} tie"
   }
+}
+
+// What the contest that has just ended means for the dive.
+pub fn outcome(descent: Dive) -> Text {
+  finish = descent.finish() else panic("the results come after the bell")
+  place = finish.depth.label.replace("The", "the")
+  match (finish.is_pass(), descent.is_practice()) {
+    (true, false) if descent.is_complete() => "Dive complete! You passed all three depths."
+    (true, false) => "You passed {place}."
+    (true, true) => "You passed {place}, in practice."
+    (false, false) => "You needed {lacked_in(finish)}. The dive is over."
+    (false, true) => "You needed {lacked_in(finish)}. That was practice."
+  }
+}
+
+fn lacked_in(finish: Finish) -> Text {
+  if finish.is_first { return words.points(target) }
+  if finish.total >= target { "first place" } else { "first place and {words.points(target)}" }
 }
 
 // Compares the ghost's mouthful with the best that the page's own search found.

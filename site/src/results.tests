@@ -1,4 +1,7 @@
+import ./rules/depth { Depth }
+import ./rules/dive { dived }
 import ./rules/mouth { Haul, Mouth }
+import ./rules/samples { scoring }
 import ./rules/vector { Vector }
 
 fn gulp_by(eater: Contestant, food: Int, junk: Int) -> Gulp {
@@ -25,6 +28,23 @@ test "eels are ranked by their totals, and those that tie share a place" {
 
 expect verdict([gulp_by(:you, 101, 0)]) == "You win!"
 expect verdict([gulp_by(:you, 101, 0), gulp_by(:snap, 102, 0)]) == "Snap wins"
+
+test "the results say what was passed, or just what was lacking" {
+  (depth, yours, snaps, said) = each(
+    (Depth.twilight, 15_000, 15_000, "You passed the Twilight."),
+    (Depth.twilight, 14_999, 0, "You needed 15,000. The dive is over."),
+    (Depth.twilight, 15_000, 15_001, "You needed first place. The dive is over."),
+    (Depth.twilight, 14_999, 15_000, "You needed first place and 15,000. The dive is over."),
+    (Depth.midnight, 0, 0, "You needed 15,000. That was practice."),
+    (Depth.abyss, 20_000, 0, "You passed the Abyss, in practice."),
+  )
+  var descent = Dive(depth)
+  descent.ring_bell(scoring(yours, snaps))
+  expect outcome(descent) == said
+}
+
+expect outcome(dived(:twilight, [42_517, 30_000])) == "You passed the Midnight."
+expect outcome(dived(:twilight, [42_517, 30_000, 20_000])).starts_with("Dive complete!")
 
 expect hunt_report(-5, 2000) == "There's +2,000 still out there. Tap the frozen sea to hunt for it."
 expect hunt_report(1999, 2000).contains("This is 99% of it.")

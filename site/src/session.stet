@@ -55,6 +55,7 @@ pub live disguises = Mimicry.of(@round.seed, @descent.depth)
 pub live gulps_left = @now.gulps_left(:you)
 pub live remark = commentary.remark_on(@now, @counts, @hidden_in_last_gulp)
 pub live best_total = storage.slot<Int?>("best-total", none)
+pub live best_dive = storage.slot<Int?>("best-dive", none)
 
 // What a species' button lights in this sea.
 pub fn filter_for(kind: Species) -> Filter { filter_around(kind, @disguises) }
@@ -94,19 +95,37 @@ pub fn play_new_sea() { play(random_seed(), :twilight) }
 
 fn play(seed: Int, depth: Depth) {
   @descent = Dive(depth)
+  restock(seed)
+  start()
+}
+
+// The next depth waits for the player to start it.
+pub fn dive_deeper() {
+  if not @descent.go_deeper() { return }
+  restock(@round.seed)
+  reset_controls()
+  name_sea_in_address()
+}
+
+fn restock(seed: Int) {
   @round = Round { seed, number: @round.number + 1 }
   @now = Scene.opening()
   @counted_for = none
   explorer.reset()
-  start()
 }
 
 task wrap_up {
   run while @screen is :aftermath
 
   reset_controls()
-  total = standings.total_of(@now.gulps, :you)
+}
+
+// The scores are final, though the last gulps may still have to be swallowed.
+fn ring_bell() {
+  @descent.ring_bell(@now.gulps)
+  (total, so_far) = (standings.total_of(@now.gulps, :you), @descent)
   @best_total.change(it => it = max(it else total, total))
+  @best_dive.change(it => it = so_far.best_with(it))
 }
 
 // The engine is a local and not a var, since a var is copied whenever it's changed.
@@ -168,6 +187,7 @@ fn advance(edit engine: Engine, filter: Filter, ms: FrameMs, is_skipping: Bool) 
 
   before = @now
   @now = engine.scene()
+  if before.phase is not :over and @now.phase is :over { ring_bell() }
   for cue in cues.between(before, @now) { speaker.play(cue) }
   for number in before.gulps.size..@now.gulps.size {
     if @now.gulps[number].eater is :you { @hidden_in_last_gulp = engine.hidden_in(number, filter) }

@@ -12,3 +12,6 @@ footer {
 @media (width < 760px) and (orientation: landscape) {
   button { padding-inline: 0.6rem; font-size: 0.85rem }
 }
+
+.crowded { grid-template-columns: auto auto minmax(max-content, 1fr); gap: 0.3rem }
+.crowded button { padding: 0 0.5rem; font-size: 0.78rem; line-height: 1.1; white-space: normal }

@@ -5,12 +5,16 @@ import ./results_dialog { ResultsDialog }
 
 pub view Aftermath() {
   var shows_results = true
+  live can_dive = session.descent.next_depth() is not none
 
   <GhostPanel/>
   <LampPanel/>
-  <footer>
+  <footer class.crowded={@can_dive}>
     <button on.click={@shows_results = true}>"Results"</button>
-    <button class="primary" on.click={session.play_new_sea()}>"Play a new sea"</button>
+    <button class.primary={not @can_dive} on.click={session.play_new_sea()}>"Play a new sea"</button>
+    if @can_dive {
+      <button class="primary" on.click={session.dive_deeper()}>"Dive deeper"</button>
+    }
   </footer>
   if @shows_results { <ResultsDialog on.close={@shows_results = false}/> }
 }

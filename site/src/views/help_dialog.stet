@@ -1,10 +1,12 @@
 import widgets/dialog
 import widgets/shortcuts
 import ../commands
+import ./depth_line { DepthLine }
 import ./welcome { Steps }
 
 pub view HelpDialog(on.close) {
   <dialog.Dialog aria-label="Help" on.close={on.close()}>
+    <DepthLine/>
     <h2 tabindex="-1" autofocus>"Paused"</h2>
     <div class="help">
       <Steps/>

@@ -4,6 +4,8 @@ import ../input
 import ../results
 import ../session
 import ../words
+import ./depth_line { DepthLine }
+import ./dive_log { DiveLog }
 
 const columns = [
   column("place", "#", sortable: false),
@@ -16,8 +18,10 @@ const columns = [
 
 pub view ResultsDialog(on.close) {
   live table = data_table.table(results.rows_of(session.now.gulps), row => row.eel, columns)
+  live can_dive = session.descent.next_depth() is not none
 
   <dialog.AlertDialog id="results" aria-label="Results" on.close={on.close()}>
+    <DepthLine/>
     <h2>{results.verdict(session.now.gulps)}</h2>
     <data_table.Table table={@table} label="Results" cards={false}>
       view cell(row, field) {
@@ -30,13 +34,19 @@ pub view ResultsDialog(on.close) {
         }
       }
     </data_table.Table>
+    <DiveLog/>
     if session.best_total.value is some(best) {
       <p id="record" class="muted">
         "That was sea {session.round.seed}. Your best total in any sea is {words.points(best)}."
       </p>
     }
     <footer on.keydown={input.ignore_held_space(event)}>
-      <button class="primary" autofocus on.click={on.close()}>"Explore the frozen sea"</button>
+      if @can_dive {
+        <button class="primary" on.click={session.dive_deeper()}>"Dive deeper"</button>
+      }
+      <button class.primary={not @can_dive} autofocus on.click={on.close()}>
+        "Explore the frozen sea"
+      </button>
       <button on.click={session.play_again()}>"Same sea"</button>
       <button on.click={session.play_new_sea()}>"New sea"</button>
     </footer>

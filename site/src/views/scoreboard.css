@@ -47,22 +47,12 @@ i { width: 0.6em; height: 0.6em; border: 1px solid; border-radius: 50%; backgrou
 
 .tools { display: flex }
 
-#depth {
-  display: grid;
-  margin: 0;
-  color: var(--muted-foreground);
-  font-size: 0.75rem;
-  line-height: 1.3;
-  white-space: nowrap;
-}
-
-#depth b { color: white; font-size: 1.3em; text-shadow: 0 0 0.6em var(--cyan) }
+#depth { --depth-flow: column; --depth-size: 1.3em; font-size: 0.75rem; line-height: 1.3 }
 
 /* Where the row has no room for the depth, it gets a line of its own. */
 @media (width < 1200px) or (height < 500px) {
   header { flex-wrap: wrap; row-gap: 0.1rem }
-  #depth { display: flex; flex-basis: 100%; order: -1; justify-content: space-between }
-  #depth b { font-size: 1em }
+  #depth { --depth-flow: row; --depth-size: 1em; flex-basis: 100%; order: -1 }
 }
 
 /* There's no room in the row on a phone, so the buttons hang below it, beside the sea. */

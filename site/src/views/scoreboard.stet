@@ -2,11 +2,11 @@ import icons { Icon }
 import ../colors
 import ../rules/contest { gulps_each }
 import ../rules/contestant { Contestant }
-import ../rules/dive { target }
 import ../rules/standings
 import ../session
 import ../speaker
 import ../words
+import ./depth_line { DepthLine }
 
 pub view Scoreboard() {
   live seconds = session.now.seconds_left()
@@ -16,13 +16,7 @@ pub view Scoreboard() {
     <ul aria-label="Scores">
       for who in Contestant.all { <Score who={who}/> }
     </ul>
-    <p id="depth">
-      <b>{session.descent.depth.label}</b>
-      <span>
-        if session.descent.is_practice() { "Practice · " }
-        "Target: win with {words.points(target)}"
-      </span>
-    </p>
+    <div id="depth"><DepthLine/></div>
     <div class="tools">
       <button
         class="ghost icon"

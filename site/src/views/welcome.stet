@@ -1,10 +1,12 @@
 import ../briefing
+import ../input
 import ../session
+import ../words
 
 pub view Welcome() {
   live depth = session.descent.depth
 
-  <section>
+  <section on.keydown={input.ignore_held_enter(event)}>
     if @depth is :twilight {
       <h1><small>"The "</small>"Big Gulp"<small>" Contest"</small></h1>
     } else {
@@ -13,6 +15,9 @@ pub view Welcome() {
     <p class="lead">{briefing.news_at(@depth)}</p>
     <p id="target">{briefing.goal_of(session.descent)}</p>
     <button class="primary" autofocus on.click={session.start()}>"Start the contest"</button>
+    if session.best_dive.value is some(best) {
+      <p id="best-dive" class="hint">"Your best dive is {words.points(best)}."</p>
+    }
     <Steps/>
     <p class="hint">"Scroll or pinch the sea to meet them up close."</p>
   </section>
