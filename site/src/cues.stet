@@ -2,7 +2,7 @@
 import ./rules/eel { deflate_at_ms }
 import ./scene { Scene }
 
-pub type Cue = puff(radius: Int) | snap | rival_snap | deflate | charge | tick | bell
+pub type Cue = puff(radius: Int) | snap | rival_snap | deflate | charge | tick | bell | fanfare
 
 // An inflating mouth puffs each time that its radius grows by this much.
 const radius_per_puff = 12

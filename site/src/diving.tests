@@ -93,6 +93,26 @@ test "a win goes deeper, a failure ends the dive, and Same sea is then only prac
   expect text_of(tab, "#best-dive") == "Your best dive is 42,517."
 }
 
+test "passing every depth completes the dive, with a celebration" {
+  set_time_limit(600s)
+  tab = start_contest(address: "/?sea=42")
+  finish_contest(tab)
+  var totals: List<Text> = [my_total(tab)]
+  for (depth, look) in [(Depth.midnight, 7s), (Depth.abyss, 5s)] {
+    expect tab.count(css(".celebration")) == 0
+    tab.click(css("dialog button", text: "Dive deeper"))
+    tab.click("Start the contest")
+    play_clean(tab, 42, depth, look)
+    totals.push(my_total(tab))
+  }
+
+  sum = totals.sum(total => number(total)).with_commas()
+  expect text_of(tab, "#outcome") == "Dive complete! You passed all three depths."
+  expect text_of(tab, "dialog dt") == "The Twilight | The Midnight | The Abyss | Sum | Best dive"
+  expect tab.texts(css("dialog dd")) == totals + [sum, sum]
+  expect tab.count(css(".celebration")) == 1 and not offers_deeper(tab)
+}
+
 test "first place with no points doesn't go deeper, and Same sea begins another dive" {
   set_time_limit(240s)
   tab = start_contest()
@@ -113,6 +133,7 @@ test "passing the Abyss by its address completes no dive, and New sea begins one
   tab = start_contest(address: "/?sea=42&depth=3")
   play_clean(tab, 42, :abyss, 5s)
   expect dive_log(tab) == "You passed the Abyss, in practice." and not offers_deeper(tab)
+  expect tab.count(css(".celebration")) == 0
 
   tab.click("New sea")
   expect text_of(tab, "#depth p > *") == "The Twilight | Target: win with 15,000"

@@ -126,6 +126,7 @@ fn ring_bell() {
   (total, so_far) = (standings.total_of(@now.gulps, :you), @descent)
   @best_total.change(it => it = max(it else total, total))
   @best_dive.change(it => it = so_far.best_with(it))
+  if so_far.is_complete() { speaker.play(:fanfare) }
 }
 
 // The engine is a local and not a var, since a var is copied whenever it's changed.

@@ -51,6 +51,10 @@ fn tones_of(cue: Cue) -> List<Tone> {
     :tick => [Tone { from: 990.0, to: 990.0, length: 0.08, volume: 0.1 }]
     :bell =>
       [523.0, 784.0, 1047.0].map(pitch => Tone { from: pitch, to: pitch, length: 2.0, volume: 0.1 })
+    :fanfare => List.filled_by(6, i => {
+      pitch = [392.0, 523.0, 659.0, 784.0, 1047.0, 1319.0][i]
+      Tone { from: pitch, to: pitch, length: 1.2, volume: 0.12, delay: 0.8 + 0.13 * F64(i) }
+    })
   }
 }
 

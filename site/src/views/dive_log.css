@@ -1,5 +1,6 @@
 section { display: grid; gap: 0.5rem; margin-block: 0.75rem; text-align: center }
 p { margin: 0; color: var(--cyan); font-weight: 700 }
+.complete { color: #ffd840; font-size: 1.25em; text-shadow: 0 0 0.6em #ff9a52 }
 
 dl {
   display: flex;
