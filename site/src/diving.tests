@@ -5,6 +5,8 @@ import ./playing {
   wait_for_results, win_sea_42,
 }
 import ./rules/depth { Depth }
+import ./rules/filter { Trait }
+import ./rules/mimicry { Mimicry, foods }
 import ./rules/shoals
 
 with test_tabs
@@ -45,6 +47,30 @@ test "in the deep, a species' button or key lights all of it, and a food's light
     if by_key { tab.press("7") } else { tab.click(css("#tune-fireworm")) }
     wait(250ms)
     expect text_of(tab, ".kind[aria-pressed=true]") == "Fireworms {fireworms}"
+  }
+}
+
+const clean_filters = css("[aria-label='Clean filters'] button")
+
+test "the frozen sea offers each food's clean filter in the deep, and nothing does before the bell" {
+  set_time_limit(240s)
+  depth = each(Depth.all)
+  tab = open_sea(address: "/?sea=7&depth={depth.number}")
+  expect tab.count(clean_filters) == 0
+  tab.click("Start the contest")
+  wait(59s)
+  expect tab.count(clean_filters) == 0
+  wait_for_results(tab)
+  tab.click("Explore the frozen sea")
+  expect tab.count(clean_filters) == if depth is :twilight { 0 } else { 4 }
+
+  mimicry = Mimicry.of(7, depth) else return
+  for food in foods {
+    tab.press_in("Clean filter for {food.label}", "enter")
+    wait(250ms)
+    spans = Trait.all.map(kind => mimicry.clean_filter(food).span(kind))
+    expect tab.texts(css(".trait output")) == spans.map(span => "{span.low}–{span.high}")
+    expect text_of(tab, "#reading").ends_with("100% food")
   }
 }
 

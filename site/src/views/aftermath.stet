@@ -1,4 +1,5 @@
 import ../session
+import ./clean_filters { CleanFilters }
 import ./ghost_panel { GhostPanel }
 import ./lamp_panel { LampPanel }
 import ./results_dialog { ResultsDialog }
@@ -8,6 +9,7 @@ pub view Aftermath() {
   live can_dive = session.descent.next_depth() is not none
 
   <GhostPanel/>
+  <CleanFilters/>
   <LampPanel/>
   <footer class.crowded={@can_dive}>
     <button on.click={@shows_results = true}>"Results"</button>
