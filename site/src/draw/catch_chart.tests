@@ -69,7 +69,9 @@ test "the canvas has my score in the middle of the chart, and its parts in the l
 
   box = tab.bounding_box(canvas)
   frame = Vector(box.width, box.height)
-  expect seems_to_say(tab, "+42,517", frame / 2.0, 22.0)
+
+  // A close-up's radius is 0.29 of the canvas, and the score's font is 0.14 of that.
+  expect seems_to_say(tab, "+42,517", frame / 2.0, 0.14 * 0.29 * min(frame.x, frame.y))
 
   // A hold of 1.1 seconds makes a radius of 111.
   captions = legend_in_close_up(frame, 111).captions
