@@ -1,5 +1,6 @@
 import site
 import widgets/shortcuts
+import ./colors
 import ./commands
 import ./helm { Lever }
 import ./input
@@ -17,8 +18,10 @@ const config = site.Config { wasm: ["site/src/engine"] }
 var listener = shortcuts.Listener()
 
 view Page() {
+  live water = colors.of_water(session.descent.depth)
+
   <main class="dark" on.keydown={press_key(event)} on.keyup={release_key(event)}>
-    <div class="arena">
+    <div class="arena" style.background-color="rgb({@water.red} {@water.green} {@water.blue})">
       <Scoreboard/>
       <Stage/>
     </div>

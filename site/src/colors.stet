@@ -1,5 +1,6 @@
 // The colors that the canvas and the panels share. Food is warm, and junk is cool.
 import ./rules/contestant { Contestant }
+import ./rules/depth { Depth }
 import ./rules/species { Species }
 
 pub data Color { red: u8, green: u8, blue: u8 }
@@ -11,6 +12,12 @@ pub fn Color.css(self, opacity: F64 = 1.0) -> Text { "rgb({@red} {@green} {@blue
 pub const deep = Color(3, 5, 20)
 pub const white = Color(255, 255, 255)
 pub const lamp = Color(255, 80, 170)
+
+pub table of_water(depth: Depth) -> Color {
+  :twilight => deep
+  :midnight => Color(0, 26, 27)
+  :abyss    => Color(32, 2, 12)
+}
 
 pub table of_eel(who: Contestant) -> Color {
   :you    => Color(255, 165, 215)

@@ -204,8 +204,8 @@ fn recount(engine: Engine, filter: Filter) {
 fn draw(edit picture: Picture, engine: Engine, filter: Filter, ms: Size) {
   viewport.glide(picture.fit(), @now.players_meal()?.mouth, F64(ms) / 1000.0)
   camera = viewport.shown
-  picture.draw_animals(engine, @now, filter, camera)
-  picture.draw_scene(@now, camera)
+  picture.draw_animals(engine, @now, filter, camera, @descent.depth)
+  picture.draw_scene(@now, camera, @descent.depth)
   if explorer.tried is some(tried) { picture.draw_hindsight(@now, tried, camera) }
   if input.destination is some(point) { picture.draw_destination(@now, point, camera) }
   if input.hover is some(pixel) { picture.draw_tag(engine, filter, pixel, camera) }

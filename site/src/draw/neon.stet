@@ -1,6 +1,6 @@
 // Puts the film of the animals on the canvas, with a glow round whatever is bright.
 import browser
-import ../colors
+import ../colors { Color }
 import ../rules/vector { Vector }
 
 // A larger film would cost too much of each frame, so on a big screen it's stretched.
@@ -39,9 +39,9 @@ pub fn Neon.load(edit self, pixels: [u8], size: Vector) {
 }
 
 // Covers the whole `frame`.
-pub fn Neon.draw(self, pen: CanvasRenderingContext2D, frame: Vector) {
+pub fn Neon.draw(self, pen: CanvasRenderingContext2D, frame: Vector, water: Color) {
   pen.save()
-  pen.fill_style = colors.deep.css()
+  pen.fill_style = water.css()
   pen.fill_rect(0, 0, frame.x, frame.y)
   pen.global_composite_operation = :lighter
   pen.draw_image(@layers[0].canvas, 0, 0, frame.x, frame.y)

@@ -1,8 +1,10 @@
 // Puts one frame together on the canvas.
 import browser
 import ../camera { Camera }
+import ../colors
 import ../engine { Engine }
 import ../rules/contest { Entrant }
+import ../rules/depth { Depth }
 import ../rules/filter { Filter }
 import ../rules/hindsight { Mouthful }
 import ../rules/vector { Vector }
@@ -49,6 +51,7 @@ pub fn Picture.draw_animals(
   scene: Scene,
   filter: Filter,
   camera: Camera,
+  depth: Depth,
 ) {
   lens = Camera { ..camera, frame: neon.film_size(camera.frame, pixel_ratio()) }
   if @filmed != (scene, filter, lens) {
@@ -56,13 +59,13 @@ pub fn Picture.draw_animals(
     @glow.load(engine.pixels(filter, lens), lens.frame)
   }
 
-  @glow.draw(@pen, camera.frame)
+  @glow.draw(@pen, camera.frame, colors.of_water(depth))
 }
 
-pub fn Picture.draw_scene(self, scene: Scene, camera: Camera) {
+pub fn Picture.draw_scene(self, scene: Scene, camera: Camera, depth: Depth) {
   @pen.save()
   if scene.players_meal() is not none { @leave_out_players_pouch(scene, camera) }
-  snow.draw(@pen, camera.frame, scene.clock())
+  snow.draw(@pen, camera.frame, scene.clock(), depth)
   for rival in reverse scene.entrants[1..] { @draw_entrant(rival, scene, camera) }
   @pen.restore()
   @draw_entrant(scene.entrants[0], scene, camera)

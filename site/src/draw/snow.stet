@@ -1,26 +1,42 @@
 // Marine snow, which falls like rain. It's drawn as streaks, since every dot has to be an animal.
 import browser
+import ../rules/depth { Depth }
 import ../rules/quirks { quirks_of }
 import ../rules/vector { Vector }
 
 const fall = Vector(-0.16, 1.0)
 
-pub fn draw(pen: CanvasRenderingContext2D, frame: Vector, clock: F64) {
+table heaviness(depth: Depth) -> F64 {
+  :twilight => 1.0
+  :midnight => 1.7
+  :abyss    => 2.8
+}
+
+pub fn draw(pen: CanvasRenderingContext2D, frame: Vector, clock: F64, depth: Depth) {
+  farthest_flakes = min(frame.x * frame.y / 2400.0, 700.0) * heaviness(depth)
   for nearness in 1..=3 {
     near = F64(nearness)
-    pen.begin_path()
-    for flake in 0..(frame.x * frame.y / 6000.0 / near).to_int_clamped(0, 400) {
+    streak = fall * (8.0 + near * 12.0) * heaviness(depth).pow(0.25)
+    heads = List.filled_by((farthest_flakes / near).to_int_clamped(0, 2000), flake => {
       (across, down) = quirks_of(flake * 4 + nearness)
-      moved =
-        Vector(across * frame.x, down * frame.y) + fall * clock * near * (50.0 + 40.0 * across)
-      head = Vector(moved.x.floor_mod(frame.x), moved.y.floor_mod(frame.y + 50.0))
-      tail = head - fall * near * 13.0
-      pen.move_to(head.x, head.y)
-      pen.line_to(tail.x, tail.y)
-    }
+      speed = near * (90.0 + 50.0 * across) * heaviness(depth).sqrt()
+      moved = Vector(across * frame.x, down * frame.y) + fall * clock * speed
+      Vector(moved.x.floor_mod(frame.x), moved.y.floor_mod(frame.y + streak.y))
+    })
 
-    pen.line_width = 0.4 + 0.25 * near
-    pen.stroke_style = "rgb(170 200 255 / {0.09 + 0.04 * near})"
-    pen.stroke()
+    pen.line_width = 0.65 + 0.3 * near
+    pen.stroke_style = "rgb(185 210 255 / {0.15 + 0.05 * near})"
+
+    // The second stroke makes a streak brightest at its head.
+    for length in [1.0, 0.45] {
+      pen.begin_path()
+      for head in heads {
+        tail = head - streak * length
+        pen.move_to(head.x, head.y)
+        pen.line_to(tail.x, tail.y)
+      }
+
+      pen.stroke()
+    }
   }
 }
