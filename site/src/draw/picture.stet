@@ -12,7 +12,7 @@ import ../scene { Scene }
 import ./arrows
 import ./catch_chart
 import ./eels
-import ./markers
+import ./markers { Name }
 import ./neon { Neon }
 import ./outlines
 import ./shapes { Pen }
@@ -63,12 +63,13 @@ pub fn Picture.draw_animals(
 }
 
 pub fn Picture.draw_scene(self, scene: Scene, camera: Camera, depth: Depth) {
+  names = markers.place_names(camera, scene.entrants, scene.players_meal())
   @pen.save()
   if scene.players_meal() is not none { @leave_out_players_pouch(scene, camera) }
   snow.draw(@pen, camera.frame, scene.clock(), depth)
-  for rival in reverse scene.entrants[1..] { @draw_entrant(rival, scene, camera) }
+  for seat in reverse 1..names.size { @draw_entrant(scene.entrants[seat], names[seat], scene, camera) }
   @pen.restore()
-  @draw_entrant(scene.entrants[0], scene, camera)
+  @draw_entrant(scene.entrants[0], names[0], scene, camera)
 }
 
 pub fn Picture.draw_hindsight(self, scene: Scene, tried: Mouthful, camera: Camera) {
@@ -97,10 +98,10 @@ fn Picture.leave_out_players_pouch(self, scene: Scene, camera: Camera) {
   @pen.clip(:evenodd)
 }
 
-fn Picture.draw_entrant(self, entrant: Entrant, scene: Scene, camera: Camera) {
+fn Picture.draw_entrant(self, entrant: Entrant, name: Name?, scene: Scene, camera: Camera) {
   if scene.phase is :playing { arrows.draw(@pen, camera, entrant, scene.clock()) }
   eels.draw(@pen, camera, entrant, scene.clock())
-  markers.draw_name(@pen, camera, entrant, scene.players_meal())
+  if name is some(placed) { placed.draw(@pen, entrant.who) }
   if entrant.eel.jaw is :digesting(meal) {
     catch_chart.draw(@pen, camera, scene.gulps[meal.gulp], meal)
   }
