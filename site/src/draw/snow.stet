@@ -12,18 +12,28 @@ table heaviness(depth: Depth) -> F64 {
   :abyss    => 2.8
 }
 
+// A nearer flake is longer and faster, and there are fewer of them.
+fn streak_of(nearness: Int, depth: Depth) -> Vector {
+  fall * (8.0 + F64(nearness) * 12.0) * heaviness(depth).pow(0.25)
+}
+
+fn heads_of(nearness: Int, depth: Depth, frame: Vector, clock: F64) -> List<Vector> {
+  count = min(frame.x * frame.y / 2400.0, 700.0) * heaviness(depth) / F64(nearness)
+  (pace, lowest) = (F64(nearness) * heaviness(depth).sqrt(), frame.y + streak_of(nearness, depth).y)
+  List.filled_by(count.to_int_clamped(0, 2000), flake => {
+    (across, down) = quirks_of(flake * 4 + nearness)
+
+    // If a flake's speed went by its column, the slant would in time gather them all in one place.
+    (haste, _) = quirks_of(-flake * 4 - nearness)
+    moved = Vector(across * frame.x, down * frame.y) + fall * clock * pace * (90.0 + 50.0 * haste)
+    Vector(moved.x.floor_mod(frame.x), moved.y.floor_mod(lowest))
+  })
+}
+
 pub fn draw(pen: CanvasRenderingContext2D, frame: Vector, clock: F64, depth: Depth) {
-  farthest_flakes = min(frame.x * frame.y / 2400.0, 700.0) * heaviness(depth)
   for nearness in 1..=3 {
     near = F64(nearness)
-    streak = fall * (8.0 + near * 12.0) * heaviness(depth).pow(0.25)
-    heads = List.filled_by((farthest_flakes / near).to_int_clamped(0, 2000), flake => {
-      (across, down) = quirks_of(flake * 4 + nearness)
-      speed = near * (90.0 + 50.0 * across) * heaviness(depth).sqrt()
-      moved = Vector(across * frame.x, down * frame.y) + fall * clock * speed
-      Vector(moved.x.floor_mod(frame.x), moved.y.floor_mod(frame.y + streak.y))
-    })
-
+    (heads, streak) = (heads_of(nearness, depth, frame, clock), streak_of(nearness, depth))
     pen.line_width = 0.65 + 0.3 * near
     pen.stroke_style = "rgb(185 210 255 / {0.15 + 0.05 * near})"
 

@@ -1,7 +1,15 @@
 import test_tabs { TestColor, wait }
 import ../playing { canvas, start_contest }
 
-with test_tabs
+test "the rain stays spread across the canvas all minute" {
+  (nearness, depth, frame) = (each(1..=3), each(Depth.all), Vector(936.0, 738.0))
+  for seconds in 0..=90 {
+    heads = heads_of(nearness, depth, frame, F64(seconds))
+    for third in [0.0, 1.0, 2.0] {
+      expect heads.count(head => (head.x / 312.0).floor() == third) * 6 >= heads.size
+    }
+  }
+}
 
 // Two rows of pixels that have no eel on them, in a sea with nothing lit.
 fn dark_water(depth: Depth) -> List<TestColor> {
@@ -17,7 +25,7 @@ fn dark_water(depth: Depth) -> List<TestColor> {
   seen
 }
 
-test "each depth has water of its own color, and heavier rain than the one above" {
+test "each depth has water of its own color, and heavier rain than the one above" with test_tabs {
   set_time_limit(240s)
   var waters = List<TestColor>(), streaks = List<Int>()
   for depth in Depth.all {
