@@ -44,7 +44,7 @@ aside {
 
 /* The histograms share whatever height the rest of the panel leaves. */
 aside:has(#hunt) { --rest-of-panel: 44rem }
-aside:has([aria-label="Clean filters"]) { --rest-of-panel: 48.5rem }
+aside:has(#hunt):has([aria-label="Clean filters"]) { --rest-of-panel: 47rem }
 
 button.primary {
   border: 0;

@@ -25,7 +25,8 @@ view Page() {
       <Scoreboard/>
       <Stage/>
     </div>
-    <aside>
+    // Each screen opens at its top, however far the last one was scrolled.
+    <aside key={session.screen}>
       match session.screen {
         :welcome => <Welcome/>
         :contest => {

@@ -2,7 +2,7 @@
 import test_tabs { BrowserTab, css, open_blank_tab, wait }
 import ./playing {
   finish_contest, gulps_left, number, open_sea, play_clean, start_contest, text_of,
-  wait_for_results, win_sea_42,
+  wait_for_results, gulp_in_sea_42,
 }
 import ./rules/depth { Depth }
 import ./rules/filter { Trait }
@@ -81,7 +81,8 @@ fn offers_deeper(tab: BrowserTab) -> Bool { tab.count(css("button", text: "Dive 
 test "a win goes deeper, a failure ends the dive, and Same sea is then only practice" {
   set_time_limit(600s)
   tab = open_blank_tab()
-  win_sea_42(tab)
+  gulp_in_sea_42(tab)
+  wait_for_results(tab)
   expect text_of(tab, "dialog h2") == "You win!" and offers_deeper(tab)
   expect dive_log(tab)
     == "You passed the Twilight. | The Twilight | 42,517 | Sum | 42,517 | Best dive | 42,517"

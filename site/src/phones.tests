@@ -1,6 +1,7 @@
 // The layout on small phones.
 import test_tabs { BoundingBox, BrowserTab, css, open_blank_tab, role, wait }
-import ./playing { canvas, gulp }
+import ./playing { canvas, finish_contest, gulp, play_clean, text_of }
+import ./rules/depth { Depth }
 
 with test_tabs
 
@@ -60,6 +61,71 @@ test "on a small phone the results open showing who won" {
   wait(54s)
   expect tab.texts(css("dialog h2")) == ["You win!"]
   expect shows_winner(tab, window_of(width, height))
+}
+
+// Whether all of `part` can be seen without scrolling `holder`.
+fn is_in_view(tab: BrowserTab, part: Str, holder: Str, window: BoundingBox) -> Bool {
+  boxes = tab.bounding_boxes(css("{holder} {part}"))
+  not boxes.is_empty()
+    and boxes.all(box => is_inside(box, window) and is_inside(box, tab.bounding_box(css(holder))))
+}
+
+test "on the smallest phone, a win of 42,517 opens the results at the winner and Dive deeper" {
+  set_time_limit(300s)
+  (width, height) = each((568, 320), (320, 568))
+  (tab, window) = (open_blank_tab(), window_of(width, height))
+  tab.add_touch_screen()
+  tab.resize(width, height)
+  playing.gulp_in_sea_42(tab)
+  expect text_of(tab, "#depth b") == "The Twilight" and faults_in(tab, window) == []
+
+  playing.wait_for_results(tab)
+  expect text_of(tab, "dialog h2, dialog .primary") == "You win! | Dive deeper"
+  expect tab.texts(css(".score strong"))[0] == "42,517"
+  expect shows_winner(tab, window) and is_in_view(tab, ".primary", "dialog", window)
+}
+
+test "each screen of a whole dive fits the smallest phone, whichever way up it is" {
+  set_time_limit(600s)
+  (width, height) = each((568, 320), (320, 568))
+  (tab, window) = (playing.open_sea(address: "/?sea=42"), window_of(width, height))
+  tab.resize(width, height)
+  for depth in Depth.all {
+    wait(250ms)
+    expect (depth, is_in_view(tab, ":is(h1, .lead, #target, button)", "aside", window))
+      == (depth, true)
+    tab.click("Start the contest")
+    wait(250ms)
+    expect (depth, faults_in(tab, window)) == (depth, [])
+    if depth is :twilight { finish_contest(tab) } else { play_clean(tab, 42, depth, 5s) }
+
+    wait(1s)
+    expect (depth, is_in_view(tab, ":is(p, h2, tr, dl, footer)", "dialog", window)) == (depth, true)
+    tab.click("Explore the frozen sea")
+    expect not tab.overflows_horizontally(css("html, aside, aside footer, aside button"))
+    expect is_in_view(tab, "footer button", "aside", window)
+    if depth is :abyss { return }
+
+    // This scrolls the panel to its end.
+    tab.focus("Most richness")
+    tab.click("Dive deeper")
+  }
+}
+
+test "practice's longer line has room on any screen, and takes none that the sea needs" {
+  set_time_limit(120s)
+  tab = playing.start_contest(address: "/?sea=42&depth=2")
+  for (width, height) in [(568, 320), (320, 568), (900, 600), (1199, 800), (1200, 800)] {
+    tab.resize(width, height)
+    wait(250ms)
+
+    // On a big screen the remark and the buttons lie on the sea.
+    faults = faults_in(tab, window_of(width, height)).filter(fault => {
+      width < 900 or fault.contains("#depth") or fault.contains(".score")
+    })
+
+    expect (width, faults) == (width, []) and tab.bounding_box(canvas).height >= 200.0
+  }
 }
 
 // Each has to be wholly in view, with nothing on top of it. The chart, its legend and the eels'

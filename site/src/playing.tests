@@ -52,7 +52,7 @@ pub fn gulps_left(tab: BrowserTab) -> Text { tab.name_of(css(".score:first-child
 pub fn text_of(tab: BrowserTab, selector: Str) -> Text { tab.texts(css(selector)).join(" | ") }
 
 // Sea 42 at ten frames a second: shrimp are lit for 7 seconds, and gulped for 42,517.
-pub fn win_sea_42(tab: BrowserTab) {
+pub fn gulp_in_sea_42(tab: BrowserTab) {
   tab.set_frame_rate(10)
   tab.visit("/?sea=42")
   wait(1s)
@@ -63,7 +63,7 @@ pub fn win_sea_42(tab: BrowserTab) {
   tab.key_down("space")
   wait(1100ms)
   tab.key_up("space")
-  wait_for_results(tab)
+  wait(2s)
 }
 
 pub fn wait_for_results(tab: BrowserTab) {

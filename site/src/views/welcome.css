@@ -32,7 +32,7 @@ li::marker { color: var(--cyan); font-weight: 700 }
 b { color: white }
 
 @media (width < 760px) {
-  section { gap: 0.6rem; padding: 0 }
+  section { gap: 0.6rem; padding: 0.3rem 0 0 }
   h1 { font-size: 2rem }
   .deep { font-size: 1.6rem }
   .lead, #target, ol { gap: 0.25rem; font-size: 0.75rem }
