@@ -6,7 +6,7 @@ import ./words
 pub table news_at(depth: Depth) -> Str {
   :twilight => "100,000 glowing animals. You're a gulper eel, with three gulps and one minute to outfeed your rivals."
   :midnight => "Junk mimics food here. Pick a food, find the histogram whose junk is all at one end, and slide that end off."
-  :abyss => "The mimics have new tells, and your rivals charge after half as long a look. Be quick, or bait them with junk."
+  :abyss    => "The mimics have new tells, and your rivals charge after half as long a look. Be quick, or bait them with junk."
 }
 
 pub fn goal_of(descent: Dive) -> Text {

@@ -9,6 +9,7 @@ import ./rules/depth { Depth }
 import ./rules/eel { Orders }
 import ./rules/filter { Filter }
 import ./rules/hindsight { Mouthful }
+import ./rules/mimicry { Mimicry }
 import ./rules/mouth { Haul, Mouth }
 import ./rules/promises { all_gulped_as_drawn, follows, kept_time, obeyed_the_grip }
 import ./rules/punctuality { rivals_are_on_time }
@@ -30,6 +31,11 @@ pub unique type Engine { contest: Contest }
 
 export fn Engine.new(seed: Int, depth: Depth) -> Engine {
   claim result.contest.phase is :waiting and result.contest.sea.gulps.is_empty()
+
+  // Every deep sea can be solved.
+  claim if Mimicry.of(seed, depth) is some(deep) {
+    deep.solves(result.contest.sea.animals.map(animal => animal.traits))
+  }
 
   Engine { contest: Contest(Sea(shoals.stock(seed, 100_000, depth: depth)), depth: depth) }
 }

@@ -120,9 +120,10 @@ task wrap_up {
   reset_controls()
 }
 
-// The scores are final, though the last gulps may still have to be swallowed.
-fn ring_bell() {
-  @descent.ring_bell(@now.gulps)
+// At the bell the scores are final, though the last gulps may still have to be swallowed.
+task keep_records {
+  run while @descent.finish() is not none
+
   (total, so_far) = (standings.total_of(@now.gulps, :you), @descent)
   @best_total.change(it => it = max(it else total, total))
   @best_dive.change(it => it = so_far.best_with(it))
@@ -178,6 +179,11 @@ fn advance(edit engine: Engine, filter: Filter, ms: FrameMs, is_skipping: Bool) 
   // In a frame that's this short, every gulp is just as it was last drawn.
   claim before Engine.advance(_, _, _, asked) { asked <= 250 or is_skipping }
 
+  // A dive is given the gulps of the contest that's being played, and only once that's over.
+  claim before Dive.ring_bell(_, gulps) {
+    last Engine.scene returned seen and seen.phase is :over and identical(gulps, seen.gulps)
+  }
+
   if @round.is_started { engine.start() }
   orders = input.next_orders(@now.player().position)
   engine.advance(
@@ -188,7 +194,7 @@ fn advance(edit engine: Engine, filter: Filter, ms: FrameMs, is_skipping: Bool) 
 
   before = @now
   @now = engine.scene()
-  if before.phase is not :over and @now.phase is :over { ring_bell() }
+  if @now.phase is :over { @descent.ring_bell(@now.gulps) }
   for cue in cues.between(before, @now) { speaker.play(cue) }
   for number in before.gulps.size..@now.gulps.size {
     if @now.gulps[number].eater is :you { @hidden_in_last_gulp = engine.hidden_in(number, filter) }

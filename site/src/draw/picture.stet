@@ -67,7 +67,10 @@ pub fn Picture.draw_scene(self, scene: Scene, camera: Camera, depth: Depth) {
   @pen.save()
   if scene.players_meal() is not none { @leave_out_players_pouch(scene, camera) }
   snow.draw(@pen, camera.frame, scene.clock(), depth)
-  for seat in reverse 1..names.size { @draw_entrant(scene.entrants[seat], names[seat], scene, camera) }
+  for seat in reverse 1..names.size {
+    @draw_entrant(scene.entrants[seat], names[seat], scene, camera)
+  }
+
   @pen.restore()
   @draw_entrant(scene.entrants[0], names[0], scene, camera)
 }

@@ -1,5 +1,6 @@
 // In the deep, each junk species takes on the traits of one food, and each food has a tell.
 import random
+import ./animal { Traits }
 import ./depth { Depth }
 import ./filter { Filter, Trait }
 import ./species { Span, Species }
@@ -30,6 +31,8 @@ pub data Mimicry { tells: [Tell; 4] }
 
 // No food has the same tell in the Abyss as in the Midnight above it.
 pub fn Mimicry.of(seed: Int, depth: Depth) -> Mimicry? {
+  claim (result is none) == (depth is :twilight)
+
   if not depth.has_mimics { return none }
 
   // The animals are drawn from the streams from 0 up.
@@ -46,6 +49,16 @@ pub fn Mimicry.of(seed: Int, depth: Depth) -> Mimicry? {
 pub fn Mimicry.clean_filter(self, food: Species) -> Filter {
   require food.is_food
 
+  // It's what the food's button lights, with one end of one slider moved in.
+  spec tell = @tells[Int(food)]
+  spec was = Filter.around(food).span(tell.kind)
+  spec now = result.span(tell.kind)
+  claim result.ignoring(tell.kind) == Filter.around(food).ignoring(tell.kind)
+  claim match tell.end {
+    :low => now.low > was.low and now.high == was.high
+    :high => now.low == was.low and now.high < was.high
+  }
+
   @split(food).clean
 }
 
@@ -55,6 +68,24 @@ pub fn filter_around(species: Species, mimicry: Mimicry?) -> Filter {
     deep.split(food).mimicked
   } else {
     Filter.around(species)
+  }
+}
+
+// Each food's clean filter lights at least a third of that species, and no junk at all.
+pub spec fn Mimicry.solves(self, animals: [Traits]) -> Bool {
+  every food: Species {
+    if food.is_food {
+      clean = @clean_filter(food)
+      3 * animals.count(traits => traits.species == food and clean.shows(traits))
+          >= animals.count(traits => traits.species == food)
+        and (every traits in animals { traits.species.is_food or not clean.shows(traits) })
+    }
+  }
+}
+
+pub spec fn Mimicry.is_filtered_out(self, traits: Traits) -> Bool {
+  every food: Species {
+    if food.is_food { not @clean_filter(food).shows(traits) }
   }
 }
 

@@ -20,6 +20,7 @@ type Shoal { shape: Shape, center: Vector, radius: F64, tilt: F64 }
 
 pub fn stock(seed: Int, population: Size, depth: Depth = :twilight) -> List<(Traits, Motion)> {
   claim result.size == population
+  claim if Mimicry.of(seed, depth) is some(deep) { deep.solves(result.map(animal => animal.0)) }
 
   var rng = random.stream(seed, Int(depth))
   shoals = lay_out_shoals(edit rng)
@@ -50,8 +51,25 @@ fn disguise(
   animals: [(Traits, Motion)],
   mimicry: Mimicry,
 ) -> List<(Traits, Motion)> {
+  claim result.size == animals.size and mimicry.solves(result.map(animal => animal.0))
+
   var disguised = List<(Traits, Motion)>(), lit = [0; 4], dealt = [0; 4]
-  for (plain, motion) in animals {
+  for done, (plain, motion) in animals {
+    spec so_far = disguised.map(animal => animal.0)
+
+    invariant disguised.size == done
+    invariant every kind: Species {
+      if kind.is_food {
+        dealt[Int(kind)] == so_far.count(traits => traits.species == kind)
+          and lit[Int(kind)] == so_far.count(
+            traits => traits.species == kind and mimicry.clean_filter(kind).shows(traits)
+          )
+          and lit[Int(kind)] * 3 >= dealt[Int(kind)]
+      }
+    }
+
+    invariant every traits in so_far { traits.species.is_food or mimicry.is_filtered_out(traits) }
+
     species = plain.species
     if not species.is_food {
       disguised.push((pick_mimic(edit rng, species, mimicry), motion))
@@ -70,6 +88,8 @@ fn disguise(
 
 // The foods' spans overlap a little, so a mimic could stray into another food's clean filter.
 fn pick_mimic(edit rng: Rng, species: Species, mimicry: Mimicry) -> Traits {
+  claim result.species == species and mimicry.is_filtered_out(result)
+
   loop {
     traits = pick_traits(edit rng, species, filter_around(species, mimicry))
     if not foods.any(food => mimicry.clean_filter(food).shows(traits)) { return traits }
@@ -77,6 +97,8 @@ fn pick_mimic(edit rng: Rng, species: Species, mimicry: Mimicry) -> Traits {
 }
 
 fn pick_clean(edit rng: Rng, food: Species, clean: Filter) -> Traits {
+  claim result.species == food and clean.shows(result)
+
   loop {
     traits = pick_traits(edit rng, food, Filter.around(food))
     if clean.shows(traits) { return traits }

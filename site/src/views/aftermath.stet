@@ -13,7 +13,9 @@ pub view Aftermath() {
   <LampPanel/>
   <footer class.crowded={@can_dive}>
     <button on.click={@shows_results = true}>"Results"</button>
-    <button class.primary={not @can_dive} on.click={session.play_new_sea()}>"Play a new sea"</button>
+    <button class.primary={not @can_dive} on.click={session.play_new_sea()}>
+      "Play a new sea"
+    </button>
     if @can_dive {
       <button class="primary" on.click={session.dive_deeper()}>"Dive deeper"</button>
     }

@@ -8,7 +8,9 @@ pub view DiveLog() {
   if session.descent.finish() is none { return }
 
   <section aria-label="The dive">
-    <p id="outcome" class.complete={session.descent.is_complete()}>{results.outcome(session.descent)}</p>
+    <p id="outcome" class.complete={session.descent.is_complete()}>
+      {results.outcome(session.descent)}
+    </p>
     if session.descent.is_complete() { <Celebration/> }
     <dl>
       for leg in session.descent.legs() key leg.depth {
