@@ -58,3 +58,11 @@ test "whatever is tagged is on the film, at each stage of a gulp" {
     expect pixels[first..first + 3] != [0, 0, 0]
   }
 }
+
+test "a look of five seconds draws a charge in the Abyss alone" {
+  depth = each(Depth.all)
+  var engine = Engine(1, depth)
+  engine.start()
+  engine.advance(Orders {}, Filter.around(:shrimp), 5000)
+  expect engine.scene().chargers().is_empty() == (depth is not :abyss)
+}

@@ -185,6 +185,7 @@ test "on any phone the results show the winner, and the frozen sea's panel is wi
       tab.click(role(:button, "Results"))
       wait(250ms)
       expect (width, height, shows_winner(tab, window_of(width, height))) == (width, height, true)
+      expect is_in_view(tab, ".primary", "dialog", window_of(width, height))
     }
   }
 }
