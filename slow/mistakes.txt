@@ -245,3 +245,53 @@ site/src/rules/lookout.stet
 - 0.35 * count + 11.0 * count.sqrt()
 + 0.2 * count
 stet test site/src/draw/arrows.tests --only dark
+
+# These break the dive's rules.
+
+dive: a failed depth can be left behind
+site/src/rules/dive.stet
+- if @has_passed() { @depth.below() }
++ if @finish() is not none { @depth.below() }
+stet prove site/src/rules/dive.stet
+
+dive: a second bell counts again
+site/src/rules/dive.stet
+- if @finish() is none { @finishes.push
++ if @finishes.size < 3 { @finishes.push
+stet prove site/src/rules/dive.stet
+
+dive: practice sets the best dive
+site/src/rules/dive.stet
+- if @is_practice() { [] } else { @finishes }
++ if @top is :abyss { [] } else { @finishes }
+stet prove site/src/rules/dive.stet
+
+dive: Same sea tries a depth of the dive again
+site/src/session.stet
+-   @descent = Dive(depth)
++   if depth is :twilight { @descent = Dive(depth) }
+stet test site/src/diving.tests --only failure
+
+dive: a mimic can stray into another food's clean filter
+site/src/rules/shoals.stet
+- if not foods.any(food =>
++ if not foods[1..].any(food =>
+stet prove site/src/rules/shoals.stet
+
+dive: the page offers the clean filters of another sea
+site/src/session.stet
+- Mimicry.of(@round.seed,
++ Mimicry.of(@round.number,
+stet test site/src/diving.tests --only offers
+
+dive: the Abyss has the Twilight's rivals
+site/src/engine.stet
+- depth: depth)), depth: depth)
++ depth: depth)))
+stet test site/src/engine.tests --only Abyss
+
+dive: names lie on each other
+site/src/draw/markers.stet
+- if not is_crowded and
++ if (not is_crowded or others.size == 1) and
+stet test site/src/draw/markers.tests
