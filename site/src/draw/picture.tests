@@ -128,6 +128,9 @@ test "a long search draws an arrow in each rival's color" {
     expect ring.any(color => color.g > 200 and color.r < color.g and color.b < 100) == is_long
     expect ring.any(color => is_shade_of(color, colors.of_eel(:morag))) == is_long
 
+    // Rain on a shrimp can pass for Morag's lilac, so it has to be seen on her side too.
+    expect ring[..38].any(color => is_shade_of(color, colors.of_eel(:morag))) == is_long
+
     // Barrel is the most patient, so its arrow takes longer to brighten.
     if is_long { wait(3s) }
     later = colors_round(tab, middle_of(tab) + Vector(0.0, 26.0), 35.0, 100)
