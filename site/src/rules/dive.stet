@@ -1,4 +1,5 @@
 // A dive is up to three contests, each a depth below the last.
+import ./bookmark { Bookmark }
 import ./contestant { Contestant }
 import ./depth { Depth }
 import ./sea { Gulp }
@@ -46,6 +47,35 @@ pub fn Dive.new(depth: Depth) -> Dive {
   claim result.is_practice() == (depth is not :twilight)
 
   Dive { top: depth, depth, finishes: [] }
+}
+
+pub fn Dive.resumed(kept: Bookmark) -> Dive {
+  claim not result.is_practice() and result.depth == kept.next_depth() and result.finish() is none
+  claim result.legs().size == kept.totals.size
+  claim every index, leg in result.legs() { leg.total == kept.totals[index] }
+
+  finishes = List.filled_by(kept.totals.size, index => Finish {
+    depth: Depth.all[index],
+    total: kept.totals[index],
+    is_first: true,
+  })
+
+  Dive { top: :twilight, depth: kept.next_depth(), finishes }
+}
+
+// What an address opens. `seed` is none if it names no sea.
+pub fn Dive.at_address(seed: Int?, depth: Depth, kept: Bookmark?) -> Dive {
+  claim result.depth == depth and result.finish() is none
+  claim if kept is some(mark) and seed == mark.seed and Int(depth) == mark.totals.size {
+    result == Dive.resumed(mark)
+  } else {
+    result.legs().is_empty() and result.is_practice() == (depth is not :twilight)
+  }
+
+  match kept {
+    some(mark) if seed == mark.seed and depth == mark.next_depth() => Dive.resumed(mark)
+    else => Dive(depth)
+  }
 }
 
 pub fn Dive.is_practice(self) -> Bool { @top is not :twilight }
@@ -118,4 +148,50 @@ pub fn Dive.best_with(self, best: Int?) -> Int? {
   claim if best is some(before) { result is some(after) and after >= before }
 
   if @legs().is_empty() { best } else { max(best else @sum(), @sum()) }
+}
+
+// Whether this dive, in sea `seed`, is the one that was kept. It may have gone deeper since.
+pub fn Dive.continues(self, seed: Int, kept: Bookmark) -> Bool {
+  claim result
+    == (not @is_practice()
+      and seed == kept.seed
+      and kept.totals.size <= Int(@depth)
+      and (every index, total in kept.totals { @legs()[index].total == total }))
+
+  if @is_practice() or seed != kept.seed or kept.next_depth().number > @depth.number {
+    return false
+  }
+
+  for index, total in kept.totals {
+    if @finishes[index].total != total { return false }
+  }
+
+  true
+}
+
+// What the `kept` dive becomes at a bell in sea `seed`.
+pub fn Dive.bookmark_with(self, seed: Int, kept: Bookmark?) -> Bookmark? {
+  // A pass with a depth below it is remembered.
+  claim if not @is_practice() and @next_depth() is not none {
+    result is some(mark)
+      and mark.seed == seed
+      and mark.totals.size == @legs().size
+      and (every index, leg in @legs() { mark.totals[index] == leg.total })
+  }
+
+  // Any other bell ends a dive, and forgets only that one.
+  claim if @finish() is not none and @next_depth() is none {
+    result == if kept is some(mark) and @continues(seed, mark) { none } else { kept }
+  }
+
+  // Practice never touches the kept dive, and nor does a failure in the Twilight of any sea.
+  claim if @is_practice() or @finish() is none { result == kept }
+  claim if @depth is :twilight and not @has_passed() { result == kept }
+
+  if @is_practice() or @finish() is none { return kept }
+  if @next_depth() is not none {
+    return Bookmark { seed, totals: @finishes.map(leg => leg.total) }
+  }
+
+  if kept is some(mark) and @continues(seed, mark) { none } else { kept }
 }
