@@ -1,7 +1,7 @@
 // The depths and the dive, as the page shows them.
 import test_tabs { BrowserTab, css, open_blank_tab, wait }
 import ./playing {
-  finish_contest, gulps_left, number, open_sea, play_clean, start_contest, text_of,
+  dive_log, finish_contest, gulps_left, my_total, number, open_sea, play_clean, start_contest, text_of,
   wait_for_results, gulp_in_sea_42,
 }
 import ./rules/depth { Depth }
@@ -74,8 +74,6 @@ test "the frozen sea offers each food's clean filter in the deep, and nothing do
   }
 }
 
-fn dive_log(tab: BrowserTab) -> Text { text_of(tab, "#outcome, dialog dt, dialog dd") }
-fn my_total(tab: BrowserTab) -> Text { tab.texts(css(".score strong"))[0] }
 fn offers_deeper(tab: BrowserTab) -> Bool { tab.count(css("button", text: "Dive deeper")) > 0 }
 
 test "a win goes deeper, a failure ends the dive, and Same sea is then only practice" {

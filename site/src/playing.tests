@@ -51,6 +51,9 @@ pub fn gulps_left(tab: BrowserTab) -> Text { tab.name_of(css(".score:first-child
 
 pub fn text_of(tab: BrowserTab, selector: Str) -> Text { tab.texts(css(selector)).join(" | ") }
 
+pub fn dive_log(tab: BrowserTab) -> Text { text_of(tab, "#outcome, dialog dt, dialog dd") }
+pub fn my_total(tab: BrowserTab) -> Text { tab.texts(css(".score strong"))[0] }
+
 // Sea 42 at ten frames a second: shrimp are lit for 7 seconds, and gulped for 42,517.
 pub fn gulp_in_sea_42(tab: BrowserTab) {
   tab.set_frame_rate(10)

@@ -9,6 +9,7 @@ import ./engine { Engine }
 import ./explorer
 import ./input
 import ./lamp
+import ./rules/bookmark { Bookmark }
 import ./rules/census { Census }
 import ./rules/depth { Depth }
 import ./rules/dive { Dive }
@@ -32,8 +33,11 @@ pub type Screen = welcome | contest | aftermath
 // A new `number` tells the frame loop to stock a new sea.
 pub data Round { seed: Int, number: Int = 1, is_started: Bool = false, is_skipping: Bool = false }
 
-pub var round = Round { seed: router.query("sea")?.to_int() else random_seed() }
-pub var descent = Dive(Depth.numbered(router.query("depth")))
+// If the browser can't keep a dive, the game goes on without a word about it.
+live kept_dive = storage.slot<Bookmark?>("dive", none, shows_notice: false)
+
+pub var round = Round { seed: seed_in_address() else random_seed() }
+pub var descent = Dive.at_address(seed_in_address(), Depth.numbered(router.query("depth")), @kept_dive.value)
 pub var now = Scene.opening()
 pub var counts = Census {}
 pub var is_paused = false
@@ -60,6 +64,7 @@ pub live best_dive = storage.slot<Int?>("best-dive", none)
 // What a species' button lights in this sea.
 pub fn filter_for(kind: Species) -> Filter { filter_around(kind, @disguises) }
 
+fn seed_in_address() -> Int? { router.query("sea")?.to_int() }
 fn random_seed() -> Int { 1 + Random.below(99_999) }
 
 fn reset_controls() {
@@ -124,9 +129,10 @@ task wrap_up {
 task keep_records {
   run while @descent.finish() is not none
 
-  (total, so_far) = (standings.total_of(@now.gulps, :you), @descent)
+  (total, so_far, seed) = (standings.total_of(@now.gulps, :you), @descent, @round.seed)
   @best_total.change(it => it = max(it else total, total))
   @best_dive.change(it => it = so_far.best_with(it))
+  @kept_dive.change(it => it = so_far.bookmark_with(seed, it))
   if so_far.is_complete() { speaker.play(:fanfare) }
 }
 
