@@ -26,7 +26,7 @@ view Page() {
       <Stage/>
     </div>
     // Each screen opens at its top, however far the last one was scrolled.
-    <aside key={session.screen}>
+    <aside key={(session.round.number, session.screen)}>
       match session.screen {
         :welcome => <Welcome/>
         :contest => {

@@ -1,4 +1,5 @@
 // What the player is told before a contest.
+import ./rules/bookmark { Bookmark }
 import ./rules/depth { Depth }
 import ./rules/dive { Dive, target }
 import ./words
@@ -17,4 +18,8 @@ pub fn goal_of(descent: Dive) -> Text {
     (true, :abyss) => "This is practice. {terms} to pass."
     (true, _) => "This is practice. {terms} to go deeper."
   }
+}
+
+pub fn summary_of(kept: Bookmark) -> Text {
+  "Sea {kept.seed} · {kept.next_depth().label} · Sum {words.points(kept.sum())}"
 }

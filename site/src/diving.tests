@@ -1,8 +1,8 @@
 // The depths and the dive, as the page shows them.
 import test_tabs { BrowserTab, css, open_blank_tab, wait }
 import ./playing {
-  dive_log, finish_contest, gulps_left, my_total, number, open_sea, play_clean, start_contest, text_of,
-  wait_for_results, gulp_in_sea_42,
+  dive_log, finish_contest, gulps_left, my_total, number, open_sea, play_clean, start_contest,
+  text_of, wait_for_results, gulp_in_sea_42,
 }
 import ./rules/depth { Depth }
 import ./rules/filter { Trait }

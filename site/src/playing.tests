@@ -69,6 +69,11 @@ pub fn gulp_in_sea_42(tab: BrowserTab) {
   wait(2s)
 }
 
+// Keeps a dive in the browser, as another tab would.
+pub fn keep_dive(tab: BrowserTab, seed: Int, totals: [Int]) {
+  tab.store(:local, "dive", "\{\"seed\":{seed},\"totals\":[{totals.map(total => "{total}").join(",")}]}")
+}
+
 pub fn wait_for_results(tab: BrowserTab) {
   expect becomes_true(70s, () => tab.is_visible("Explore the frozen sea"))
 }

@@ -1,6 +1,8 @@
 // A dive outlasts the page.
 import test_tabs { BrowserTab, css, open_blank_tab, wait }
-import ./playing { dive_log, gulp_in_sea_42, my_total, text_of, wait_for_results }
+import ./playing {
+  dive_log, gulp_in_sea_42, my_total, number, play_clean, text_of, wait_for_results,
+}
 
 with test_tabs
 
@@ -25,6 +27,14 @@ fn is_practice(tab: BrowserTab) -> Bool {
   text_of(tab, "#target").starts_with("This is practice.") and tab.count(css("#sum")) == 0
 }
 
+// What Resume your dive names, or nothing if it isn't offered.
+fn offer(tab: BrowserTab) -> Text {
+  expect tab.is_visible("Start the contest")
+  text_of(tab, "#resume #kept")
+}
+
+const offer_of_sea_42 = "Sea 42 · The Midnight · Sum 42,517"
+
 fn expect_midnight_of_sea_42(tab: BrowserTab) {
   wait(2s)
   expect tab.address() == "/?sea=42&depth=2" and text_of(tab, "[role=timer]") == "60"
@@ -48,6 +58,8 @@ test "a reload after Dive deeper keeps the dive, until it's over" {
   expect text_of(tab, "dialog dd") == "42,517 | 0 | 42,517 | 42,517"
   tab.reload()
   expect is_practice(tab)
+  tab.visit("/?sea=7")
+  expect offer(tab) == ""
 }
 
 test "a kept dive that can't be read leaves the deep as practice" {
@@ -87,4 +99,145 @@ test "a dive is kept from the bell, and a reload in its next contest goes back t
   wait(3s)
   tab.reload()
   expect text_of(tab, "[role=timer], #sum") == "60 | Your sum so far is {total}."
+}
+
+test "a reload at the results offers the dive, and the keys resume it without starting it" {
+  set_time_limit(600s)
+  tab = after_pass()
+  tab.reload()
+  expect tab.address() == "/?sea=42" and text_of(tab, "#depth b") == "The Twilight"
+  expect tab.is_focused("Start the contest") and offer(tab) == offer_of_sea_42
+  expect tab.count(css("#sum")) == 0
+
+  tab.press("tab")
+  expect tab.is_focused("Resume your dive")
+  tab.key_down("enter")
+  wait(1s)
+  tab.key_repeat("enter")
+  tab.key_up("enter")
+  expect_midnight_of_sea_42(tab)
+}
+
+test "a dive that's resumed at each depth completes, with all three totals, and is forgotten" {
+  set_time_limit(600s)
+  tab = after_pass()
+  dive_deeper(tab)
+  tab.reload()
+  tab.click("Start the contest")
+  play_clean(tab, 42, :midnight, 7s)
+  midnight = my_total(tab)
+  so_far = (42_517 + number(midnight)).with_commas()
+
+  tab.visit("/")
+  wait(500ms)
+  expect offer(tab) == "Sea 42 · The Abyss · Sum {so_far}"
+  tab.click("Resume your dive")
+  wait(2s)
+  expect tab.address() == "/?sea=42&depth=3" and offer(tab) == ""
+  expect text_of(tab, "[role=timer], h1, #sum") == "60 | The Abyss | Your sum so far is {so_far}."
+
+  tab.click("Start the contest")
+  play_clean(tab, 42, :abyss, 5s)
+  sum = (number(so_far) + number(my_total(tab))).with_commas()
+  expect text_of(tab, "#outcome") == "Dive complete! You passed all three depths."
+  expect tab.texts(css("dialog dd")) == ["42,517", midnight, my_total(tab), sum, sum]
+  expect tab.count(css(".celebration")) == 1
+  tab.visit("/?sea=7")
+  expect offer(tab) == "" and text_of(tab, "#best-dive") == "Your best dive is {sum}."
+}
+
+test "another dive's failure and a pass in practice leave the kept dive and the best alone" {
+  set_time_limit(600s)
+  tab = after_pass()
+  tab.visit("/?sea=7")
+  do_nothing(tab)
+  expect text_of(tab, "#outcome").ends_with("The dive is over.")
+
+  tab.visit("/?sea=7&depth=2")
+  expect is_practice(tab)
+  tab.click("Start the contest")
+  play_clean(tab, 7, :midnight, 7s)
+  expect text_of(tab, "#outcome") == "You passed the Midnight, in practice."
+  expect number(my_total(tab)) > 42_517
+  tab.reload()
+  expect is_practice(tab) and offer(tab) == offer_of_sea_42
+  expect text_of(tab, "#best-dive") == "Your best dive is 42,517."
+}
+
+test "a pass in another sea replaces the kept dive" {
+  set_time_limit(600s)
+  tab = after_pass()
+  tab.visit("/?sea=7")
+  tab.click("Start the contest")
+  playing.finish_contest(tab)
+  total = my_total(tab)
+  expect text_of(tab, "#outcome") == "You passed the Twilight."
+  tab.visit("/?sea=42&depth=2")
+  expect is_practice(tab) and offer(tab) == "Sea 7 · The Midnight · Sum {total}"
+}
+
+test "a resumed dive has the animals of its own sea and depth, whichever were on the page" {
+  set_time_limit(120s)
+  seed = each(42, Int.max_value())
+  tab = playing.start_contest(address: "/?sea={seed}&depth=3")
+  expected = text_of(tab, ".kind")
+  playing.keep_dive(tab, seed, [42_517, 30_000])
+  for address in ["/?sea={seed}&depth=2", "/?depth=3"] {
+    tab.visit(address)
+    wait(500ms)
+    expect is_practice(tab) and offer(tab) == "Sea {seed} · The Abyss · Sum 72,517"
+    tab.click("Resume your dive")
+    tab.click("Start the contest")
+    wait(500ms)
+    expect text_of(tab, ".kind") == expected and tab.address() == "/?sea={seed}&depth=3"
+  }
+}
+
+test "Same sea in the deep is practice, even where the kept dive is waiting" {
+  set_time_limit(300s)
+  tab = playing.start_contest(address: "/?sea=42&depth=2")
+  playing.keep_dive(tab, 42, [42_517])
+  wait_for_results(tab)
+  tab.click("Same sea")
+  expect text_of(tab, "#depth p > *") == "The Midnight | Practice · Target: win with 15,000"
+  wait_for_results(tab)
+  tab.reload()
+  expect_midnight_of_sea_42(tab)
+}
+
+test "a dive that ends doesn't forget one that another tab passed meanwhile" {
+  set_time_limit(600s)
+  tab = playing.open_sea()
+  playing.keep_dive(tab, 42, [42_517])
+  tab.click("Resume your dive")
+  other = playing.start_contest(address: "/?sea=7")
+  tab.click("Start the contest")
+  playing.finish_contest(other)
+  kept = "Sea 7 · The Midnight · Sum {my_total(other)}"
+  other.reload()
+  expect offer(other) == kept and tab.is_visible("Hold to gulp")
+
+  wait_for_results(tab)
+  expect text_of(tab, "dialog dd").starts_with("42,517 | 0 | 42,517 |")
+  expect offer(other) == kept
+}
+
+test "a browser that can't keep a dive still goes deeper, and offers none to resume" {
+  set_time_limit(300s)
+  tab = playing.open_sea(address: "/?sea=42")
+  tab.set_storage_full(true)
+  tab.click("Start the contest")
+  playing.finish_contest(tab)
+  total = my_total(tab)
+  dive_deeper(tab)
+  expect text_of(tab, "#sum") == "Your sum so far is {total}." and offer(tab) == ""
+
+  tab.click("Start the contest")
+  play_clean(tab, 42, :midnight, 7s)
+  tab.click("Same sea")
+  play_clean(tab, 42, :midnight, 7s)
+  dive_deeper(tab)
+  expect is_practice(tab) and offer(tab) == ""
+  tab.reload()
+  expect is_practice(tab) and offer(tab) == ""
 }

@@ -37,7 +37,10 @@ pub data Round { seed: Int, number: Int = 1, is_started: Bool = false, is_skippi
 live kept_dive = storage.slot<Bookmark?>("dive", none, shows_notice: false)
 
 pub var round = Round { seed: seed_in_address() else random_seed() }
-pub var descent = Dive.at_address(seed_in_address(), Depth.numbered(router.query("depth")), @kept_dive.value)
+
+pub var descent =
+  Dive.at_address(seed_in_address(), Depth.numbered(router.query("depth")), @kept_dive.value)
+
 pub var now = Scene.opening()
 pub var counts = Census {}
 pub var is_paused = false
@@ -60,6 +63,12 @@ pub live gulps_left = @now.gulps_left(:you)
 pub live remark = commentary.remark_on(@now, @counts, @hidden_in_last_gulp)
 pub live best_total = storage.slot<Int?>("best-total", none)
 pub live best_dive = storage.slot<Int?>("best-dive", none)
+
+// The kept dive, unless it's the one that's on the page. A slot still has what it failed to save.
+pub live dive_to_resume: Bookmark? = match @kept_dive.value {
+  some(kept) if not @kept_dive.has_failed and not @descent.continues(@round.seed, kept) => kept
+  else => none
+}
 
 // What a species' button lights in this sea.
 pub fn filter_for(kind: Species) -> Filter { filter_around(kind, @disguises) }
@@ -104,10 +113,18 @@ fn play(seed: Int, depth: Depth) {
   start()
 }
 
-// The next depth waits for the player to start it.
 pub fn dive_deeper() {
-  if not @descent.go_deeper() { return }
-  restock(@round.seed)
+  if @descent.go_deeper() { wait_for_start(@round.seed) }
+}
+
+pub fn resume_dive() {
+  kept = @dive_to_resume else return
+  @descent = Dive.resumed(kept)
+  wait_for_start(kept.seed)
+}
+
+fn wait_for_start(seed: Int) {
+  restock(seed)
   reset_controls()
   name_sea_in_address()
 }
@@ -132,7 +149,7 @@ task keep_records {
   (total, so_far, seed) = (standings.total_of(@now.gulps, :you), @descent, @round.seed)
   @best_total.change(it => it = max(it else total, total))
   @best_dive.change(it => it = so_far.best_with(it))
-  @kept_dive.change(it => it = so_far.bookmark_with(seed, it))
+  if not so_far.is_practice() { @kept_dive.change(it => it = so_far.bookmark_with(seed, it)) }
   if so_far.is_complete() { speaker.play(:fanfare) }
 }
 

@@ -27,6 +27,19 @@ small {
 .hint { margin: 0; color: var(--cyan); font-size: 0.78rem; text-align: center }
 button { min-height: 3.25rem; font-size: 1.1rem }
 
+#resume {
+  flex-direction: column;
+  gap: 0;
+  height: auto;
+  padding: 0.2rem 0.75rem;
+  border: 1px solid var(--cyan);
+  border-radius: 2rem;
+  line-height: 1.2;
+  white-space: normal;
+}
+
+#kept { color: var(--cyan); font-size: 0.7em; overflow-wrap: anywhere }
+
 ol { display: grid; gap: 0.75rem; margin: 0; padding-left: 1.5rem; color: var(--muted-foreground) }
 li::marker { color: var(--cyan); font-weight: 700 }
 b { color: white }

@@ -18,6 +18,17 @@ pub view Welcome() {
       <p id="sum" class="hint">"Your sum so far is {words.points(session.descent.sum())}."</p>
     }
     <button class="primary" autofocus on.click={session.start()}>"Start the contest"</button>
+    if session.dive_to_resume is some(kept) {
+      <button
+        id="resume"
+        aria-label="Resume your dive"
+        aria-describedby="kept"
+        on.click={session.resume_dive()}
+      >
+        "Resume your dive"
+        <span id="kept">{briefing.summary_of(kept)}</span>
+      </button>
+    }
     if session.best_dive.value is some(best) {
       <p id="best-dive" class="hint">"Your best dive is {words.points(best)}."</p>
     }
