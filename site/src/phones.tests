@@ -112,6 +112,60 @@ test "each screen of a whole dive fits the smallest phone, whichever way up it i
   }
 }
 
+test "on any phone, every opening screen shows Start the contest and Resume your dive apart" {
+  set_time_limit(240s)
+  (seed, totals) = each<(Int, List<Int>)>((42, [42_517]), (99_999, [100_000]))
+  tab = playing.open_sea()
+  for address in ["/?sea=7&depth=2", "/?sea=7&depth=3", "/?sea=7", "/?sea=8&depth=2"] {
+    // At the last address a dive is waiting, and another has replaced it since.
+    playing.keep_dive(tab, 8, [20_000])
+    tab.visit(address)
+    playing.keep_dive(tab, seed, totals)
+    for (short, long) in phones {
+      for (width, height) in [(short, long), (long, short)] {
+        tab.resize(width, height)
+        shown = is_in_view(tab, ":is(.lead, #sum, button)", "aside", window_of(width, height))
+        expect (address, width, height, shown) == (address, width, height, true)
+        expect not tab.bounding_box("Start the contest")
+          .overlaps(tab.bounding_box("Resume your dive"))
+        expect not tab.overflows_horizontally(css("html, aside, #resume"))
+      }
+    }
+  }
+}
+
+test "on the smallest phone Carry on is always in view, and all the help scrolls clear of it" {
+  set_time_limit(120s)
+  (width, height) = each((568, 320), (320, 568))
+  (tab, window) = (open_blank_tab(), window_of(width, height))
+  if each(false, true) { tab.add_touch_screen() }
+  tab.resize(width, height)
+  tab.set_frame_rate(4)
+  tab.visit("/?sea=7&depth=2")
+  tab.click("Start the contest")
+  tab.click("Pause and help")
+  wait(500ms)
+  expect is_in_view(tab, "h2", "dialog", window)
+
+  lines = css(".help :is(li, p, dt, dd)")
+  var was_read = tab.bounding_boxes(lines).map(_ => false)
+  for _ in 0..20 {
+    expect is_in_view(tab, "footer button", "dialog", window)
+    (frame, footer) = (tab.bounding_box(css("dialog")), tab.bounding_box(css("dialog footer")))
+    clear = BoundingBox { ..frame, height: footer.y - frame.y }
+    for index, box in tab.bounding_boxes(lines) {
+      if is_inside(box, clear) { was_read[index] = true }
+    }
+
+    tab.scroll_by(css("dialog"), 0.0, 60.0)
+    wait(250ms)
+  }
+
+  expect was_read.size >= 4 and not was_read.has(false)
+  tab.click("Carry on")
+  expect not tab.is_visible("Paused")
+}
+
 test "practice's longer line has room on any screen, and takes none that the sea needs" {
   set_time_limit(120s)
   tab = playing.start_contest(address: "/?sea=42&depth=2")

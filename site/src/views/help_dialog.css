@@ -9,6 +9,19 @@ p { margin: 0; color: var(--muted-foreground) }
   margin: 0;
 }
 
+/* Carry on stays in view while the help scrolls behind it. */
+footer {
+  position: sticky;
+  bottom: 0;
+  background: var(--panel);
+  box-shadow: 0 1.5rem 0 2rem var(--panel);
+}
+
 @media (hover: none) {
   .help :global(.shortcuts) { display: none }
+}
+
+@media (height < 450px) {
+  :global(dialog) h2 { margin: 0 0 0.25rem; font-size: 1.25rem }
+  .help { gap: 0.5rem }
 }

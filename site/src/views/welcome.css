@@ -44,10 +44,16 @@ ol { display: grid; gap: 0.75rem; margin: 0; padding-left: 1.5rem; color: var(--
 li::marker { color: var(--cyan); font-weight: 700 }
 b { color: white }
 
-@media (width < 760px) {
+@media (width < 760px) or (height < 500px) {
   section { gap: 0.6rem; padding: 0.3rem 0 0 }
   h1 { font-size: 2rem }
   .deep { font-size: 1.6rem }
   .lead, #target, ol { gap: 0.25rem; font-size: 0.75rem }
   button { min-height: 2.75rem }
+  #resume { padding: 0.1rem 0.5rem; font-size: 0.95rem; line-height: 1.1 }
+}
+
+/* The smallest phones have to show both buttons. */
+@media (height < 370px) or ((width < 760px) and (height < 700px)) {
+  section:has(#resume) { gap: 0.35rem }
 }

@@ -14,10 +14,10 @@ pub view Welcome() {
     }
     <p class="lead">{briefing.news_at(@depth)}</p>
     <p id="target">{briefing.goal_of(session.descent)}</p>
+    <button class="primary" autofocus on.click={session.start()}>"Start the contest"</button>
     if not session.descent.legs().is_empty() {
       <p id="sum" class="hint">"Your sum so far is {words.points(session.descent.sum())}."</p>
     }
-    <button class="primary" autofocus on.click={session.start()}>"Start the contest"</button>
     if session.dive_to_resume is some(kept) {
       <button
         id="resume"
