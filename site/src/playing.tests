@@ -71,7 +71,11 @@ pub fn gulp_in_sea_42(tab: BrowserTab) {
 
 // Keeps a dive in the browser, as another tab would.
 pub fn keep_dive(tab: BrowserTab, seed: Int, totals: [Int]) {
-  tab.store(:local, "dive", "\{\"seed\":{seed},\"totals\":[{totals.map(total => "{total}").join(",")}]}")
+  tab.store(
+    :local,
+    "dive",
+    "\{\"seed\":{seed},\"totals\":[{totals.map(total => "{total}").join(",")}]}",
+  )
 }
 
 pub fn wait_for_results(tab: BrowserTab) {

@@ -2,13 +2,23 @@
 import json { Json }
 import ./depth { Depth }
 import ./dive { target }
+import ./standings { highest_total }
 
-// No sea is worth more than 100,000 of the richest animals. What was kept may have been edited.
-pub type PassingTotal = Int where target <= it <= 2_500_000
+// What was kept may have been edited, so any other total makes it unreadable.
+pub type PassingTotal = Int where target <= it <= highest_total
 
 // It has a total for each depth that was passed, from the Twilight down, and a depth still to play.
 pub data Bookmark { seed: Int, totals: List<PassingTotal> } where 1 <= totals.size <= 2
 pub Bookmark is Json
 
-pub fn Bookmark.next_depth(self) -> Depth { Depth.all[@totals.size] }
+pub fn Bookmark.next_depth(self) -> Depth {
+  claim Int(result) == @totals.size
+
+  Depth.all[@totals.size]
+}
+
 pub fn Bookmark.sum(self) -> Int { @totals.sum() }
+
+pub proof fn reads_back(kept: Bookmark?) {
+  claim json.try_decode<Bookmark?>(json.encode(kept)) == some(kept)
+}

@@ -3,7 +3,7 @@ import ./bookmark { Bookmark }
 import ./contestant { Contestant }
 import ./depth { Depth }
 import ./sea { Gulp }
-import ./standings { earned }
+import ./standings { earned, highest_total }
 
 pub const target = 15_000
 
@@ -35,6 +35,8 @@ pub type Dive { top: Depth, pub readonly depth: Depth, finishes: List<Finish> }
   claim every index, finish in @finishes { Int(finish.depth) == Int(@top) + index }
   // Nobody gets below a depth without passing it.
   claim every finish in @finishes { finish.depth == @depth or finish.is_pass() }
+  // Any pass can be kept in a bookmark.
+  claim every finish in @finishes { finish.total <= highest_total }
   // Practice stays practice, and no finish is ever replaced.
   claim every method {
     @top == old @top
@@ -171,6 +173,8 @@ pub fn Dive.continues(self, seed: Int, kept: Bookmark) -> Bool {
 
 // What the `kept` dive becomes at a bell in sea `seed`.
 pub fn Dive.bookmark_with(self, seed: Int, kept: Bookmark?) -> Bookmark? {
+  claim never panics
+
   // A pass with a depth below it is remembered.
   claim if not @is_practice() and @next_depth() is not none {
     result is some(mark)
@@ -194,4 +198,14 @@ pub fn Dive.bookmark_with(self, seed: Int, kept: Bookmark?) -> Bookmark? {
   }
 
   if kept is some(mark) and @continues(seed, mark) { none } else { kept }
+}
+
+// Nothing is lost by leaving after a pass. Whatever was kept before, the address of the same sea
+// and the next depth opens a dive with the very same finishes.
+pub proof fn resumes_as_it_was_left(left: Dive, seed: Int, earlier: Bookmark?, depth: Depth) {
+  require not left.is_practice() and left.next_depth() == depth
+
+  spec back = Dive.at_address(seed, depth, left.bookmark_with(seed, earlier))
+  claim not back.is_practice() and back.depth == depth and back.finish() is none
+  claim back.legs() == left.legs()
 }

@@ -16,10 +16,13 @@ fn is_possible(haul: Haul) -> Bool {
   0 <= haul.food <= 2_500_000 and 0 <= haul.junk <= 1_300_000 and 0 <= haul.water <= 10_000
 }
 
+// No total is higher than a whole contest's twelve gulps could make it.
+pub const highest_total = 12 * 2_500_000
+
 // `Engine.scene` proves that the page's gulps always meet this `require`.
 pub fn total_of(gulps: [Gulp], who: Contestant) -> Int {
   require gulps.size <= 12 and gulps.all(gulp => is_possible(gulp.haul))
-  claim result == earned(gulps, who)
+  claim result == earned(gulps, who) and result <= highest_total
   claim never panics
 
   var total = 0
