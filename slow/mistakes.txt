@@ -295,3 +295,41 @@ site/src/draw/markers.stet
 - if not is_crowded and
 + if (not is_crowded or others.size == 1) and
 stet test site/src/draw/markers.tests
+
+# These break the rules of a remembered dive.
+
+resume: practice is remembered
+site/src/rules/dive.stet
+- if @is_practice() or @finish() is none { return kept }
++ if @finish() is none { return kept }
+stet prove site/src/rules/dive.stet
+
+resume: any dive's end forgets the kept one
+site/src/rules/dive.stet
+- if @finishes[index].total != total { return false }
++ if @finishes[index].total < total { return false }
+stet prove site/src/rules/dive.stet
+
+resume: another sea's address resumes the dive
+site/src/rules/dive.stet
+- some(mark) if seed == mark.seed and depth
++ some(mark) if seed is not none and depth
+stet prove site/src/rules/dive.stet
+
+resume: the dive goes on in the sea that was on the page
+site/src/session.stet
+- wait_for_start(kept.seed)
++ wait_for_start(@round.seed)
+stet test site/src/resuming.tests --only animals
+
+resume: the focus is lost with the button
+site/src/app.stet
+- key={(session.round.number, session.screen)}
++ key={session.screen}
+stet test site/src/resuming.tests --only keys
+
+resume: a dive that couldn't be saved is offered
+site/src/session.stet
+- if not @kept_dive.has_failed and not
++ if not
+stet test site/src/resuming.tests --only browser
