@@ -200,6 +200,24 @@ test "each way that a mouse can look at the frozen sea has a key that shows the 
   }
 }
 
+test "up close, holding T shows a tag that stays" {
+  set_time_limit(240s)
+  tab = start_contest()
+  wait(64s)
+  tab.click("Explore the frozen sea")
+  for _ in 0..4 { tab.press("e") }
+  untagged = glance(tab)
+  tab.key_down("t")
+  tagged = glance(tab)
+  for _ in 0..3 {
+    tab.key_repeat("t")
+    expect glance(tab) == tagged
+  }
+
+  tab.key_up("t")
+  expect glance(tab) == tagged and tagged != untagged
+}
+
 // These are pixels of `frozen_close_up`.
 const a_sparkle = Vector(466.0, 297.0)
 const empty_water = Vector(780.0, 400.0)
