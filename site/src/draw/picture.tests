@@ -218,6 +218,34 @@ test "up close, holding T shows a tag that stays" {
   expect glance(tab) == tagged and tagged != untagged
 }
 
+// WASD and the arrows are left out, since they steer whether or not they repeat.
+const keyboard =
+  "escape enter space 0 1 2 3 4 5 6 7 8 9 + = - b c e f g h i j k l m n o p q r t u v x y z"
+
+test "a key's repeats go on zooming or panning, and change nothing else that shows" {
+  set_time_limit(600s)
+  tab = start_contest()
+  wait(64s)  // The frozen sea keeps still, so whatever changes is the key's doing.
+  tab.click("Explore the frozen sea")
+  var repeating = List<Text>()
+  for key in keyboard.split(' ') {
+    go_to_close_up(tab)
+    tab.press("0")
+    tab.focus(css("#tune-sparkle"))
+    tab.key_down(key)
+
+    // Someone can carry on with the mouse while the key that paused is still down.
+    if tab.is_visible("Paused") { tab.click("Carry on") }
+    before = (glance(tab), tab.screen())
+    tab.key_repeat(key)
+    if (glance(tab), tab.screen()) != before { repeating.push(key) }
+    tab.key_up(key)
+    if tab.is_visible("Paused") { tab.click("Carry on") }
+  }
+
+  expect repeating.join(" ") == "+ = - e i j k l q"
+}
+
 // These are pixels of `frozen_close_up`.
 const a_sparkle = Vector(466.0, 297.0)
 const empty_water = Vector(780.0, 400.0)
