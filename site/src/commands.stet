@@ -1,4 +1,4 @@
-// The keys that act once. Those that act while they're held are levers of the helm.
+// The keys that act when they're pressed. Those that act while they're down are levers of the helm.
 import widgets/shortcuts { Command, Listener }
 import ./input
 import ./lamp
@@ -43,8 +43,12 @@ fn tuning(kind: Species) -> Command<Action> {
 }
 
 pub fn chosen_by(edit listener: Listener, event: KeyEvent) -> Action? {
-  listener.press(event, heard)
+  chosen = try listener.press(event, heard)
+  if event.repeat and not repeats(chosen) { none } else { chosen }
 }
+
+// Only the camera follows a held key's repeats. A switch that did would make the sea flash.
+fn repeats(chosen: Action) -> Bool { chosen is :zoom_in | :zoom_out | :look(_) | :find_eel }
 
 // The lamp is off limits until the start, since looking has to cost something.
 pub fn run(chosen: Action) {
