@@ -243,3 +243,39 @@ test "on any phone the results show the winner, and the frozen sea's panel is wi
     }
   }
 }
+
+// Taps a button's middle, and after `gap` whatever is there by then.
+fn double_tap(tab: BrowserTab, button: Str, gap: Duration) {
+  box = tab.bounding_box(button)
+  for pause in [0ms, gap] {
+    wait(pause)
+    tab.finger_down(css("main"), box.x + box.width / 2.0, box.y + box.height / 2.0)
+    tab.finger_up()
+  }
+}
+
+const wide_open = "0–99 | 0–99 | 0–99"
+
+fn open_on_phone(width: Int, height: Int) -> BrowserTab {
+  tab = open_blank_tab()
+  tab.add_touch_screen()
+  tab.resize(width, height)
+  tab.set_frame_rate(4)
+  tab.visit("/?sea=42")
+  wait(500ms)
+  tab
+}
+
+test "a double tap on Start the contest leaves the lamp wide open, and a later tap works" {
+  set_time_limit(120s)
+  (width, height) = each((390, 664), (320, 568), (568, 320))
+  tab = open_on_phone(width, height)
+  double_tap(tab, "Start the contest", 150ms)
+  wait(each(350ms, 1s))
+  expect text_of(tab, ".trait output") == wide_open and playing.gulps_left(tab) == "3 gulps left"
+  expect text_of(tab, "#reading b:first-child") == "100,000"
+
+  tab.tap(css("#tune-shrimp"))
+  wait(1s)
+  expect text_of(tab, "#reading b:first-child") == "9,082" and text_of(tab, "[role=timer]") != "60"
+}
