@@ -37,6 +37,10 @@ view Page() {
       }
     </aside>
     if session.is_paused { <HelpDialog on.close={session.carry_on()}/> }
+    // A tap that begins on this does nothing, even if it's lifted after this has gone.
+    if input.is_ignoring_taps {
+      <div class="shield" on.touchstart.prevent={} on.mousedown.prevent={}></div>
+    }
   </main>
 }
 

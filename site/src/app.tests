@@ -1,5 +1,5 @@
 import test_tabs { css, wait }
-import ./playing { canvas, finish_contest, open_sea, text_of }
+import ./playing { canvas, click_and_settle, finish_contest, open_sea, text_of }
 
 with test_tabs
 
@@ -29,8 +29,7 @@ test "every screen fits a phone" {
   tab = open_sea()
   tab.resize(360, 740)
   expect not tab.overflows_horizontally(css("html, aside"))
-  tab.click("Start the contest")
-  wait(250ms)
+  click_and_settle(tab, "Start the contest")
   expect not tab.overflows_horizontally(css("html, aside"))
   (slider, button) = (tab.bounding_box("Most richness"), tab.bounding_box(css("#gulp")))
   expect slider.y + slider.height <= button.y and button.y + button.height <= 740.0

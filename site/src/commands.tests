@@ -12,7 +12,7 @@ test "a pause stops the clock, and calls off a gulp whose key is let go meanwhil
   wait(3s)
   tab.click("Carry on")
   wait(500ms)
-  expect text_of(tab, "[role=timer]") == "59"
+  expect text_of(tab, "[role=timer]") == "58"
   expect text_of(tab, "#gulp") == "Hold to gulp" and gulps_left(tab) == "3 gulps left"
 }
 

@@ -35,7 +35,7 @@ test "a gulp's figures match a count of the animals that were inside the outline
   var replay = Contest(Sea(shoals.stock(1, 100_000)))
   for _ in 0..2 { replay.advance(Orders {}, Filter {}, 250) }
   replay.start()
-  replay.advance(Orders {}, Filter {}, 250)
+  for _ in 0..2 { replay.advance(Orders {}, Filter {}, 250) }
   for _ in 0..4 { replay.advance(Orders {}, Filter.around(:shrimp), 250) }
 
   inside = replay.sea.animals

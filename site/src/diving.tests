@@ -1,8 +1,8 @@
 // The depths and the dive, as the page shows them.
 import test_tabs { BrowserTab, css, open_blank_tab, wait }
 import ./playing {
-  dive_log, finish_contest, gulps_left, my_total, number, open_sea, play_clean, start_contest,
-  text_of, wait_for_results, gulp_in_sea_42,
+  click_and_settle, dive_log, finish_contest, gulps_left, my_total, number, open_sea, play_clean,
+  start_contest, text_of, wait_for_results, gulp_in_sea_42,
 }
 import ./rules/depth { Depth }
 import ./rules/filter { Trait }
@@ -86,7 +86,7 @@ test "a win goes deeper, a failure ends the dive, and Same sea is then only prac
     == "You passed the Twilight. | The Twilight | 42,517 | Sum | 42,517 | Best dive | 42,517"
 
   tab.set_frame_rate(4)
-  tab.click("Explore the frozen sea")
+  click_and_settle(tab, "Explore the frozen sea")
   tab.click(css("#tune-jelly"))
   tab.click("Dive deeper")
   wait(3s)
@@ -147,7 +147,7 @@ test "first place with no points doesn't go deeper, and Same sea begins another 
   expect dive_log(tab)
     == "You needed 15,000. The dive is over. | The Twilight | 0 | Sum | 0 | Best dive | 0"
 
-  tab.click("Same sea")
+  click_and_settle(tab, "Same sea")
   finish_contest(tab)
   expect text_of(tab, "dialog dd") == List.filled(3, my_total(tab)).join(" | ")
   expect offers_deeper(tab)

@@ -5,6 +5,8 @@ import ./rules/eel { Orders }
 import ./rules/vector { Vector }
 import ./viewport
 
+const double_tap_time = 350ms
+
 var hands = Helm()
 var pointers = gestures.Pointers.new()
 var button_pointers = Set<Int>()
@@ -101,6 +103,15 @@ pub fn lift_button(event: PointerEvent) {
   @button_pointers.swap_remove(event.id)
   if @button_pointers.is_empty() { let_go(:gulp_button, event.time_stamp) }
 }
+
+// Call this when a button gives way to something else, which a double tap would otherwise hit.
+pub action ignore_second_tap() {
+  restart if running
+
+  await sleep(double_tap_time)
+}
+
+pub live is_ignoring_taps = ignore_second_tap.running
 
 // Call this round a slider, whose arrow keys would otherwise steer.
 pub fn keep_arrows(event: KeyEvent) {

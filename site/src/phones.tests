@@ -1,6 +1,6 @@
 // The layout on small phones.
 import test_tabs { BoundingBox, BrowserTab, TestColor, css, open_blank_tab, role, wait }
-import ./playing { canvas, finish_contest, gulp, play_clean, text_of }
+import ./playing { canvas, click_and_settle, finish_contest, gulp, play_clean, text_of }
 import ./rules/depth { Depth }
 
 with test_tabs
@@ -12,7 +12,7 @@ fn swallowing_on_phone(width: Int, height: Int) -> BrowserTab {
   tab.resize(width, height)
   tab.set_frame_rate(4)
   tab.visit("/?sea=42")
-  tab.click("Start the contest")
+  click_and_settle(tab, "Start the contest")
   tab.click(css("#tune-shrimp"))
   wait(7s)
   gulp(tab, 1100ms)
@@ -94,14 +94,13 @@ test "each screen of a whole dive fits the smallest phone, whichever way up it i
     wait(250ms)
     expect (depth, is_in_view(tab, ":is(h1, .lead, #target, button)", "aside", window))
       == (depth, true)
-    tab.click("Start the contest")
-    wait(250ms)
+    click_and_settle(tab, "Start the contest")
     expect (depth, faults_in(tab, window)) == (depth, [])
     if depth is :twilight { finish_contest(tab) } else { play_clean(tab, 42, depth, 5s) }
 
     wait(1s)
     expect (depth, is_in_view(tab, ":is(p, h2, tr, dl, footer)", "dialog", window)) == (depth, true)
-    tab.click("Explore the frozen sea")
+    click_and_settle(tab, "Explore the frozen sea")
     expect not tab.overflows_horizontally(css("html, aside, aside footer, aside button"))
     expect is_in_view(tab, "footer button", "aside", window)
     if depth is :abyss { return }
@@ -142,7 +141,7 @@ test "on the smallest phone Carry on is always in view, and all the help scrolls
   tab.resize(width, height)
   tab.set_frame_rate(4)
   tab.visit("/?sea=7&depth=2")
-  tab.click("Start the contest")
+  click_and_settle(tab, "Start the contest")
   tab.click("Pause and help")
   wait(500ms)
   expect is_in_view(tab, "h2", "dialog", window)
@@ -233,7 +232,7 @@ test "on any phone the results show the winner, and the frozen sea's panel is wi
   wait(54s)
   for (short, long) in phones {
     for (width, height) in [(short, long), (long, short)] {
-      tab.click("Explore the frozen sea")
+      click_and_settle(tab, "Explore the frozen sea")
       tab.resize(width, height)
       expect (width, tab.overflows_horizontally(css("html, aside, .score"))) == (width, false)
       tab.click(role(:button, "Results"))

@@ -16,10 +16,15 @@ pub fn open_sea(address: Str = "/?sea=1") -> BrowserTab {
   tab
 }
 
+// After some buttons, a click that came any sooner would be the rest of a double click.
+pub fn click_and_settle(tab: BrowserTab, button: Str) {
+  tab.click(button)
+  wait(500ms)
+}
+
 pub fn start_contest(address: Str = "/?sea=1") -> BrowserTab {
   tab = open_sea(address: address)
-  tab.click("Start the contest")
-  wait(250ms)
+  click_and_settle(tab, "Start the contest")
   tab
 }
 

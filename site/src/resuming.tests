@@ -1,7 +1,8 @@
 // A dive outlasts the page.
 import test_tabs { BrowserTab, css, open_blank_tab, wait }
 import ./playing {
-  dive_log, gulp_in_sea_42, my_total, number, play_clean, text_of, wait_for_results,
+  click_and_settle, dive_log, gulp_in_sea_42, my_total, number, play_clean, text_of,
+  wait_for_results,
 }
 
 with test_tabs
@@ -168,7 +169,7 @@ test "a pass in another sea replaces the kept dive" {
   set_time_limit(600s)
   tab = after_pass()
   tab.visit("/?sea=7")
-  tab.click("Start the contest")
+  click_and_settle(tab, "Start the contest")
   playing.finish_contest(tab)
   total = my_total(tab)
   expect text_of(tab, "#outcome") == "You passed the Twilight."
@@ -226,7 +227,7 @@ test "a browser that can't keep a dive still goes deeper, and offers none to res
   set_time_limit(300s)
   tab = playing.open_sea(address: "/?sea=42")
   tab.set_storage_full(true)
-  tab.click("Start the contest")
+  click_and_settle(tab, "Start the contest")
   playing.finish_contest(tab)
   total = my_total(tab)
   dive_deeper(tab)

@@ -84,6 +84,7 @@ fn reset_controls() {
 
 pub fn start() {
   reset_controls()
+  input.ignore_second_tap()
   speaker.wake()
   name_sea_in_address()
   @round.is_started = true
@@ -102,7 +103,11 @@ pub fn pause() {
   @is_paused = true
 }
 
-pub fn carry_on() { @is_paused = false }
+pub fn carry_on() {
+  input.ignore_second_tap()
+  @is_paused = false
+}
+
 pub fn skip_to_bell() { @round.is_skipping = true }
 pub fn play_again() { play(@round.seed, @descent.depth) }
 pub fn play_new_sea() { play(random_seed(), :twilight) }

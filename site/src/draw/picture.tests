@@ -1,7 +1,7 @@
 import math { tau }
 import test_tabs { BrowserTab, TestColor, css, wait }
 import ../colors
-import ../playing { canvas, finish_contest, gulp, start_contest, text_of }
+import ../playing { canvas, click_and_settle, finish_contest, gulp, start_contest, text_of }
 
 with test_tabs
 
@@ -120,8 +120,10 @@ fn is_shade_of(seen: TestColor, color: colors.Color) -> Bool {
 
 test "a long search draws an arrow in each rival's color" {
   set_time_limit(120s)
-  tab = start_contest()
-  tab.click(css("#tune-shrimp"))
+  tab = playing.open_sea()
+  tab.click("Start the contest")
+  wait(250ms)
+  tab.press("3")
   for is_long in [false, true] {
     wait(if is_long { 6500ms } else { 250ms })
     ring = colors_round(tab, middle_of(tab) + Vector(0.0, 26.0), 80.0, 150)
@@ -226,7 +228,7 @@ test "a key's repeats go on zooming or panning, and change nothing else that sho
   set_time_limit(600s)
   tab = start_contest()
   wait(64s)  // The frozen sea keeps still, so whatever changes is the key's doing.
-  tab.click("Explore the frozen sea")
+  click_and_settle(tab, "Explore the frozen sea")
   var repeating = List<Text>()
   for key in keyboard.split(' ') {
     go_to_close_up(tab)
@@ -235,12 +237,12 @@ test "a key's repeats go on zooming or panning, and change nothing else that sho
     tab.key_down(key)
 
     // Someone can carry on with the mouse while the key that paused is still down.
-    if tab.is_visible("Paused") { tab.click("Carry on") }
+    if tab.is_visible("Paused") { click_and_settle(tab, "Carry on") }
     before = (glance(tab), tab.screen())
     tab.key_repeat(key)
     if (glance(tab), tab.screen()) != before { repeating.push(key) }
     tab.key_up(key)
-    if tab.is_visible("Paused") { tab.click("Carry on") }
+    if tab.is_visible("Paused") { click_and_settle(tab, "Carry on") }
   }
 
   expect repeating.join(" ") == "+ = - e i j k l q"
@@ -253,7 +255,7 @@ const empty_water = Vector(780.0, 400.0)
 fn frozen_close_up() -> BrowserTab {
   tab = start_contest()
   wait(64s)
-  tab.click("Explore the frozen sea")
+  click_and_settle(tab, "Explore the frozen sea")
   tab.click(css("#tune-sparkle"))
   tab.type("Mouth", "20")
   for _ in 0..6 { tab.press("e") }

@@ -1,3 +1,4 @@
+import ../input
 import ../session
 import ./clean_filters { CleanFilters }
 import ./ghost_panel { GhostPanel }
@@ -7,6 +8,11 @@ import ./results_dialog { ResultsDialog }
 pub view Aftermath() {
   var shows_results = true
   live can_dive = session.descent.next_depth() is not none
+
+  fn explore() {
+    input.ignore_second_tap()
+    @shows_results = false
+  }
 
   <GhostPanel/>
   <CleanFilters/>
@@ -20,5 +26,5 @@ pub view Aftermath() {
       <button class="primary" on.click={session.dive_deeper()}>"Dive deeper"</button>
     }
   </footer>
-  if @shows_results { <ResultsDialog on.close={@shows_results = false}/> }
+  if @shows_results { <ResultsDialog on.close={explore()}/> }
 }
