@@ -54,3 +54,10 @@ with open_tab() as tab:
         tab.play(1, frame_ms=250)
     expect(tab.text(".score:first-child strong"), "42,517")
     expect_readable(tab, [24], [(1024, 768), (1280, 720), (1366, 768), (1920, 1080)])
+
+    # Practice has the longest line beside the scores, and these totals are wider than real ones.
+    tab.visit("/?sea=42&depth=2")
+    tab.click("Start the contest")
+    tab.run("for (const total of document.querySelectorAll('.score strong')) total.textContent = '−888,888'")
+    widths = [*range(1024, 1920, 16), 1920]
+    expect_readable(tab, range(16, 25), [(width, height) for width in widths for height in (720, 1080)])
