@@ -168,7 +168,9 @@ test "on the smallest phone Carry on is always in view, and all the help scrolls
 test "practice's longer line has room on any screen, and takes none that the sea needs" {
   set_time_limit(120s)
   tab = playing.start_contest(address: "/?sea=42&depth=2")
-  for (width, height) in [(568, 320), (320, 568), (900, 600), (1199, 800), (1200, 800)] {
+  for (width, height) in [
+    (568, 320), (320, 568), (900, 600), (1199, 800), (1200, 800), (1279, 800), (1280, 800),
+  ] {
     tab.resize(width, height)
     wait(250ms)
 

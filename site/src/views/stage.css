@@ -32,12 +32,12 @@ canvas {
   font-weight: 700;
 }
 
-@media (width < 1000px) {
+@media (width < 62.5rem) {
   #remark { inset: auto 8.5rem 0.5rem 0.5rem; margin: 0; font-size: 0.72rem; text-align: left }
 }
 
 /* A small sea has no room to spare, so the buttons go beside it and the remark below it. */
-@media (width < 900px) or (height < 500px) {
+@media (width < 56.25rem) or (height < 500px) {
   canvas { width: calc(100% - var(--rail)) }
   .sea :global(.zoomable-buttons) { inset: auto 0.25rem 0.25rem auto; flex-direction: column }
 
