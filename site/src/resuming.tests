@@ -242,3 +242,23 @@ test "a browser that can't keep a dive still goes deeper, and offers none to res
   tab.reload()
   expect is_practice(tab) and offer(tab) == ""
 }
+
+test "if storage fills up in the Midnight, the Abyss waits on the page, and the Midnight never does" {
+  set_time_limit(600s)
+  tab = after_pass()
+  dive_deeper(tab)
+  is_full_at_start = each(true, false)
+  tab.set_storage_full(is_full_at_start)
+  click_and_settle(tab, "Start the contest")
+  tab.set_storage_full(true)
+  play_clean(tab, 42, :midnight, 7s)
+  so_far = (42_517 + number(my_total(tab))).with_commas()
+  dive_deeper(tab)
+  wait(500ms)
+  expect text_of(tab, "h1, #sum") == "The Abyss | Your sum so far is {so_far}."
+
+  tab.reload()
+  expect is_practice(tab) and offer(tab) == ""
+  tab.visit("/?sea=42&depth=2")
+  expect is_practice(tab) and offer(tab) == ""
+}
