@@ -4,6 +4,7 @@ import ./playing {
   click_and_settle, dive_log, gulp_in_sea_42, my_total, number, play_clean, text_of,
   wait_for_results,
 }
+import ./rules/depth { Depth }
 
 with test_tabs
 
@@ -261,4 +262,24 @@ test "if storage fills up in the Midnight, the Abyss waits on the page, and the 
   expect is_practice(tab) and offer(tab) == ""
   tab.visit("/?sea=42&depth=2")
   expect is_practice(tab) and offer(tab) == ""
+}
+
+test "after any pass, every tab is offered that dive or none, whatever was remembered before" {
+  set_time_limit(600s)
+  (depth, older_sea, is_full) =
+    (each(Depth.twilight, Depth.midnight), each(42, 7), each(true, false))
+  tab = playing.open_sea(address: "/?sea=42")
+  if depth is :midnight {
+    playing.keep_dive(tab, 42, [42_517])
+    tab.click("Resume your dive")
+  }
+
+  click_and_settle(tab, "Start the contest")
+  playing.keep_dive(tab, older_sea, [20_000, 20_000])
+  tab.set_storage_full(is_full)
+  if depth is :twilight { playing.finish_contest(tab) } else { play_clean(tab, 42, depth, 7s) }
+
+  sum = tab.texts(css("dialog dd"))[depth.number]
+  passed = "Sea 42 · {Depth.all[depth.number].label} · Sum {sum}"
+  expect offer(playing.open_sea()) == if is_full { "" } else { passed }
 }
