@@ -9,6 +9,7 @@ import ./engine { Engine }
 import ./explorer
 import ./input
 import ./lamp
+import ./logbook
 import ./rules/bookmark { Bookmark }
 import ./rules/census { Census }
 import ./rules/depth { Depth }
@@ -33,13 +34,10 @@ pub type Screen = welcome | contest | aftermath
 // A new `number` tells the frame loop to stock a new sea.
 pub data Round { seed: Int, number: Int = 1, is_started: Bool = false, is_skipping: Bool = false }
 
-// If the browser can't keep a dive, the game goes on without a word about it.
-live kept_dive = storage.slot<Bookmark?>("dive", none, shows_notice: false)
-
 pub var round = Round { seed: seed_in_address() else random_seed() }
 
 pub var descent =
-  Dive.at_address(seed_in_address(), Depth.numbered(router.query("depth")), @kept_dive.value)
+  Dive.at_address(seed_in_address(), Depth.numbered(router.query("depth")), logbook.kept)
 
 pub var now = Scene.opening()
 pub var counts = Census {}
@@ -64,9 +62,9 @@ pub live remark = commentary.remark_on(@now, @counts, @hidden_in_last_gulp)
 pub live best_total = storage.slot<Int?>("best-total", none)
 pub live best_dive = storage.slot<Int?>("best-dive", none)
 
-// The kept dive, unless it's the one that's on the page. A slot still has what it failed to save.
-pub live dive_to_resume: Bookmark? = match @kept_dive.value {
-  some(kept) if not @kept_dive.has_failed and not @descent.continues(@round.seed, kept) => kept
+// The kept dive, unless it's the one that's on the page.
+pub live dive_to_resume: Bookmark? = match logbook.kept {
+  some(kept) if not @descent.continues(@round.seed, kept) => kept
   else => none
 }
 
@@ -154,7 +152,12 @@ task keep_records {
   (total, so_far, seed) = (standings.total_of(@now.gulps, :you), @descent, @round.seed)
   @best_total.change(it => it = max(it else total, total))
   @best_dive.change(it => it = so_far.best_with(it))
-  if not so_far.is_practice() { @kept_dive.change(it => it = so_far.bookmark_with(seed, it)) }
+  kept = logbook.latest()
+  match so_far.bookmark_with(seed, kept) {
+    some(mark) => if mark != kept { logbook.keep(mark) }
+    none => if kept is not none { logbook.forget() }
+  }
+
   if so_far.is_complete() { speaker.play(:fanfare) }
 }
 
