@@ -9,7 +9,7 @@ import ./rules/depth { Depth }
 with test_tabs
 
 // A fresh browser, at the results of passing the Twilight of sea 42.
-fn after_pass() -> BrowserTab {
+pub fn after_pass() -> BrowserTab {
   tab = open_blank_tab()
   gulp_in_sea_42(tab)
   wait_for_results(tab)
@@ -18,26 +18,26 @@ fn after_pass() -> BrowserTab {
   tab
 }
 
-fn dive_deeper(tab: BrowserTab) { tab.click(css("dialog button", text: "Dive deeper")) }
+pub fn dive_deeper(tab: BrowserTab) { tab.click(css("dialog button", text: "Dive deeper")) }
 
-fn do_nothing(tab: BrowserTab) {
+pub fn do_nothing(tab: BrowserTab) {
   tab.click("Start the contest")
   wait_for_results(tab)
 }
 
-fn is_practice(tab: BrowserTab) -> Bool {
+pub fn is_practice(tab: BrowserTab) -> Bool {
   text_of(tab, "#target").starts_with("This is practice.") and tab.count(css("#sum")) == 0
 }
 
 // What Resume your dive names, or nothing if it isn't offered.
-fn offer(tab: BrowserTab) -> Text {
+pub fn offer(tab: BrowserTab) -> Text {
   expect tab.is_visible("Start the contest")
   text_of(tab, "#resume #kept")
 }
 
 const offer_of_sea_42 = "Sea 42 · The Midnight · Sum 42,517"
 
-fn expect_midnight_of_sea_42(tab: BrowserTab) {
+pub fn expect_midnight_of_sea_42(tab: BrowserTab) {
   wait(2s)
   expect tab.address() == "/?sea=42&depth=2" and text_of(tab, "[role=timer]") == "60"
   expect text_of(tab, "h1, #target, #sum")

@@ -1,0 +1,120 @@
+// A dive has one try at each depth. test/going_back.py has the pages that Back brings back.
+import test_tabs { BrowserTab, wait }
+import ./playing {
+  click_and_settle, dive_log, gulp, my_total, number, open_sea, play_clean, text_of,
+  wait_for_results,
+}
+import ./resuming { after_pass, dive_deeper, expect_midnight_of_sea_42, is_practice, offer }
+
+with test_tabs
+
+fn says_practice(tab: BrowserTab) -> Bool { text_of(tab, "#depth span").starts_with("Practice") }
+
+fn expect_nothing_to_resume(tab: BrowserTab) {
+  tab.visit("/?sea=7")
+  expect offer(tab) == "" and text_of(tab, "#best-dive") == "Your best dive is 42,517."
+}
+
+test "a reload between the start and the bell ends the dive" {
+  set_time_limit(600s)
+  tab = after_pass()
+  dive_deeper(tab)
+  click_and_settle(tab, "Start the contest")
+  for _ in 0..3 {
+    gulp(tab, 250ms)
+    wait(4s)
+  }
+
+  expect playing.gulps_left(tab) == "0 gulps left"
+  tab.reload()
+  expect is_practice(tab) and offer(tab) == ""
+  click_and_settle(tab, "Start the contest")
+  play_clean(tab, 42, :midnight, 7s)
+  expect dive_log(tab) == "You passed the Midnight, in practice. | Best dive | 42,517"
+  expect_nothing_to_resume(tab)
+}
+
+test "reloading before the start, pausing and hiding the tab lose nothing" {
+  set_time_limit(600s)
+  tab = after_pass()
+  dive_deeper(tab)
+  for _ in 0..2 { tab.reload() }
+  expect_midnight_of_sea_42(tab)
+  click_and_settle(tab, "Start the contest")
+  tab.press("p")
+  tab.hide()
+  wait(5m)
+  tab.show()
+  click_and_settle(tab, "Carry on")
+  play_clean(tab, 42, :midnight, 7s)
+  so_far = (42_517 + number(my_total(tab))).with_commas()
+  dive_deeper(tab)
+  tab.reload()
+  expect text_of(tab, "h1, #sum") == "The Abyss | Your sum so far is {so_far}."
+}
+
+fn play_midnight(tab: BrowserTab, passes: Bool) {
+  if passes { play_clean(tab, 42, :midnight, 7s) } else { wait_for_results(tab) }
+  expect text_of(tab, "#outcome").starts_with("You passed") == passes
+}
+
+test "the second tab to start the Midnight is practice, however either contest goes" {
+  set_time_limit(900s)
+  (first_passes, is_first_over, second_passes) =
+    each((true, true, false), (false, true, true), (true, false, true), (false, false, false))
+  first = open_sea()
+  playing.keep_dive(first, 42, [42_517])
+  first.store(:local, "best-dive", "42517")
+  first.visit("/?sea=42&depth=2")
+  second = open_sea(address: "/?sea=42&depth=2")
+  expect not says_practice(first) and not says_practice(second)
+
+  click_and_settle(first, "Start the contest")
+  expect is_practice(second) and not says_practice(first)
+  second.hide()
+  if is_first_over { play_midnight(first, first_passes) }
+  first.hide()
+  second.show()
+  click_and_settle(second, "Start the contest")
+  expect says_practice(second)
+  play_midnight(second, second_passes)
+  expect text_of(second, "dialog dt") == "Best dive"
+  second.close()
+  first.show()
+  if not is_first_over { play_midnight(first, first_passes) }
+
+  if not first_passes { return expect_nothing_to_resume(first) }
+  so_far = (42_517 + number(my_total(first))).with_commas()
+  first.visit("/?sea=42&depth=3")
+  expect text_of(first, "#sum, #best-dive")
+    == "Your sum so far is {so_far}. | Your best dive is {so_far}."
+}
+
+test "a waiting dive is practice once another has replaced it, even with the same sea and total" {
+  set_time_limit(600s)
+  tab = after_pass()
+  is_waiting = each(true, false)
+  if is_waiting { dive_deeper(tab) }
+  tab.hide()
+  other = after_pass()
+  tab.show()
+  if not is_waiting { dive_deeper(tab) }
+  wait(250ms)
+  expect is_practice(tab) and offer(tab) == "Sea 42 · The Midnight · Sum 42,517"
+
+  click_and_settle(tab, "Start the contest")
+  dive_deeper(other)
+  expect says_practice(tab)
+  expect_midnight_of_sea_42(other)
+}
+
+test "a tab that didn't hear that its try was used finds out at the start" {
+  set_time_limit(120s)
+  tab = open_sea()
+  playing.keep_dive(tab, 42, [42_517])
+  tab.click("Resume your dive")
+  later = each<Str?>(none, `{"seed":42,"totals":[42517,30000]}`)
+  tab.store(:local, "dive", later, is_heard: false)
+  tab.click("Start the contest")
+  expect says_practice(tab) and tab.stored(:local, "dive") == later
+}
