@@ -1,10 +1,12 @@
 // A dive has one try at each depth. test/going_back.py has the pages that Back brings back.
+import random
 import test_tabs { BrowserTab, wait }
 import ./playing {
   click_and_settle, dive_log, gulp, my_total, number, open_sea, play_clean, text_of,
   wait_for_results,
 }
 import ./resuming { after_pass, dive_deeper, expect_midnight_of_sea_42, is_practice, offer }
+import ./rules/depth { Depth }
 
 with test_tabs
 
@@ -117,4 +119,79 @@ test "a tab that didn't hear that its try was used finds out at the start" {
   tab.store(:local, "dive", later, is_heard: false)
   tab.click("Start the contest")
   expect says_practice(tab) and tab.stored(:local, "dive") == later
+}
+
+type Move = open(Depth) | reload | resume | start | pass | replace
+
+const moves: List<Move> = [
+  :open(:midnight), :open(:abyss), :reload, :resume, :resume, :start, :start, :pass, :replace,
+]
+
+// A plain model of the browser. A ticket is good for one contest, until another takes its place.
+type Ticket { turn: Int, depth: Depth, sum: Int }
+type Seat { tab: BrowserTab, ticket: Ticket? = none, is_started: Bool = false }
+
+fn freshly_loaded(tab: BrowserTab, good: Ticket?) -> Seat {
+  is_there = good is some(ticket) and tab.address() == "/?sea=42&depth={ticket.depth.number}"
+  Seat { tab, ticket: if is_there { good } else { none } }
+}
+
+fn make_move(move: Move, turn: Int, edit seat: Seat, edit good: Ticket?) {
+  tab = seat.tab
+  match move {
+    :open(depth) => {
+      tab.visit("/?sea=42&depth={depth.number}")
+      seat = freshly_loaded(tab, good)
+    }
+    :reload => {
+      tab.reload()
+      seat = freshly_loaded(tab, good)
+    }
+    :resume => if not seat.is_started and good is not none and seat.ticket != good {
+      tab.click("Resume your dive")
+      seat.ticket = good
+    }
+    :start | :pass => if not seat.is_started {
+      used = if seat.ticket == good { good.take() } else { none }
+      click_and_settle(tab, "Start the contest")
+      expect (turn, says_practice(tab)) == (turn, used is none)
+      seat = Seat { tab, is_started: true }
+      if move is :pass and used is some(ticket) and ticket.depth is :midnight {
+        play_midnight(tab, true)
+        good = Ticket { turn, depth: :abyss, sum: ticket.sum + number(my_total(tab)) }
+        dive_deeper(tab)
+        seat = Seat { tab, ticket: good }
+      }
+    }
+    :replace => {
+      playing.keep_dive(tab, 42, [20_000 + turn])
+      good = Ticket { turn, depth: :midnight, sum: 20_000 + turn }
+    }
+  }
+}
+
+test "whatever two tabs do, only the first contest at the remembered dive's depth is part of it" {
+  set_time_limit(900s)
+  var rng = random.new(each(1..=4)), good: Ticket? = none
+  var seats = List.filled_by(2, _ => Seat { tab: open_sea(address: "/?sea=42&depth=2") })
+  for turn in 0..40 {
+    is_due = good is none and turn % 3 == 0
+    move: Move = if is_due { :replace } else { moves[rng.below(moves.size)] }
+    mover = rng.below(2)
+    seats[1 - mover].tab.hide()
+    seats[mover].tab.show()
+    make_move(move, turn, edit seats[mover], edit good)
+    wait(500ms)
+
+    for seat in seats.filter(seat => not seat.is_started) {
+      wanted = match good {
+        none => ""
+        some(ticket) if seat.ticket == good => "Your sum so far is {ticket.sum.with_commas()}."
+        some(ticket) => "Sea 42 · {ticket.depth.label} · Sum {ticket.sum.with_commas()}"
+      }
+
+      expect (turn, text_of(seat.tab, "#sum, #kept")) == (turn, wanted)
+      expect (turn, says_practice(seat.tab)) == (turn, good is none or seat.ticket != good)
+    }
+  }
 }
