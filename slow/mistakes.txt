@@ -300,15 +300,27 @@ stet test site/src/draw/markers.tests
 
 resume: practice is remembered
 site/src/rules/dive.stet
-- if @is_practice() or @finish() is none { return kept }
-+ if @finish() is none { return kept }
+- if @is_practice() or @next_depth() is none { return self }
++ if @next_depth() is none { return self }
 stet prove site/src/rules/dive.stet
 
-resume: any dive's end forgets the kept one
+resume: a start takes any dive that's remembered
+site/src/logbook.stet
+- (saved) == mark and forget()
++ (saved)?.seed == mark.seed and forget()
+stet prove use_up
+
+resume: a start that got nothing is part of the dive
 site/src/rules/dive.stet
-- if @finishes[index].total != total { return false }
-+ if @finishes[index].total < total { return false }
+- if @has_lapsed(taken) {
++ if taken is not none and @has_lapsed(taken) {
 stet prove site/src/rules/dive.stet
+
+resume: every pass has the same id
+site/src/session.stet
+- page.uuid()
++ page.uuid().first_bytes(0)
+stet test site/src/tries.tests --only replaced
 
 resume: another sea's address resumes the dive
 site/src/rules/dive.stet
@@ -328,8 +340,8 @@ site/src/app.stet
 + key={session.screen}
 stet test site/src/resuming.tests --only keys
 
-resume: a dive that couldn't be saved is offered
-site/src/session.stet
-- if not @kept_dive.has_failed and not
-+ if not
-stet test site/src/resuming.tests --only browser
+resume: a save that fails leaves the older dive
+site/src/logbook.stet
+- if not is_saved { _ = forget() }
++ if is_saved and mark.seed < 0 { _ = forget() }
+stet prove keep

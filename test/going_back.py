@@ -64,3 +64,12 @@ with open_tab() as tab:
     expect(tab.text("#target, #sum"), "This is practice. Finish first with at least 15,000 to go deeper.")
     tab.click("Start the contest")
     expect_only_practice(tab)
+
+    # Nor does Back undo leaving during the contest.
+    tab.run("""localStorage.dive = '{"seed":42,"totals":[42517]}'""")
+    tab.visit("/?sea=42&depth=2")
+    tab.click("Start the contest")
+    expect(tab.text("#depth span"), "Target: win with 15,000")
+    leave_for(tab, "/")
+    go_back(tab)
+    expect_only_practice(tab)

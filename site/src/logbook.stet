@@ -10,18 +10,27 @@ live slot = storage.slot<Bookmark?>(storage_key, none)
 
 pub live kept = @slot.value
 
-// `kept` can be behind, since a tab that's frozen or that Back has brought back hears of no saves.
-pub fn latest() -> Bookmark? {
-  @slot.read_again()
-  @slot.value
-}
-
 // If the browser can't keep this dive, it keeps none, and the game goes on without a word about it.
-pub fn keep(mark: Bookmark) -> ignorable Bool {
+pub fn keep(mark: Bookmark) -> Bool {
+  claim result or Storage.set(key: storage_key, value: none) called
+
   is_saved = Storage.set(:local, storage_key, json.encode(mark))
-  if not is_saved { forget() }
+  if not is_saved { _ = forget() }
   is_saved
 }
 
+// Removes `mark` from the browser, so that no other page can have it. Returns false if it had gone.
+pub fn use_up(mark: Bookmark) -> Bool {
+  claim result == (Storage.set(key: storage_key, value: none) returned true)
+  claim before Storage.set(_, _, _) {
+    last Storage.get(key: storage_key) returned some(text)
+      and json.try_decode<Bookmark>(text) == mark
+  }
+
+  // `kept` can be behind, since a tab that's frozen hears of no saves.
+  saved = Storage.get(:local, storage_key) else return false
+  json.try_decode<Bookmark>(saved) == mark and forget()
+}
+
 // This needs no room, so it works when storage is full.
-pub fn forget() -> ignorable Bool { Storage.set(:local, storage_key, none) }
+fn forget() -> Bool { Storage.set(:local, storage_key, none) }

@@ -79,7 +79,7 @@ test "a kept dive that can't be read leaves the deep as practice" {
     == "You needed first place and 15,000. That was practice. | Best dive | 42,517"
 }
 
-test "a dive is kept from the bell, and a reload in its next contest goes back to that one's start" {
+test "a dive is kept from the bell, and a reload in its next contest ends it" {
   set_time_limit(240s)
   tab = playing.start_contest(address: "/?sea=42")
   tab.click(css("#tune-shrimp"))
@@ -100,7 +100,7 @@ test "a dive is kept from the bell, and a reload in its next contest goes back t
   tab.click("Start the contest")
   wait(3s)
   tab.reload()
-  expect text_of(tab, "[role=timer], #sum") == "60 | Your sum so far is {total}."
+  expect text_of(tab, "[role=timer]") == "60" and is_practice(tab)
 }
 
 test "a reload at the results offers the dive, and the keys resume it without starting it" {
@@ -183,8 +183,8 @@ test "a resumed dive has the animals of its own sea and depth, whichever were on
   seed = each(42, Int.max_value())
   tab = playing.start_contest(address: "/?sea={seed}&depth=3")
   expected = text_of(tab, ".kind")
-  playing.keep_dive(tab, seed, [42_517, 30_000])
   for address in ["/?sea={seed}&depth=2", "/?depth=3"] {
+    playing.keep_dive(tab, seed, [42_517, 30_000])
     tab.visit(address)
     wait(500ms)
     expect is_practice(tab) and offer(tab) == "Sea {seed} · The Abyss · Sum 72,517"

@@ -1,5 +1,6 @@
 // The contest that's on the page, and the frame loop that moves it on and draws it.
 import browser
+import page
 import router
 import storage
 import ./commentary
@@ -63,9 +64,10 @@ pub live best_total = storage.slot<Int?>("best-total", none)
 pub live best_dive = storage.slot<Int?>("best-dive", none)
 
 // The kept dive, unless it's the one that's on the page.
-pub live dive_to_resume: Bookmark? = match logbook.kept {
-  some(kept) if not @descent.continues(@round.seed, kept) => kept
-  else => none
+pub live dive_to_resume: Bookmark? = if logbook.kept == @descent.bookmark {
+  none
+} else {
+  logbook.kept
 }
 
 // What a species' button lights in this sea.
@@ -81,6 +83,8 @@ fn reset_controls() {
 }
 
 pub fn start() {
+  taken = if @descent.bookmark is some(mark) and logbook.use_up(mark) { mark } else { none }
+  @descent = @descent.started(taken)
   reset_controls()
   input.ignore_second_tap()
   speaker.wake()
@@ -139,6 +143,21 @@ fn restock(seed: Int) {
   explorer.reset()
 }
 
+// The results still show a dive that has lapsed, since it's only the next try that has gone.
+task give_up_lapsed_dive {
+  run while @screen is :welcome and @descent.has_lapsed(logbook.kept)
+
+  @descent = Dive(@descent.depth)
+}
+
+// Leaving during a contest ends the dive, even if the browser keeps the page for Back.
+task end_dive_on_leaving {
+  run while @screen is :contest and @descent.finish() is none
+
+  await Window.wait_for(["pagehide"])
+  @descent = Dive(@descent.depth)
+}
+
 task wrap_up {
   run while @screen is :aftermath
 
@@ -149,15 +168,11 @@ task wrap_up {
 task keep_records {
   run while @descent.finish() is not none
 
-  (total, so_far, seed) = (standings.total_of(@now.gulps, :you), @descent, @round.seed)
+  (total, so_far) = (standings.total_of(@now.gulps, :you), @descent)
   @best_total.change(it => it = max(it else total, total))
   @best_dive.change(it => it = so_far.best_with(it))
-  kept = logbook.latest()
-  match so_far.bookmark_with(seed, kept) {
-    some(mark) => if mark != kept { logbook.keep(mark) }
-    none => if kept is not none { logbook.forget() }
-  }
-
+  marked = so_far.bookmarked(@round.seed, page.uuid())
+  if marked.bookmark is some(mark) and logbook.keep(mark) { @descent = marked }
   if so_far.is_complete() { speaker.play(:fanfare) }
 }
 

@@ -8,7 +8,10 @@ import ./standings { highest_total }
 pub type PassingTotal = Int where target <= it <= highest_total
 
 // It has a total for each depth that was passed, from the Twilight down, and a depth still to play.
-pub data Bookmark { seed: Int, totals: List<PassingTotal> } where 1 <= totals.size <= 2
+// It's good for one try at that depth, so `id` tells it from another with the same sea and totals.
+pub data Bookmark { seed: Int, totals: List<PassingTotal>, id: Text = "" }
+  where 1 <= totals.size <= 2
+
 pub Bookmark is Json
 
 pub fn Bookmark.next_depth(self) -> Depth {

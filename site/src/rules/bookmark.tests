@@ -1,5 +1,5 @@
 test "a bookmark reads back, whatever its sea" {
-  kept = Bookmark { seed: each(42, 0, -7, Int.max_value()), totals: [15_000, 42_517] }
+  kept = Bookmark { seed: each(42, 0, -7, Int.max_value()), totals: [15_000, 42_517], id: "a" }
   expect json.try_decode<Bookmark>(json.encode(kept)) == kept
   expect kept.next_depth() == :abyss and kept.sum() == 57_517
 }

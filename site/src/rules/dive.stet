@@ -29,7 +29,15 @@ pub fn Finish.is_pass(self) -> Bool {
 
 // It began at `top` and has come down to `depth`. Unless it began in the Twilight, it's only
 // practice.
-pub type Dive { top: Depth, pub readonly depth: Depth, finishes: List<Finish> }
+pub type Dive {
+  top: Depth,
+  pub readonly depth: Depth,
+  finishes: List<Finish>,
+
+  // From a pass to the next start, this is the browser's copy, which any tab could use. It's none
+  // if the page has the only copy.
+  pub readonly bookmark: Bookmark? = none,
+}
   // Each depth on the way has one finish, in order, and so has this one once its bell has rung.
   claim Int(@top) <= Int(@depth) and 0 <= @finishes.size - (Int(@depth) - Int(@top)) <= 1
   claim every index, finish in @finishes { Int(finish.depth) == Int(@top) + index }
@@ -37,6 +45,12 @@ pub type Dive { top: Depth, pub readonly depth: Depth, finishes: List<Finish> }
   claim every finish in @finishes { finish.depth == @depth or finish.is_pass() }
   // Any pass can be kept in a bookmark.
   claim every finish in @finishes { finish.total <= highest_total }
+  // A bookmark has every total so far, so none is left over from before the latest contest.
+  claim if @bookmark is some(mark) {
+    @top is :twilight
+      and mark.totals.size == @finishes.size
+      and (every index, finish in @finishes { mark.totals[index] == finish.total })
+  }
   // Practice stays practice, and no finish is ever replaced.
   claim every method {
     @top == old @top
@@ -46,14 +60,14 @@ pub type Dive { top: Depth, pub readonly depth: Depth, finishes: List<Finish> }
 
 pub fn Dive.new(depth: Depth) -> Dive {
   claim result.depth == depth and result.finish() is none
-  claim result.is_practice() == (depth is not :twilight)
+  claim result.is_practice() == (depth is not :twilight) and result.bookmark is none
 
   Dive { top: depth, depth, finishes: [] }
 }
 
 pub fn Dive.resumed(kept: Bookmark) -> Dive {
   claim not result.is_practice() and result.depth == kept.next_depth() and result.finish() is none
-  claim result.legs().size == kept.totals.size
+  claim result.bookmark == kept and result.legs().size == kept.totals.size
   claim every index, leg in result.legs() { leg.total == kept.totals[index] }
 
   finishes = List.filled_by(kept.totals.size, index => Finish {
@@ -62,7 +76,7 @@ pub fn Dive.resumed(kept: Bookmark) -> Dive {
     is_first: true,
   })
 
-  Dive { top: :twilight, depth: kept.next_depth(), finishes }
+  Dive { top: :twilight, depth: kept.next_depth(), finishes, bookmark: kept }
 }
 
 // What an address opens. `seed` is none if it names no sea.
@@ -82,11 +96,31 @@ pub fn Dive.at_address(seed: Int?, depth: Depth, kept: Bookmark?) -> Dive {
 
 pub fn Dive.is_practice(self) -> Bool { @top is not :twilight }
 
+// Whether the browser's copy has been used or replaced, now that it remembers `kept`.
+pub fn Dive.has_lapsed(self, kept: Bookmark?) -> Bool {
+  @bookmark is not none and @bookmark != kept
+}
+
+// The dive whose contest begins. `taken` is the bookmark that this page has just taken from the
+// browser, if it got one.
+pub fn Dive.started(self, taken: Bookmark?) -> Dive {
+  claim result.depth == @depth and result.bookmark is none
+  claim if @bookmark is none or taken == @bookmark {
+    result.is_practice() == @is_practice() and result.legs() == @legs()
+  } else {
+    result == Dive(@depth)
+  }
+
+  if @has_lapsed(taken) { Dive(@depth) } else { Dive { ..self, bookmark: none } }
+}
+
 // How the contest at this depth ended. It's none until the bell.
 pub fn Dive.finish(self) -> Finish? { @finishes.get(Int(@depth) - Int(@top)) }
 
 // Only the first bell at each depth counts.
 pub fn Dive.ring_bell(edit self, gulps: [Gulp]) {
+  // A contest can't count unless its start took the bookmark.
+  require @bookmark is none or @finish() is not none
   claim @depth == old @depth
   claim if old @finish() is none {
     @finish() == Finish.of(@depth, gulps)
@@ -109,7 +143,7 @@ fn Dive.has_passed(self) -> Bool { @finish() is some(finish) and finish.is_pass(
 
 // Returns false if there's no depth on offer.
 pub fn Dive.go_deeper(edit self) -> Bool {
-  claim result == (old @next_depth() is not none)
+  claim result == (old @next_depth() is not none) and @bookmark == old @bookmark
   claim if result {
     @depth == old @next_depth() and @finish() is none
   } else {
@@ -152,60 +186,42 @@ pub fn Dive.best_with(self, best: Int?) -> Int? {
   if @legs().is_empty() { best } else { max(best else @sum(), @sum()) }
 }
 
-// Whether this dive, in sea `seed`, is the one that was kept. It may have gone deeper since.
-pub fn Dive.continues(self, seed: Int, kept: Bookmark) -> Bool {
-  claim result
-    == (not @is_practice()
-      and seed == kept.seed
-      and kept.totals.size <= Int(@depth)
-      and (every index, total in kept.totals { @legs()[index].total == total }))
-
-  if @is_practice() or seed != kept.seed or kept.next_depth().number > @depth.number {
-    return false
-  }
-
-  for index, total in kept.totals {
-    if @finishes[index].total != total { return false }
-  }
-
-  true
-}
-
-// What the `kept` dive becomes at a bell in sea `seed`.
-pub fn Dive.bookmark_with(self, seed: Int, kept: Bookmark?) -> Bookmark? {
+// The same dive, with a bookmark for the browser to keep if it has just passed a depth in sea
+// `seed`.
+pub fn Dive.bookmarked(self, seed: Int, id: Str) -> Dive {
   claim never panics
+  claim result.depth == @depth and result.finish() == @finish() and result.legs() == @legs()
 
-  // A pass with a depth below it is remembered.
+  // Only a pass with a depth below it is remembered, and never one in practice.
   claim if not @is_practice() and @next_depth() is not none {
-    result is some(mark)
+    result.bookmark is some(mark)
       and mark.seed == seed
+      and mark.id == id
       and mark.totals.size == @legs().size
       and (every index, leg in @legs() { mark.totals[index] == leg.total })
+  } else {
+    identical(result, self)
   }
 
-  // Any other bell ends a dive, and forgets only that one.
-  claim if @finish() is not none and @next_depth() is none {
-    result == if kept is some(mark) and @continues(seed, mark) { none } else { kept }
-  }
-
-  // Practice never touches the kept dive, and nor does a failure in the Twilight of any sea.
-  claim if @is_practice() or @finish() is none { result == kept }
-  claim if @depth is :twilight and not @has_passed() { result == kept }
-
-  if @is_practice() or @finish() is none { return kept }
-  if @next_depth() is not none {
-    return Bookmark { seed, totals: @finishes.map(leg => leg.total) }
-  }
-
-  if kept is some(mark) and @continues(seed, mark) { none } else { kept }
+  if @is_practice() or @next_depth() is none { return self }
+  Dive { ..self, bookmark: Bookmark { seed, totals: @finishes.map(leg => leg.total), id } }
 }
 
-// Nothing is lost by leaving after a pass. Whatever was kept before, the address of the same sea
-// and the next depth opens a dive with the very same finishes.
-pub proof fn resumes_as_it_was_left(left: Dive, seed: Int, earlier: Bookmark?, depth: Depth) {
+// Nothing is lost by leaving after a pass. The address of the same sea and the next depth opens a
+// dive with the very same finishes, and so does its start.
+pub proof fn resumes_as_it_was_left(left: Dive, seed: Int, id: Str, depth: Depth) {
   require not left.is_practice() and left.next_depth() == depth
 
-  spec back = Dive.at_address(seed, depth, left.bookmark_with(seed, earlier))
+  spec kept = left.bookmarked(seed, id).bookmark
+  spec back = Dive.at_address(seed, depth, kept)
   claim not back.is_practice() and back.depth == depth and back.finish() is none
-  claim back.legs() == left.legs()
+  claim back.legs() == left.legs() and back.started(kept).legs() == left.legs()
+}
+
+// No depth is tried twice. Once a bookmark has gone from the browser, a page that was waiting with
+// it gets only practice, whatever is remembered instead.
+pub proof fn has_one_try(waiting: Dive, instead: Bookmark?) {
+  require waiting.bookmark is not none and waiting.finish() is none and instead != waiting.bookmark
+
+  claim waiting.started(instead).is_practice()
 }

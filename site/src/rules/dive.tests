@@ -51,12 +51,11 @@ test "practice can pass the Abyss, but completes no dive and sets no best" {
 
 fn mark(seed: Int, totals: List<PassingTotal>) -> Bookmark { Bookmark { seed, totals } }
 
-test "a pass above the Abyss replaces whatever was kept, and resumes just as it would go deeper" {
+test "a pass above the Abyss is bookmarked, and resumes just as it would go deeper" {
   totals = each<List<PassingTotal>>([42_517], [15_000, 30_000])
-  var dive = dived(:twilight, totals)
-  kept = dive.bookmark_with(42, each(none, mark(7, [90_000, 90_000]), mark(42, [90_000])))
-  expect kept == mark(42, totals) and dive.go_deeper()
-  expect Dive.at_address(42, dive.depth, kept) == dive
+  var dive = dived(:twilight, totals).bookmarked(42, "")
+  expect dive.bookmark == mark(42, totals) and dive.go_deeper()
+  expect Dive.at_address(42, dive.depth, dive.bookmark) == dive
 }
 
 test "only the address of the kept dive's sea and next depth resumes it" {
@@ -66,26 +65,32 @@ test "only the address of the kept dive's sea and next depth resumes it" {
   expect Dive.at_address(42, :midnight, each(none, mark(42, [42_517, 30_000]))) == Dive(:midnight)
 }
 
-test "a dive that's over or complete is forgotten, even if its last pass couldn't be kept" {
-  expect dived(:twilight, [42_517, 0]).bookmark_with(42, mark(42, [42_517])) is none
-  dive = dived(:twilight, [42_517, 30_000, each(0, 20_000)])
-  expect dive.bookmark_with(42, each(mark(42, [42_517, 30_000]), mark(42, [42_517]))) is none
+test "a start with the dive's own bookmark is part of the dive, and with any other is practice" {
+  own = mark(42, [42_517])
+  waiting = Dive.resumed(own)
+  expect waiting.started(own).sum() == 42_517 and waiting.started(own).bookmark is none
+
+  other = each(none, mark(7, [42_517]), mark(42, [42_517, 30_000]), Bookmark { ..own, id: "twin" })
+  expect waiting.has_lapsed(other) and waiting.started(other) == Dive(:midnight)
 }
 
-test "a dive that ends leaves another alone, even in the same sea" {
-  kept = each(mark(7, [42_517]), mark(42, [42_518]), mark(42, [42_517, 29_000]))
+test "a dive that the browser couldn't keep goes on, whatever it remembers" {
+  var dive = dived(:twilight, [42_517])
+  expect dive.go_deeper() and dive.started(each(none, mark(7, [20_000]))) == dive
+}
+
+test "a dive that's over or complete leaves nothing to keep" {
   totals = each<List<Int>>([0], [42_517, 0], [42_517, 30_000, 0], [42_517, 30_000, 20_000])
-  expect dived(:twilight, totals).bookmark_with(42, kept) == kept
+  expect dived(:twilight, totals).bookmarked(42, "").bookmark is none
 }
 
-test "losing the Twilight with the kept dive's own total doesn't forget that dive" {
+test "losing the Twilight with a passing total leaves nothing to keep" {
   var dive = Dive(:twilight)
   dive.ring_bell(scoring(42_517, 50_000))
-  expect dive.bookmark_with(42, mark(42, [42_517])) == mark(42, [42_517])
+  expect dive.bookmarked(42, "").bookmark is none
 }
 
-test "practice is never kept, and never changes what is" {
-  kept = each(none, mark(42, [42_517]), mark(42, [42_517, 30_000]))
+test "practice is never kept" {
   dive = dived(each(Depth.midnight, Depth.abyss), [each(0, 42_517)])
-  expect dive.bookmark_with(42, kept) == kept
+  expect dive.bookmarked(42, "").bookmark is none
 }
