@@ -92,8 +92,10 @@ test "each screen of a whole dive fits the smallest phone, whichever way up it i
   tab.resize(width, height)
   for depth in Depth.all {
     wait(250ms)
-    expect (depth, is_in_view(tab, ":is(h1, .lead, #target, button)", "aside", window))
-      == (depth, true)
+    expect (
+      depth,
+      is_in_view(tab, ":is(h1, .lead, #target, #warning, #sum, button)", "aside", window),
+    ) == (depth, true)
     click_and_settle(tab, "Start the contest")
     expect (depth, faults_in(tab, window)) == (depth, [])
     if depth is :twilight { finish_contest(tab) } else { play_clean(tab, 42, depth, 5s) }
@@ -116,7 +118,7 @@ test "on any phone, every opening screen shows Start the contest and Resume your
   (seed, totals) = each<(Int, List<Int>)>((42, [42_517]), (99_999, [100_000]))
   tab = playing.open_sea()
   for address in ["/?sea=7&depth=2", "/?sea=7&depth=3", "/?sea=7", "/?sea=8&depth=2"] {
-    // At the last address a dive is waiting, and another has replaced it since.
+    // At the last address a dive was waiting, until another replaced it.
     playing.keep_dive(tab, 8, [20_000])
     tab.visit(address)
     playing.keep_dive(tab, seed, totals)
@@ -129,6 +131,22 @@ test "on any phone, every opening screen shows Start the contest and Resume your
           .overlaps(tab.bounding_box("Resume your dive"))
         expect not tab.overflows_horizontally(css("html, aside, #resume"))
       }
+    }
+  }
+}
+
+test "on any phone, a double tap on Resume your dive stops at the warning, with Start in view" {
+  set_time_limit(240s)
+  (tab, totals) = (playing.open_sea(), each<List<Int>>([42_517], [42_517, 30_000]))
+  playing.keep_dive(tab, 42, totals)
+  for (short, long) in phones {
+    for (width, height) in [(short, long), (long, short)] {
+      tab.resize(width, height)
+      tab.visit("/?sea=7")
+      tap_button(tab, "Resume your dive", 150ms)
+      wait(500ms)
+      shown = is_in_view(tab, ":is(#warning, #sum, button)", "aside", window_of(width, height))
+      expect (width, height, tab.count(css("#warning")), shown) == (width, height, 1, true)
     }
   }
 }

@@ -26,7 +26,7 @@ pub fn do_nothing(tab: BrowserTab) {
 }
 
 pub fn is_practice(tab: BrowserTab) -> Bool {
-  text_of(tab, "#target").starts_with("This is practice.") and tab.count(css("#sum")) == 0
+  text_of(tab, "#target").starts_with("This is practice.") and tab.count(css("#sum, #warning")) == 0
 }
 
 // What Resume your dive names, or nothing if it isn't offered.
@@ -42,6 +42,7 @@ pub fn expect_midnight_of_sea_42(tab: BrowserTab) {
   expect tab.address() == "/?sea=42&depth=2" and text_of(tab, "[role=timer]") == "60"
   expect text_of(tab, "h1, #target, #sum")
     == "The Midnight | Finish first with at least 15,000 to dive deeper. | Your sum so far is 42,517."
+  expect text_of(tab, "#warning") == "You get one try. Leaving during the contest ends the dive."
   expect text_of(tab, "#depth p > *") == "The Midnight | Target: win with 15,000"
   expect text_of(tab, "aside button") == "Start the contest" and tab.is_focused("Start the contest")
 }

@@ -24,6 +24,7 @@ small {
 .lead { margin: 0; font-size: 1rem; text-align: center }
 .deep { font-size: 2.3rem }
 #target { margin: 0; color: var(--food); font-weight: 700; text-align: center }
+#warning { margin: 0; color: #ffd840; text-align: center }
 .hint { margin: 0; color: var(--cyan); font-size: 0.78rem; text-align: center }
 button { min-height: 3.25rem; font-size: 1.1rem }
 
@@ -48,7 +49,7 @@ b { color: white }
   section { gap: 0.6rem; padding: 0.3rem 0 0 }
   h1 { font-size: 2rem }
   .deep { font-size: 1.6rem }
-  .lead, #target, ol { gap: 0.25rem; font-size: 0.75rem }
+  .lead, #target, #warning, ol { gap: 0.25rem; font-size: 0.75rem }
   button { min-height: 2.75rem }
   #resume { padding: 0.1rem 0.5rem; font-size: 0.95rem; line-height: 1.1 }
 }

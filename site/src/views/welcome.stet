@@ -14,6 +14,9 @@ pub view Welcome() {
     }
     <p class="lead">{briefing.news_at(@depth)}</p>
     <p id="target">{briefing.goal_of(session.descent)}</p>
+    if not session.descent.legs().is_empty() {
+      <p id="warning">"You get one try. Leaving during the contest ends the dive."</p>
+    }
     <button class="primary" autofocus on.click={session.start()}>"Start the contest"</button>
     if not session.descent.legs().is_empty() {
       <p id="sum" class="hint">"Your sum so far is {words.points(session.descent.sum())}."</p>
