@@ -1,5 +1,5 @@
 import test_tabs { css, wait }
-import ./playing { gulp, start_contest, text_of }
+import ./playing { click_and_settle, gulp, number, open_sea, start_contest, text_of }
 import ./rules/contest { Contest }
 import ./rules/eel { Orders }
 import ./rules/filter { Filter }
@@ -23,6 +23,22 @@ test "a long search is noticed, and then a rival steals the crowd" {
   wait(6s)
   snaps_score = tab.texts(css(".score strong"))[1].replace(",", "").to_int() else 0
   expect snaps_score > 20_000
+}
+
+test "the remark counts the rivals that are charging, and then gives what one gulped" {
+  set_time_limit(120s)
+  tab = open_sea(address: "/?sea=42")
+  wait(500ms)
+  click_and_settle(tab, "Start the contest")
+  tab.press("3")
+  wait(8s)
+  expect text_of(tab, "#remark") == "Snap is charging at the crowd!"
+  wait(2s)
+  expect text_of(tab, "#remark") == "2 rivals are charging at the crowd!"
+  wait(6s)
+  morags_total = number(tab.texts(css(".score strong"))[2])
+  expect tab.count(css(".score:nth-child(3) .spent")) == 1
+  expect text_of(tab, "#remark") == "Morag gulped {words.change(morags_total)}."
 }
 
 test "a gulp's figures match a count of the animals that were inside the outline" {

@@ -31,6 +31,20 @@ test "any other depth, or none, is the Twilight" {
   expect tab.address() == "/?sea=42"
 }
 
+test "a sea's number can be negative, and stays in the address" {
+  set_time_limit(120s)
+  tab = start_contest(address: "/?sea=-7&depth=2")
+  expect text_of(tab, "#depth p > *") == "The Midnight | Practice · Target: win with 15,000"
+  expect text_of(tab, "#tune-shrimp") == "Shrimp 8,051" and tab.address() == "/?sea=-7&depth=2"
+}
+
+test "a sea that isn't a number gives way to one that is, at the same depth" {
+  set_time_limit(120s)
+  tab = start_contest(address: "/?sea=kelp&depth=3")
+  expect text_of(tab, "#depth p > *") == "The Abyss | Practice · Target: win with 15,000"
+  expect tab.address().strip_prefix("/?sea=")?.strip_suffix("&depth=3")?.to_int() is not none
+}
+
 test "in the deep, a species' button or key lights all of it, and a food's lights its mimic too" {
   set_time_limit(120s)
   depth = each(Depth.midnight, Depth.abyss)

@@ -45,3 +45,19 @@ test "the ghost mouth tries mouthfuls without eating them, and can be shown the 
   wait(250ms)
   expect (text_of(tab, ".score strong"), text_of(tab, "#reading")) == (scores, reading)
 }
+
+test "the widest ghost costs 10,000 in seawater, and Play a new sea leaves practice for a dive" {
+  set_time_limit(240s)
+  tab = start_contest(address: "/?sea=42&depth=2")
+  playing.wait_for_results(tab)
+  playing.click_and_settle(tab, "Explore the frozen sea")
+  tab.type("Mouth", "200")
+  wait(250ms)
+  expect text_of(tab, ".water dd") == "−10,000"
+
+  tab.click("Play a new sea")
+  wait(2s)
+  expect text_of(tab, "[role=timer], #reading b:first-child") == "58 | 100,000"
+  expect text_of(tab, "#depth p > *") == "The Twilight | Target: win with 15,000"
+  expect not tab.address().contains("depth")
+}

@@ -1,5 +1,5 @@
-import test_tabs { css, wait }
-import ./playing { start_contest, text_of }
+import test_tabs { BrowserTab, TestColor, css, wait }
+import ./playing { canvas, click_and_settle, open_sea, start_contest, text_of }
 import ./rules/shoals
 import ./rules/species { Species }
 
@@ -65,4 +65,24 @@ test "each histogram has the heights of its own trait" {
       expect height?.to_float() == F64(count) / tallest
     }
   }
+}
+
+fn row_of_sea(tab: BrowserTab) -> List<TestColor> {
+  wait(500ms)
+  List.filled_by(40, step => tab.color_at(canvas, 270.0 + 10.0 * F64(step), 300.0))
+}
+
+test "a species' key does nothing before the start, and a slider's ends can meet but not cross" {
+  set_time_limit(120s)
+  tab = open_sea(address: "/?sea=42")
+  untouched = row_of_sea(tab)
+  tab.reload()
+  wait(500ms)
+  tab.press("3")
+  expect row_of_sea(tab) == untouched
+
+  click_and_settle(tab, "Start the contest")
+  tab.type("Most size", "30")
+  tab.press_in("Least size", "end")
+  expect text_of(tab, ".trait output") == "30–30 | 0–99 | 0–99"
 }

@@ -49,6 +49,18 @@ test "a worse total leaves the best one alone, and a new sea is another sea" {
   expect text_of(tab, "#tune-shrimp") != "Shrimp 8,057" and tab.address() != "/?sea=1"
 }
 
+test "records that can't be read count as none" {
+  set_time_limit(240s)
+  tab = playing.open_sea()
+  for key in ["best-total", "best-dive"] { tab.store(:local, key, "kelp") }
+  tab.visit("/?sea=42")
+  expect tab.is_visible("Start the contest") and text_of(tab, "#best-dive") == ""
+  tab.click("Start the contest")
+  playing.wait_for_results(tab)
+  expect playing.dive_log(tab).ends_with("| Best dive | 0")
+  expect text_of(tab, "#record") == "That was sea 42. Your best total in any sea is 0."
+}
+
 test "Space that's held through the bell doesn't dismiss the results" {
   set_time_limit(240s)
   tab = start_contest()

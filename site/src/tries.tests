@@ -36,6 +36,18 @@ test "a reload between the start and the bell ends the dive" {
   expect_nothing_to_resume(tab)
 }
 
+test "the Twilight has no warning, and leaving its contest leaves the remembered dive alone" {
+  set_time_limit(120s)
+  tab = open_sea()
+  playing.keep_dive(tab, 42, [42_517])
+  tab.visit("/?sea=7")
+  expect offer(tab) == "Sea 42 · The Midnight · Sum 42,517" and text_of(tab, "#warning") == ""
+  tab.click("Start the contest")
+  wait(10s)
+  tab.reload()
+  expect offer(tab) == "Sea 42 · The Midnight · Sum 42,517"
+}
+
 test "reloading before the start, pausing and hiding the tab lose nothing" {
   set_time_limit(600s)
   tab = after_pass()

@@ -150,6 +150,31 @@ test "the keys pan the sea, and leave the eel where it was" {
   expect colors_round(tab, center, 133.9, 4).all(color => color == players_pink)
 }
 
+test "F brings an eel that's out of view back to the middle" {
+  set_time_limit(120s)
+  tab = playing.open_sea(address: "/?sea=42")
+  tab.resize(1280, 800)
+  click_and_settle(tab, "Start the contest")
+  tab.key_down("d")
+  wait(2s)
+  tab.key_up("d")
+  wait(1s)
+  for _ in 0..2 { tab.press("e") }
+  wait(250ms)
+
+  // An eel that's out of view has a pointer at the canvas's edge.
+  expect tab.color_at(canvas, 921.0, 474.0) == players_pink
+
+  tab.press("f")
+  wait(1s)
+  tab.key_down("space")
+  wait(1s)
+
+  // The radius is 103 units, and a unit is now 2.6 pixels.
+  expect colors_round(tab, middle_of(tab), 267.8, 8).all(color => color == players_pink)
+  expect text_of(tab, "#remark") == "Let go to snap. A bigger mouth takes in more seawater."
+}
+
 // This ring crosses the tag of an animal that's in the middle.
 fn glance(tab: BrowserTab) -> List<TestColor> {
   wait(250ms)
