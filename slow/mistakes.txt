@@ -53,7 +53,7 @@ site/src/engine.stet
 stet prove Engine.advance
 
 page: the film ignores part of the filter
-site/src/session.stet
+site/src/frames.stet
 - draw_animals(engine, @now, filter,
 + draw_animals(engine, @now, filter.ignoring(:glow),
 stet prove run_frame
@@ -200,8 +200,8 @@ stet test site/src/light/exposure.tests
 
 scoreboard: every eel has the player's pips
 site/src/views/scoreboard.stet
-- session.now.gulps_left(who)
-+ session.now.gulps_left(:you)
+- frames.now.gulps_left(who)
++ frames.now.gulps_left(:you)
 stet test site/src/commentary.tests --only figures
 
 pouch: it hides nothing
@@ -235,7 +235,7 @@ site/src/draw/catch_chart.stet
 stet test site/src/draw/catch_chart.tests --only score
 
 late: the helm expects the bell a frame late
-site/src/session.stet
+site/src/frames.stet
 - @now.ms_left() - ms)
 + @now.ms_left())
 stet test site/src/input.tests --only bell

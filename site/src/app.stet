@@ -2,6 +2,7 @@ import site
 import widgets/shortcuts
 import ./colors
 import ./commands
+import ./frames
 import ./helm { Lever }
 import ./input
 import ./session
@@ -66,7 +67,7 @@ fn release_key(event: KeyEvent) {
 
 fn is_in_use(lever: Lever) -> Bool {
   if lever.inflates {
-    session.screen is :contest and session.gulps_left > 0
+    session.screen is :contest and frames.gulps_left > 0
   } else {
     session.screen is not :welcome
   }

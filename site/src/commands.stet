@@ -1,5 +1,6 @@
 // The keys that act when they're pressed. Those that act while they're down are levers of the helm.
 import widgets/shortcuts { Command, Listener }
+import ./frames
 import ./input
 import ./lamp
 import ./rules/species { Species }
@@ -59,7 +60,7 @@ pub fn run(chosen: Action) {
     :zoom_out => viewport.zoom_by(0.5)
     :look(way) => viewport.pan(way)
     :read_tag => input.toggle_hover()
-    :find_eel => viewport.center_on(session.now.player().position)
+    :find_eel => viewport.center_on(frames.now.player().position)
     :cancel_gulp => input.cancel()
     :pause => session.pause()
   }

@@ -1,8 +1,9 @@
+import ../frames
 import ../input
 import ../session
 
 pub view GulpButton() {
-  if session.gulps_left == 0 and session.now.players_meal() is none {
+  if frames.gulps_left == 0 and frames.now.players_meal() is none {
     <button
       class="primary"
       autofocus
@@ -18,7 +19,7 @@ pub view GulpButton() {
 
 // Inflates the mouth where the eel is, for as long as it's held.
 view HoldButton() {
-  live caption = match session.now.player().jaw {
+  live caption = match frames.now.player().jaw {
     :shut => "Hold to gulp"
     :inflating(_) => "Let go to snap!"
     :digesting(_) => "Swallowing…"
@@ -29,7 +30,7 @@ view HoldButton() {
     id="gulp"
     class="primary"
     autofocus
-    disabled={session.gulps_left == 0 or session.now.phase is :over}
+    disabled={frames.gulps_left == 0 or frames.now.phase is :over}
     on.pointerdown={input.press_button(event)}
     on.pointermove={}
     on.pointerup={input.lift_button(event)}

@@ -1,4 +1,5 @@
 import ../colors
+import ../frames
 import ../lamp
 import ../light/bodies
 import ../rules/filter { Filter, Trait }
@@ -8,14 +9,14 @@ import ../session
 import ./trait_slider { TraitSlider }
 
 pub view LampPanel() {
-  live shown = session.counts.shown()
-  live pull = swimming.pull_of(@shown, session.counts.swimming)
+  live shown = frames.counts.shown()
+  live pull = swimming.pull_of(@shown, frames.counts.swimming)
 
   <section aria-label="Tail lamp">
     <header>
       <h2>"Tail lamp"</h2>
       <p id="reading">
-        if session.counts.food_percent() is some(percent) {
+        if frames.counts.food_percent() is some(percent) {
           <b>{@shown.with_commas()}</b> " lit · " <b>"{percent}%"</b> " food"
           if session.screen is :contest { " · " <b>"{(@pull * 100.0).to_fixed(0)}%"</b> " pull" }
         } else {
@@ -42,7 +43,7 @@ view SpeciesRow(title: Str, is_food: Bool) {
 }
 
 view SpeciesButton(kind: Species) {
-  live count = session.counts.shown_of(kind)
+  live count = frames.counts.shown_of(kind)
   color = colors.of_species(kind)
 
   <button

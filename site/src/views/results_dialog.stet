@@ -1,5 +1,6 @@
 import extra/data_table { column }
 import widgets/dialog
+import ../frames
 import ../input
 import ../results
 import ../session
@@ -17,12 +18,12 @@ const columns = [
 ]
 
 pub view ResultsDialog(on.close) {
-  live table = data_table.table(results.rows_of(session.now.gulps), row => row.eel, columns)
+  live table = data_table.table(results.rows_of(frames.now.gulps), row => row.eel, columns)
   live can_dive = session.descent.next_depth() is not none
 
   <dialog.AlertDialog id="results" aria-label="Results" on.close={on.close()}>
     <DepthLine/>
-    <h2>{results.verdict(session.now.gulps)}</h2>
+    <h2>{results.verdict(frames.now.gulps)}</h2>
     <data_table.Table table={@table} label="Results" cards={false}>
       view cell(row, field) {
         match field {

@@ -1,5 +1,6 @@
 import icons { Icon }
 import ../colors
+import ../frames
 import ../rules/contest { gulps_each }
 import ../rules/contestant { Contestant }
 import ../rules/standings
@@ -9,7 +10,7 @@ import ../words
 import ./depth_line { DepthLine }
 
 pub view Scoreboard() {
-  live seconds = session.now.seconds_left()
+  live seconds = frames.now.seconds_left()
 
   <header>
     <p role="timer" aria-label="Seconds left" class.urgent={0 < @seconds <= 10}>"{@seconds}"</p>
@@ -33,7 +34,7 @@ pub view Scoreboard() {
 }
 
 view Score(who: Contestant) {
-  live left = session.now.gulps_left(who)
+  live left = frames.now.gulps_left(who)
   color = colors.of_eel(who)
 
   <li class="score" style.color="rgb({color.red} {color.green} {color.blue})">
@@ -41,6 +42,6 @@ view Score(who: Contestant) {
     <span class="pips" role="img" aria-label="{@left.with_noun("gulp", "gulps")} left">
       for pip in 0..gulps_each { <i class.spent={pip >= @left}></i> }
     </span>
-    <strong>{words.points(standings.total_of(session.now.gulps, who))}</strong>
+    <strong>{words.points(standings.total_of(frames.now.gulps, who))}</strong>
   </li>
 }

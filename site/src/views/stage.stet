@@ -2,6 +2,7 @@ import browser
 import extra/gestures
 import extra/zoomable/buttons
 import ../camera { closest_zoom }
+import ../frames
 import ../input
 import ../session
 import ../viewport
@@ -12,7 +13,7 @@ pub view Stage() {
       <canvas
         role="img"
         aria-label="The sea"
-        on.mount={await session.run(element)}
+        on.mount={await frames.run(element)}
         on.pointerdown={input.press_pointer(event)}
         on.pointermove={input.move_pointer(event)}
         on.pointerup={input.lift_pointer(event)}
@@ -28,7 +29,7 @@ pub view Stage() {
       />
     </div>
     if session.screen is :contest {
-      <p id="remark" role="status" class.alarm={session.remark.is_alarm}>{session.remark.text}</p>
+      <p id="remark" role="status" class.alarm={frames.remark.is_alarm}>{frames.remark.text}</p>
     }
   </div>
 }

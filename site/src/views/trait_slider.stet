@@ -1,9 +1,9 @@
+import ../frames
 import ../input
 import ../lamp
 import ../rules/census { Bar, levels_per_bar }
 import ../rules/filter { Trait }
 import ../rules/species { Span, top_level }
-import ../session
 
 pub view TraitSlider(kind: Trait) {
   live span = lamp.setting.span(kind)
@@ -12,7 +12,7 @@ pub view TraitSlider(kind: Trait) {
     <h3>{kind.label}</h3>
     <output>"{@span.low}–{@span.high}"</output>
     <div class="track">
-      <Histogram bars={session.counts.histograms[Int(kind)]} span={@span}/>
+      <Histogram bars={frames.counts.histograms[Int(kind)]} span={@span}/>
       <lamp.Slider kind={kind}/>
     </div>
     <small><span>{kind.least}</span><span>{kind.most}</span></small>
