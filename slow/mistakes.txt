@@ -268,8 +268,8 @@ stet prove site/src/rules/dive.stet
 
 dive: Same sea tries a depth of the dive again
 site/src/session.stet
--   @descent = Dive(depth)
-+   if depth is :twilight { @descent = Dive(depth) }
+-   diving.begin_at(depth)
++   if depth is :twilight { diving.begin_at(depth) }
 stet test site/src/diving.tests --only failure
 
 dive: a mimic can stray into another food's clean filter
@@ -317,7 +317,7 @@ site/src/rules/dive.stet
 stet prove site/src/rules/dive.stet
 
 resume: every pass has the same id
-site/src/session.stet
+site/src/diving.stet
 - page.uuid()
 + page.uuid().first_bytes(0)
 stet test site/src/tries.tests --only replaced

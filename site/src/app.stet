@@ -2,6 +2,7 @@ import site
 import widgets/shortcuts
 import ./colors
 import ./commands
+import ./diving
 import ./frames
 import ./helm { Lever }
 import ./input
@@ -19,7 +20,7 @@ const config = site.Config { wasm: ["site/src/engine"] }
 var listener = shortcuts.Listener()
 
 view Page() {
-  live water = colors.of_water(session.descent.depth)
+  live water = colors.of_water(diving.dive.depth)
 
   <main class="dark" on.keydown={press_key(event)} on.keyup={release_key(event)}>
     <div class="arena" style.background-color="rgb({@water.red} {@water.green} {@water.blue})">

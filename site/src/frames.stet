@@ -2,6 +2,7 @@
 import browser
 import ./commentary
 import ./cues
+import ./diving
 import ./draw/picture { Picture }
 import ./engine { Engine }
 import ./explorer
@@ -50,7 +51,7 @@ pub fn run(canvas: HTMLCanvasElement) {
   var picture = Picture.on(canvas)
   loop {
     number = session.round.number
-    var engine = Engine(session.round.seed, session.descent.depth)
+    var engine = Engine(session.round.seed, diving.dive.depth)
     var last_frame = await next_frame_ms()
     loop {
       frame = await next_frame_ms()
@@ -105,7 +106,7 @@ fn advance(edit engine: Engine, filter: Filter, ms: FrameMs, is_skipping: Bool) 
 
   before = @now
   @now = engine.scene()
-  if @now.phase is :over { session.ring_bell(@now.gulps) }
+  if @now.phase is :over { diving.ring_bell(@now.gulps) }
   for cue in cues.between(before, @now) { speaker.play(cue) }
   for number in before.gulps.size..@now.gulps.size {
     if @now.gulps[number].eater is :you { @hidden_in_last_gulp = engine.hidden_in(number, filter) }
@@ -121,8 +122,8 @@ fn recount(engine: Engine, filter: Filter) {
 fn draw(edit picture: Picture, engine: Engine, filter: Filter, ms: Size) {
   viewport.glide(picture.fit(), @now.players_meal()?.mouth, F64(ms) / 1000.0)
   camera = viewport.shown
-  picture.draw_animals(engine, @now, filter, camera, session.descent.depth)
-  picture.draw_scene(@now, camera, session.descent.depth)
+  picture.draw_animals(engine, @now, filter, camera, diving.dive.depth)
+  picture.draw_scene(@now, camera, diving.dive.depth)
   if explorer.tried is some(tried) { picture.draw_hindsight(@now, tried, camera) }
   if input.destination is some(point) { picture.draw_destination(@now, point, camera) }
   if input.hover is some(pixel) { picture.draw_tag(engine, filter, pixel, camera) }

@@ -19,6 +19,9 @@ pub fn follow(motion: Motion) {
 
 pub fn zoom_by(factor: F64) { @goal = @goal.moved(@goal.frame / 2.0, Vector {}, factor) }
 
+// The camera stops at a zoom of 1, where it's centered on the sea.
+pub fn show_whole_sea() { zoom_by(0.0) }
+
 pub fn pan(way: Vector) {
   @goal = @goal.moved(@goal.frame / 2.0, way * -pan_pixels, 1.0)
 }

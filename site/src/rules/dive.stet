@@ -101,6 +101,9 @@ pub fn Dive.has_lapsed(self, kept: Bookmark?) -> Bool {
   @bookmark is not none and @bookmark != kept
 }
 
+// What's left when a try is lost. Its totals are gone, so a deep contest is only practice.
+pub fn Dive.given_up(self) -> Dive { Dive(@depth) }
+
 // The dive whose contest begins. `taken` is the bookmark that this page has just taken from the
 // browser, if it got one.
 pub fn Dive.started(self, taken: Bookmark?) -> Dive {
@@ -111,7 +114,7 @@ pub fn Dive.started(self, taken: Bookmark?) -> Dive {
     result == Dive(@depth)
   }
 
-  if @has_lapsed(taken) { Dive(@depth) } else { Dive { ..self, bookmark: none } }
+  if @has_lapsed(taken) { @given_up() } else { Dive { ..self, bookmark: none } }
 }
 
 // How the contest at this depth ended. It's none until the bell.

@@ -1,3 +1,4 @@
+import ../diving
 import ../input
 import ../session
 import ./clean_filters { CleanFilters }
@@ -7,7 +8,7 @@ import ./results_dialog { ResultsDialog }
 
 pub view Aftermath() {
   var shows_results = true
-  live can_dive = session.descent.next_depth() is not none
+  live can_dive = diving.dive.next_depth() is not none
 
   fn explore() {
     input.ignore_second_tap()

@@ -1,13 +1,13 @@
+import ../diving
 import ../rules/dive { target }
-import ../session
 import ../words
 
 // Names the depth and the target. A dialog can cover the scoreboard, so each has its own.
 pub view DepthLine() {
   <p>
-    <b>{session.descent.depth.label}</b>
+    <b>{diving.dive.depth.label}</b>
     <span>
-      if session.descent.is_practice() { "Practice · " }
+      if diving.dive.is_practice() { "Practice · " }
       "Target: win with {words.points(target)}"
     </span>
   </p>

@@ -1,23 +1,24 @@
+import ../diving
+import ../records
 import ../results
-import ../session
 import ../words
 import ./celebration { Celebration }
 
 // The part of the results that's about the dive.
 pub view DiveLog() {
-  if session.descent.finish() is none { return }
+  if diving.dive.finish() is none { return }
 
   <section aria-label="The dive">
-    <p id="outcome" class.complete={session.descent.is_complete()}>
-      {results.outcome(session.descent)}
+    <p id="outcome" class.complete={diving.dive.is_complete()}>
+      {results.outcome(diving.dive)}
     </p>
-    if session.descent.is_complete() { <Celebration/> }
+    if diving.dive.is_complete() { <Celebration/> }
     <dl>
-      for leg in session.descent.legs() key leg.depth {
+      for leg in diving.dive.legs() key leg.depth {
         <Figure name={leg.depth.label} points={leg.total}/>
       }
-      if not session.descent.is_practice() { <Figure name="Sum" points={session.descent.sum()}/> }
-      if session.best_dive.value is some(best) { <Figure name="Best dive" points={best}/> }
+      if not diving.dive.is_practice() { <Figure name="Sum" points={diving.dive.sum()}/> }
+      if records.best_dive.value is some(best) { <Figure name="Best dive" points={best}/> }
     </dl>
   </section>
 }

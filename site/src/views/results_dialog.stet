@@ -1,7 +1,9 @@
 import extra/data_table { column }
 import widgets/dialog
+import ../diving
 import ../frames
 import ../input
+import ../records
 import ../results
 import ../session
 import ../words
@@ -19,7 +21,7 @@ const columns = [
 
 pub view ResultsDialog(on.close) {
   live table = data_table.table(results.rows_of(frames.now.gulps), row => row.eel, columns)
-  live can_dive = session.descent.next_depth() is not none
+  live can_dive = diving.dive.next_depth() is not none
 
   <dialog.AlertDialog id="results" aria-label="Results" on.close={on.close()}>
     <DepthLine/>
@@ -36,7 +38,7 @@ pub view ResultsDialog(on.close) {
       }
     </data_table.Table>
     <DiveLog/>
-    if session.best_total.value is some(best) {
+    if records.best_total.value is some(best) {
       <p id="record" class="muted">
         "That was sea {session.round.seed}. Your best total in any sea is {words.points(best)}."
       </p>

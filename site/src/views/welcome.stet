@@ -1,10 +1,12 @@
 import ../briefing
+import ../diving
 import ../input
+import ../records
 import ../session
 import ../words
 
 pub view Welcome() {
-  live depth = session.descent.depth
+  live depth = diving.dive.depth
 
   <section on.keydown={input.ignore_held_enter(event)}>
     if @depth is :twilight {
@@ -13,15 +15,15 @@ pub view Welcome() {
       <h1 class="deep">{@depth.label}</h1>
     }
     <p class="lead">{briefing.news_at(@depth)}</p>
-    <p id="target">{briefing.goal_of(session.descent)}</p>
-    if not session.descent.legs().is_empty() {
+    <p id="target">{briefing.goal_of(diving.dive)}</p>
+    if not diving.dive.legs().is_empty() {
       <p id="warning">"You get one try. Leaving during the contest ends the dive."</p>
     }
     <button class="primary" autofocus on.click={session.start()}>"Start the contest"</button>
-    if not session.descent.legs().is_empty() {
-      <p id="sum" class="hint">"Your sum so far is {words.points(session.descent.sum())}."</p>
+    if not diving.dive.legs().is_empty() {
+      <p id="sum" class="hint">"Your sum so far is {words.points(diving.dive.sum())}."</p>
     }
-    if session.dive_to_resume is some(kept) {
+    if diving.to_resume is some(kept) {
       <button
         id="resume"
         aria-label="Resume your dive"
@@ -32,7 +34,7 @@ pub view Welcome() {
         <span id="kept">{briefing.summary_of(kept)}</span>
       </button>
     }
-    if session.best_dive.value is some(best) {
+    if records.best_dive.value is some(best) {
       <p id="best-dive" class="hint">"Your best dive is {words.points(best)}."</p>
     }
     <Steps/>
