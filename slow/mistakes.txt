@@ -345,3 +345,15 @@ site/src/logbook.stet
 - if not is_saved { _ = forget() }
 + if is_saved and mark.seed < 0 { _ = forget() }
 stet prove keep
+
+alone: practice uses up the try of the dive that's waiting
+site/src/diving.stet
+- is_taken = waiting.bookmark is some(mark) and
++ is_taken = logbook.kept is some(mark) and
+stet prove after_start
+
+alone: a dive's end forgets whichever dive is remembered
+site/src/diving.stet
+-   marked = played.bookmarked(
++   if played.is_complete() { _ = Storage.set(:local, "dive", none) }; marked = played.bookmarked(
+stet prove after_bell

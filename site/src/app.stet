@@ -6,7 +6,9 @@ import ./diving
 import ./frames
 import ./helm { Lever }
 import ./input
+import ./records
 import ./session
+import ./speaker
 import ./views/aftermath { Aftermath }
 import ./views/gulp_button { GulpButton }
 import ./views/help_dialog { HelpDialog }
@@ -16,6 +18,15 @@ import ./views/stage { Stage }
 import ./views/welcome { Welcome }
 
 const config = site.Config { wasm: ["site/src/engine"] }
+
+// Only a contest's start and its bell can change the remembered dive, and each has claims about
+// when it does. The records and the mute button have keys of their own.
+claim never uses Storage.set except [
+  diving.after_start,
+  diving.after_bell,
+  records.update,
+  speaker.toggle,
+]
 
 var listener = shortcuts.Listener()
 

@@ -1,4 +1,5 @@
 // The dive that's on the page. From top to bottom, this file follows its one try at a depth.
+import json
 import page
 import ./address
 import ./logbook
@@ -26,9 +27,19 @@ task give_up_if_lapsed {
 }
 
 // Call this at the start. If the try has gone, the contest is practice.
-pub fn use_try() {
-  taken = if @dive.bookmark is some(mark) and logbook.use_up(mark) { mark } else { none }
-  @dive = @dive.started(taken)
+pub fn use_try() { @dive = after_start(@dive) }
+
+// A claim can't read a var, so this and `after_bell` are handed the dive.
+fn after_start(waiting: Dive) -> Dive {
+  // Practice leaves the remembered dive alone, and a dive removes only its own.
+  claim if waiting.is_practice() or waiting.bookmark is none { Storage.set never called }
+  claim before Storage.set(_, _, _) {
+    last Storage.get(key: "dive") returned some(text)
+      and json.try_decode<Bookmark>(text) == waiting.bookmark
+  }
+
+  is_taken = waiting.bookmark is some(mark) and logbook.use_up(mark)
+  if is_taken { waiting.started(waiting.bookmark) } else { waiting.started(none) }
 }
 
 // Leaving during the contest ends the dive, even if the browser keeps the page for Back.
@@ -47,8 +58,16 @@ task save_at_bell {
   run while @dive.finish() is not none
 
   records.update(@dive)
-  marked = @dive.bookmarked(session.round.seed, page.uuid())
-  if marked.bookmark is some(mark) and logbook.keep(mark) { @dive = marked }
+  @dive = after_bell(@dive, session.round.seed)
+}
+
+fn after_bell(played: Dive, seed: Int) -> Dive {
+  // Practice leaves the remembered dive alone, and so does a dive that's over or complete.
+  claim if played.is_practice() { Storage.set never called }
+  claim if played.finish() is not none and played.next_depth() is none { Storage.set never called }
+
+  marked = played.bookmarked(seed, page.uuid())
+  if marked.bookmark is some(mark) and logbook.keep(mark) { marked } else { played }
 }
 
 // Returns false if there's no depth on offer.

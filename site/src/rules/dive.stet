@@ -45,11 +45,14 @@ pub type Dive {
   claim every finish in @finishes { finish.depth == @depth or finish.is_pass() }
   // Any pass can be kept in a bookmark.
   claim every finish in @finishes { finish.total <= highest_total }
-  // A bookmark has every total so far, so none is left over from before the latest contest.
+  // A bookmark has every total so far, so none is left over from before the latest contest. A dive
+  // that has failed has none.
   claim if @bookmark is some(mark) {
     @top is :twilight
       and mark.totals.size == @finishes.size
-      and (every index, finish in @finishes { mark.totals[index] == finish.total })
+      and (every index, finish in @finishes {
+        mark.totals[index] == finish.total and finish.is_pass()
+      })
   }
   // Practice stays practice, and no finish is ever replaced.
   claim every method {

@@ -9,9 +9,7 @@ pub view DiveLog() {
   if diving.dive.finish() is none { return }
 
   <section aria-label="The dive">
-    <p id="outcome" class.complete={diving.dive.is_complete()}>
-      {results.outcome(diving.dive)}
-    </p>
+    <p id="outcome" class.complete={diving.dive.is_complete()}>{results.outcome(diving.dive)}</p>
     if diving.dive.is_complete() { <Celebration/> }
     <dl>
       for leg in diving.dive.legs() key leg.depth {
