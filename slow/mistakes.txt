@@ -305,9 +305,9 @@ site/src/rules/dive.stet
 stet prove site/src/rules/dive.stet
 
 resume: a start takes any dive that's remembered
-site/src/logbook.stet
-- (saved) == mark and forget()
-+ (saved)?.seed == mark.seed and forget()
+site/src/remembered.stet
+- (saved) == own and forget()
++ (saved)?.seed == own.seed and forget()
 stet prove use_up
 
 resume: a start that got nothing is part of the dive
@@ -324,13 +324,13 @@ stet test site/src/tries.tests --only replaced
 
 resume: another sea's address resumes the dive
 site/src/rules/dive.stet
-- some(mark) if seed == mark.seed and depth
-+ some(mark) if seed is not none and depth
+- some(dive) if seed == dive.seed and depth
++ some(dive) if seed is not none and depth
 stet prove site/src/rules/dive.stet
 
 resume: the dive goes on in the sea that was on the page
 site/src/session.stet
-- wait_for_start(kept.seed)
+- wait_for_start(remembered.seed)
 + wait_for_start(@round.seed)
 stet test site/src/resuming.tests --only animals
 
@@ -341,19 +341,19 @@ site/src/app.stet
 stet test site/src/resuming.tests --only keys
 
 resume: a save that fails leaves the older dive
-site/src/logbook.stet
+site/src/remembered.stet
 - if not is_saved { _ = forget() }
-+ if is_saved and mark.seed < 0 { _ = forget() }
-stet prove keep
++ if is_saved and passed.seed < 0 { _ = forget() }
+stet prove save
 
 alone: practice uses up the try of the dive that's waiting
 site/src/diving.stet
-- is_taken = waiting.bookmark is some(mark) and
-+ is_taken = logbook.kept is some(mark) and
+- is_taken = waiting.remembered is some(own) and
++ is_taken = remembered.dive is some(own) and
 stet prove after_start
 
 alone: a dive's end forgets whichever dive is remembered
 site/src/diving.stet
--   marked = played.bookmarked(
-+   if played.is_complete() { _ = Storage.set(:local, "dive", none) }; marked = played.bookmarked(
+-   passed = played.as_remembered(
++   if played.is_complete() { _ = Storage.set(:local, "dive", none) }; passed = played.as_remembered(
 stet prove after_bell

@@ -1,7 +1,7 @@
 // What the player is told before a contest.
-import ./rules/bookmark { Bookmark }
 import ./rules/depth { Depth }
 import ./rules/dive { Dive, target }
+import ./rules/remembered_dive { RememberedDive }
 import ./words
 
 pub table news_at(depth: Depth) -> Str {
@@ -20,6 +20,6 @@ pub fn goal_of(descent: Dive) -> Text {
   }
 }
 
-pub fn summary_of(kept: Bookmark) -> Text {
-  "Sea {kept.seed} · {kept.next_depth().label} · Sum {words.points(kept.sum())}"
+pub fn summary_of(remembered: RememberedDive) -> Text {
+  "Sea {remembered.seed} · {remembered.next_depth().label} · Sum {words.points(remembered.sum())}"
 }

@@ -2,26 +2,30 @@
 import json
 import page
 import ./address
-import ./logbook
 import ./records
-import ./rules/bookmark { Bookmark }
+import ./remembered
 import ./rules/depth { Depth }
 import ./rules/dive { Dive }
+import ./rules/remembered_dive { RememberedDive }
 import ./rules/sea { Gulp }
 import ./session
 
-pub var dive = Dive.at_address(address.seed(), address.depth(), logbook.kept)
+pub var dive = Dive.at_address(address.seed(), address.depth(), remembered.dive)
 
-// The kept dive, unless it's the one that's on the page.
-pub live to_resume: Bookmark? = if logbook.kept == @dive.bookmark { none } else { logbook.kept }
+// The remembered dive, unless it's the one that's on the page.
+pub live to_resume: RememberedDive? = if remembered.dive == @dive.remembered {
+  none
+} else {
+  remembered.dive
+}
 
 pub fn begin_at(depth: Depth) { @dive = Dive(depth) }
-pub fn resume(kept: Bookmark) { @dive = Dive.resumed(kept) }
+pub fn resume(offered: RememberedDive) { @dive = Dive.resumed(offered) }
 
 // While it waits for the start, another tab may use its try or replace it. The results still show a
 // dive that has lapsed, since it's only the next try that has gone.
 task give_up_if_lapsed {
-  run while session.screen is :welcome and @dive.has_lapsed(logbook.kept)
+  run while session.screen is :welcome and @dive.has_lapsed(remembered.dive)
 
   @dive = @dive.given_up()
 }
@@ -32,14 +36,14 @@ pub fn use_try() { @dive = after_start(@dive) }
 // A claim can't read a var, so this and `after_bell` are handed the dive.
 fn after_start(waiting: Dive) -> Dive {
   // Practice leaves the remembered dive alone, and a dive removes only its own.
-  claim if waiting.is_practice() or waiting.bookmark is none { Storage.set never called }
+  claim if waiting.is_practice() or waiting.remembered is none { Storage.set never called }
   claim before Storage.set(_, _, _) {
     last Storage.get(key: "dive") returned some(text)
-      and json.try_decode<Bookmark>(text) == waiting.bookmark
+      and json.try_decode<RememberedDive>(text) == waiting.remembered
   }
 
-  is_taken = waiting.bookmark is some(mark) and logbook.use_up(mark)
-  if is_taken { waiting.started(waiting.bookmark) } else { waiting.started(none) }
+  is_taken = waiting.remembered is some(own) and remembered.use_up(own)
+  if is_taken { waiting.started(waiting.remembered) } else { waiting.started(none) }
 }
 
 // Leaving during the contest ends the dive, even if the browser keeps the page for Back.
@@ -66,8 +70,8 @@ fn after_bell(played: Dive, seed: Int) -> Dive {
   claim if played.is_practice() { Storage.set never called }
   claim if played.finish() is not none and played.next_depth() is none { Storage.set never called }
 
-  marked = played.bookmarked(seed, page.uuid())
-  if marked.bookmark is some(mark) and logbook.keep(mark) { marked } else { played }
+  passed = played.as_remembered(seed, page.uuid())
+  if passed.remembered is some(own) and remembered.save(own) { passed } else { played }
 }
 
 // Returns false if there's no depth on offer.

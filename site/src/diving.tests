@@ -181,7 +181,7 @@ test "passing the Abyss by its address completes no dive, and New sea begins one
 
 test "a sum counts from the bell, and doesn't undo a better one that another tab has just saved" {
   set_time_limit(240s)
-  (others, kept) = each((-99_000, false), (99_000, true))
+  (others, is_better) = each((-99_000, false), (99_000, true))
   tab = start_contest()
   wait(59s)
   tab.key_down("space")
@@ -192,7 +192,8 @@ test "a sum counts from the bell, and doesn't undo a better one that another tab
   total = my_total(tab)
   expect total != "0" and text_of(tab, "#gulp") == "Swallowing…"
   tab.reload()
-  expect text_of(tab, "#best-dive") == "Your best dive is {if kept { "99,000" } else { total }}."
+  expect text_of(tab, "#best-dive")
+    == "Your best dive is {if is_better { "99,000" } else { total }}."
 }
 
 test "the keys go deeper, and an Enter that's still down doesn't start the next contest" {

@@ -119,9 +119,9 @@ test "on any phone, every opening screen shows Start the contest and Resume your
   tab = playing.open_sea()
   for address in ["/?sea=7&depth=2", "/?sea=7&depth=3", "/?sea=7", "/?sea=8&depth=2"] {
     // At the last address a dive was waiting, until another replaced it.
-    playing.keep_dive(tab, 8, [20_000])
+    playing.remember_dive(tab, 8, [20_000])
     tab.visit(address)
-    playing.keep_dive(tab, seed, totals)
+    playing.remember_dive(tab, seed, totals)
     for (short, long) in phones {
       for (width, height) in [(short, long), (long, short)] {
         tab.resize(width, height)
@@ -138,7 +138,7 @@ test "on any phone, every opening screen shows Start the contest and Resume your
 test "on any phone, a double tap on Resume your dive stops at the warning, with Start in view" {
   set_time_limit(240s)
   (tab, totals) = (playing.open_sea(), each<List<Int>>([42_517], [42_517, 30_000]))
-  playing.keep_dive(tab, 42, totals)
+  playing.remember_dive(tab, 42, totals)
   for (short, long) in phones {
     for (width, height) in [(short, long), (long, short)] {
       tab.resize(width, height)

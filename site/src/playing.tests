@@ -74,8 +74,8 @@ pub fn gulp_in_sea_42(tab: BrowserTab) {
   wait(2s)
 }
 
-// Keeps a dive in the browser, as another tab would.
-pub fn keep_dive(tab: BrowserTab, seed: Int, totals: [Int]) {
+// Has the browser remember a dive, as a pass in another tab would.
+pub fn remember_dive(tab: BrowserTab, seed: Int, totals: [Int]) {
   tab.store(
     :local,
     "dive",

@@ -32,7 +32,7 @@ pub fn is_practice(tab: BrowserTab) -> Bool {
 // What Resume your dive names, or nothing if it isn't offered.
 pub fn offer(tab: BrowserTab) -> Text {
   expect tab.is_visible("Start the contest")
-  text_of(tab, "#resume #kept")
+  text_of(tab, "#resume #remembered")
 }
 
 const offer_of_sea_42 = "Sea 42 · The Midnight · Sum 42,517"
@@ -65,7 +65,7 @@ test "a reload after Dive deeper keeps the dive, until it's over" {
   expect offer(tab) == ""
 }
 
-test "a kept dive that can't be read leaves the deep as practice" {
+test "a remembered dive that can't be read leaves the deep as practice" {
   set_time_limit(600s)
   tab = after_pass()
   expect tab.stored(:local, "dive") is not none
@@ -80,7 +80,7 @@ test "a kept dive that can't be read leaves the deep as practice" {
     == "You needed first place and 15,000. That was practice. | Best dive | 42,517"
 }
 
-test "a dive is kept from the bell, and a reload in its next contest ends it" {
+test "a dive is remembered from the bell, and a reload in its next contest ends it" {
   set_time_limit(240s)
   tab = playing.start_contest(address: "/?sea=42")
   tab.click(css("#tune-shrimp"))
@@ -149,7 +149,7 @@ test "a dive that's resumed at each depth completes, with all three totals, and 
   expect offer(tab) == "" and text_of(tab, "#best-dive") == "Your best dive is {sum}."
 }
 
-test "another dive's failure and a pass in practice leave the kept dive and the best alone" {
+test "another dive's failure and a pass in practice leave the remembered dive and the best alone" {
   set_time_limit(600s)
   tab = after_pass()
   tab.visit("/?sea=7")
@@ -167,7 +167,7 @@ test "another dive's failure and a pass in practice leave the kept dive and the 
   expect text_of(tab, "#best-dive") == "Your best dive is 42,517."
 }
 
-test "a pass in another sea replaces the kept dive" {
+test "a pass in another sea replaces the remembered dive" {
   set_time_limit(600s)
   tab = after_pass()
   tab.visit("/?sea=7")
@@ -185,7 +185,7 @@ test "a resumed dive has the animals of its own sea and depth, whichever were on
   tab = playing.start_contest(address: "/?sea={seed}&depth=3")
   expected = text_of(tab, ".kind")
   for address in ["/?sea={seed}&depth=2", "/?depth=3"] {
-    playing.keep_dive(tab, seed, [42_517, 30_000])
+    playing.remember_dive(tab, seed, [42_517, 30_000])
     tab.visit(address)
     wait(500ms)
     expect is_practice(tab) and offer(tab) == "Sea {seed} · The Abyss · Sum 72,517"
@@ -196,10 +196,10 @@ test "a resumed dive has the animals of its own sea and depth, whichever were on
   }
 }
 
-test "Same sea in the deep is practice, even where the kept dive is waiting" {
+test "Same sea in the deep is practice, even where the remembered dive is waiting" {
   set_time_limit(300s)
   tab = playing.start_contest(address: "/?sea=42&depth=2")
-  playing.keep_dive(tab, 42, [42_517])
+  playing.remember_dive(tab, 42, [42_517])
   wait_for_results(tab)
   tab.click("Same sea")
   expect text_of(tab, "#depth p > *") == "The Midnight | Practice · Target: win with 15,000"
@@ -211,18 +211,18 @@ test "Same sea in the deep is practice, even where the kept dive is waiting" {
 test "a dive that ends doesn't forget one that another tab passed meanwhile" {
   set_time_limit(600s)
   tab = playing.open_sea()
-  playing.keep_dive(tab, 42, [42_517])
+  playing.remember_dive(tab, 42, [42_517])
   tab.click("Resume your dive")
   other = playing.start_contest(address: "/?sea=7")
   tab.click("Start the contest")
   playing.finish_contest(other)
-  kept = "Sea 7 · The Midnight · Sum {my_total(other)}"
+  offered = "Sea 7 · The Midnight · Sum {my_total(other)}"
   other.reload()
-  expect offer(other) == kept and tab.is_visible("Hold to gulp")
+  expect offer(other) == offered and tab.is_visible("Hold to gulp")
 
   wait_for_results(tab)
   expect text_of(tab, "dialog dd").starts_with("42,517 | 0 | 42,517 |")
-  expect offer(other) == kept
+  expect offer(other) == offered
 }
 
 test "a browser that can't keep a dive still goes deeper, and offers none to resume" {
@@ -271,12 +271,12 @@ test "after any pass, every tab is offered that dive or none, whatever was remem
     (each(Depth.twilight, Depth.midnight), each(42, 7), each(true, false))
   tab = playing.open_sea(address: "/?sea=42")
   if depth is :midnight {
-    playing.keep_dive(tab, 42, [42_517])
+    playing.remember_dive(tab, 42, [42_517])
     tab.click("Resume your dive")
   }
 
   click_and_settle(tab, "Start the contest")
-  playing.keep_dive(tab, older_sea, [20_000, 20_000])
+  playing.remember_dive(tab, older_sea, [20_000, 20_000])
   tab.set_storage_full(is_full)
   if depth is :twilight { playing.finish_contest(tab) } else { play_clean(tab, 42, depth, 7s) }
 

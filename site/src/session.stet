@@ -75,9 +75,9 @@ pub fn dive_deeper() {
 }
 
 pub fn resume_dive() {
-  kept = diving.to_resume else return
-  diving.resume(kept)
-  wait_for_start(kept.seed)
+  remembered = diving.to_resume else return
+  diving.resume(remembered)
+  wait_for_start(remembered.seed)
 }
 
 fn wait_for_start(seed: Int) {

@@ -39,7 +39,7 @@ test "a reload between the start and the bell ends the dive" {
 test "the Twilight has no warning, and leaving its contest leaves the remembered dive alone" {
   set_time_limit(120s)
   tab = open_sea()
-  playing.keep_dive(tab, 42, [42_517])
+  playing.remember_dive(tab, 42, [42_517])
   tab.visit("/?sea=7")
   expect offer(tab) == "Sea 42 · The Midnight · Sum 42,517" and text_of(tab, "#warning") == ""
   tab.click("Start the contest")
@@ -77,7 +77,7 @@ test "the second tab to start the Midnight is practice, however either contest g
   (first_passes, is_first_over, second_passes) =
     each((true, true, false), (false, true, true), (true, false, true), (false, false, false))
   first = open_sea()
-  playing.keep_dive(first, 42, [42_517])
+  playing.remember_dive(first, 42, [42_517])
   first.store(:local, "best-dive", "42517")
   first.visit("/?sea=42&depth=2")
   second = open_sea(address: "/?sea=42&depth=2")
@@ -125,7 +125,7 @@ test "a waiting dive is practice once another has replaced it, even with the sam
 test "a tab that didn't hear that its try was used finds out at the start" {
   set_time_limit(120s)
   tab = open_sea()
-  playing.keep_dive(tab, 42, [42_517])
+  playing.remember_dive(tab, 42, [42_517])
   tab.click("Resume your dive")
   later = each<Str?>(none, `{"seed":42,"totals":[42517,30000]}`)
   tab.store(:local, "dive", later, is_heard: false)
@@ -176,7 +176,7 @@ fn make_move(move: Move, turn: Int, edit seat: Seat, edit good: Ticket?) {
       }
     }
     :replace => {
-      playing.keep_dive(tab, 42, [20_000 + turn])
+      playing.remember_dive(tab, 42, [20_000 + turn])
       good = Ticket { turn, depth: :midnight, sum: 20_000 + turn }
     }
   }
@@ -202,7 +202,7 @@ test "whatever two tabs do, only the first contest at the remembered dive's dept
         some(ticket) => "Sea 42 · {ticket.depth.label} · Sum {ticket.sum.with_commas()}"
       }
 
-      expect (turn, text_of(seat.tab, "#sum, #kept")) == (turn, wanted)
+      expect (turn, text_of(seat.tab, "#sum, #remembered")) == (turn, wanted)
       expect (turn, says_practice(seat.tab)) == (turn, good is none or seat.ticket != good)
     }
   }

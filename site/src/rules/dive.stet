@@ -1,7 +1,7 @@
 // A dive is up to three contests, each a depth below the last.
-import ./bookmark { Bookmark }
 import ./contestant { Contestant }
 import ./depth { Depth }
+import ./remembered_dive { RememberedDive }
 import ./sea { Gulp }
 import ./standings { earned, highest_total }
 
@@ -36,22 +36,22 @@ pub type Dive {
 
   // From a pass to the next start, this is the browser's copy, which any tab could use. It's none
   // if the page has the only copy.
-  pub readonly bookmark: Bookmark? = none,
+  pub readonly remembered: RememberedDive? = none,
 }
   // Each depth on the way has one finish, in order, and so has this one once its bell has rung.
   claim Int(@top) <= Int(@depth) and 0 <= @finishes.size - (Int(@depth) - Int(@top)) <= 1
   claim every index, finish in @finishes { Int(finish.depth) == Int(@top) + index }
   // Nobody gets below a depth without passing it.
   claim every finish in @finishes { finish.depth == @depth or finish.is_pass() }
-  // Any pass can be kept in a bookmark.
+  // Any pass can be remembered.
   claim every finish in @finishes { finish.total <= highest_total }
-  // A bookmark has every total so far, so none is left over from before the latest contest. A dive
-  // that has failed has none.
-  claim if @bookmark is some(mark) {
+  // The browser's copy has every total so far, so none is left over from before the latest contest.
+  // A dive that has failed has no such copy.
+  claim if @remembered is some(own) {
     @top is :twilight
-      and mark.totals.size == @finishes.size
+      and own.totals.size == @finishes.size
       and (every index, finish in @finishes {
-        mark.totals[index] == finish.total and finish.is_pass()
+        own.totals[index] == finish.total and finish.is_pass()
       })
   }
   // Practice stays practice, and no finish is ever replaced.
@@ -63,61 +63,63 @@ pub type Dive {
 
 pub fn Dive.new(depth: Depth) -> Dive {
   claim result.depth == depth and result.finish() is none
-  claim result.is_practice() == (depth is not :twilight) and result.bookmark is none
+  claim result.is_practice() == (depth is not :twilight) and result.remembered is none
 
   Dive { top: depth, depth, finishes: [] }
 }
 
-pub fn Dive.resumed(kept: Bookmark) -> Dive {
-  claim not result.is_practice() and result.depth == kept.next_depth() and result.finish() is none
-  claim result.bookmark == kept and result.legs().size == kept.totals.size
-  claim every index, leg in result.legs() { leg.total == kept.totals[index] }
+pub fn Dive.resumed(remembered: RememberedDive) -> Dive {
+  claim not result.is_practice()
+    and result.depth == remembered.next_depth()
+    and result.finish() is none
+  claim result.remembered == remembered and result.legs().size == remembered.totals.size
+  claim every index, leg in result.legs() { leg.total == remembered.totals[index] }
 
-  finishes = List.filled_by(kept.totals.size, index => Finish {
+  finishes = List.filled_by(remembered.totals.size, index => Finish {
     depth: Depth.all[index],
-    total: kept.totals[index],
+    total: remembered.totals[index],
     is_first: true,
   })
 
-  Dive { top: :twilight, depth: kept.next_depth(), finishes, bookmark: kept }
+  Dive { top: :twilight, depth: remembered.next_depth(), finishes, remembered }
 }
 
 // What an address opens. `seed` is none if it names no sea.
-pub fn Dive.at_address(seed: Int?, depth: Depth, kept: Bookmark?) -> Dive {
+pub fn Dive.at_address(seed: Int?, depth: Depth, remembered: RememberedDive?) -> Dive {
   claim result.depth == depth and result.finish() is none
-  claim if kept is some(mark) and seed == mark.seed and Int(depth) == mark.totals.size {
-    result == Dive.resumed(mark)
+  claim if remembered is some(dive) and seed == dive.seed and Int(depth) == dive.totals.size {
+    result == Dive.resumed(dive)
   } else {
     result.legs().is_empty() and result.is_practice() == (depth is not :twilight)
   }
 
-  match kept {
-    some(mark) if seed == mark.seed and depth == mark.next_depth() => Dive.resumed(mark)
+  match remembered {
+    some(dive) if seed == dive.seed and depth == dive.next_depth() => Dive.resumed(dive)
     else => Dive(depth)
   }
 }
 
 pub fn Dive.is_practice(self) -> Bool { @top is not :twilight }
 
-// Whether the browser's copy has been used or replaced, now that it remembers `kept`.
-pub fn Dive.has_lapsed(self, kept: Bookmark?) -> Bool {
-  @bookmark is not none and @bookmark != kept
+// Whether the browser's copy has been used or replaced, now that it remembers `latest`.
+pub fn Dive.has_lapsed(self, latest: RememberedDive?) -> Bool {
+  @remembered is not none and @remembered != latest
 }
 
 // What's left when a try is lost. Its totals are gone, so a deep contest is only practice.
 pub fn Dive.given_up(self) -> Dive { Dive(@depth) }
 
-// The dive whose contest begins. `taken` is the bookmark that this page has just taken from the
-// browser, if it got one.
-pub fn Dive.started(self, taken: Bookmark?) -> Dive {
-  claim result.depth == @depth and result.bookmark is none
-  claim if @bookmark is none or taken == @bookmark {
+// The dive whose contest begins. `taken` is the remembered dive that this page has just taken from
+// the browser, if it got one.
+pub fn Dive.started(self, taken: RememberedDive?) -> Dive {
+  claim result.depth == @depth and result.remembered is none
+  claim if @remembered is none or taken == @remembered {
     result.is_practice() == @is_practice() and result.legs() == @legs()
   } else {
     result == Dive(@depth)
   }
 
-  if @has_lapsed(taken) { @given_up() } else { Dive { ..self, bookmark: none } }
+  if @has_lapsed(taken) { @given_up() } else { Dive { ..self, remembered: none } }
 }
 
 // How the contest at this depth ended. It's none until the bell.
@@ -125,8 +127,8 @@ pub fn Dive.finish(self) -> Finish? { @finishes.get(Int(@depth) - Int(@top)) }
 
 // Only the first bell at each depth counts.
 pub fn Dive.ring_bell(edit self, gulps: [Gulp]) {
-  // A contest can't count unless its start took the bookmark.
-  require @bookmark is none or @finish() is not none
+  // A contest can't count unless its start took the browser's copy.
+  require @remembered is none or @finish() is not none
   claim @depth == old @depth
   claim if old @finish() is none {
     @finish() == Finish.of(@depth, gulps)
@@ -149,7 +151,7 @@ fn Dive.has_passed(self) -> Bool { @finish() is some(finish) and finish.is_pass(
 
 // Returns false if there's no depth on offer.
 pub fn Dive.go_deeper(edit self) -> Bool {
-  claim result == (old @next_depth() is not none) and @bookmark == old @bookmark
+  claim result == (old @next_depth() is not none) and @remembered == old @remembered
   claim if result {
     @depth == old @next_depth() and @finish() is none
   } else {
@@ -192,25 +194,25 @@ pub fn Dive.best_with(self, best: Int?) -> Int? {
   if @legs().is_empty() { best } else { max(best else @sum(), @sum()) }
 }
 
-// The same dive, with a bookmark for the browser to keep if it has just passed a depth in sea
+// The same dive, with a copy for the browser to remember if it has just passed a depth in sea
 // `seed`.
-pub fn Dive.bookmarked(self, seed: Int, id: Str) -> Dive {
+pub fn Dive.as_remembered(self, seed: Int, id: Str) -> Dive {
   claim never panics
   claim result.depth == @depth and result.finish() == @finish() and result.legs() == @legs()
 
   // Only a pass with a depth below it is remembered, and never one in practice.
   claim if not @is_practice() and @next_depth() is not none {
-    result.bookmark is some(mark)
-      and mark.seed == seed
-      and mark.id == id
-      and mark.totals.size == @legs().size
-      and (every index, leg in @legs() { mark.totals[index] == leg.total })
+    result.remembered is some(own)
+      and own.seed == seed
+      and own.id == id
+      and own.totals.size == @legs().size
+      and (every index, leg in @legs() { own.totals[index] == leg.total })
   } else {
     identical(result, self)
   }
 
   if @is_practice() or @next_depth() is none { return self }
-  Dive { ..self, bookmark: Bookmark { seed, totals: @finishes.map(leg => leg.total), id } }
+  Dive { ..self, remembered: RememberedDive { seed, totals: @finishes.map(leg => leg.total), id } }
 }
 
 // Nothing is lost by leaving after a pass. The address of the same sea and the next depth opens a
@@ -218,16 +220,18 @@ pub fn Dive.bookmarked(self, seed: Int, id: Str) -> Dive {
 pub proof fn resumes_as_it_was_left(left: Dive, seed: Int, id: Str, depth: Depth) {
   require not left.is_practice() and left.next_depth() == depth
 
-  spec kept = left.bookmarked(seed, id).bookmark
-  spec back = Dive.at_address(seed, depth, kept)
+  spec remembered = left.as_remembered(seed, id).remembered
+  spec back = Dive.at_address(seed, depth, remembered)
   claim not back.is_practice() and back.depth == depth and back.finish() is none
-  claim back.legs() == left.legs() and back.started(kept).legs() == left.legs()
+  claim back.legs() == left.legs() and back.started(remembered).legs() == left.legs()
 }
 
-// No depth is tried twice. Once a bookmark has gone from the browser, a page that was waiting with
-// it gets only practice, whatever is remembered instead.
-pub proof fn has_one_try(waiting: Dive, instead: Bookmark?) {
-  require waiting.bookmark is not none and waiting.finish() is none and instead != waiting.bookmark
+// No depth is tried twice. Once a remembered dive has gone from the browser, a page that was
+// waiting with it gets only practice, whatever is remembered instead.
+pub proof fn has_one_try(waiting: Dive, instead: RememberedDive?) {
+  require waiting.remembered is not none
+    and waiting.finish() is none
+    and instead != waiting.remembered
 
   claim waiting.started(instead).is_practice()
 }

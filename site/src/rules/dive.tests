@@ -1,4 +1,4 @@
-import ./bookmark { PassingTotal }
+import ./remembered_dive { PassingTotal }
 import ./samples { scoring }
 
 // The player beats Snap with each of these totals in turn, and goes deeper between them.
@@ -49,48 +49,56 @@ test "practice can pass the Abyss, but completes no dive and sets no best" {
   expect dive.best_with(7) == 7 and dive.best_with(none) is none
 }
 
-fn mark(seed: Int, totals: List<PassingTotal>) -> Bookmark { Bookmark { seed, totals } }
-
-test "a pass above the Abyss is bookmarked, and resumes just as it would go deeper" {
-  totals = each<List<PassingTotal>>([42_517], [15_000, 30_000])
-  var dive = dived(:twilight, totals).bookmarked(42, "")
-  expect dive.bookmark == mark(42, totals) and dive.go_deeper()
-  expect Dive.at_address(42, dive.depth, dive.bookmark) == dive
+fn remembered_in(seed: Int, totals: List<PassingTotal>) -> RememberedDive {
+  RememberedDive { seed, totals }
 }
 
-test "only the address of the kept dive's sea and next depth resumes it" {
+test "a pass above the Abyss is remembered, and resumes just as it would go deeper" {
+  totals = each<List<PassingTotal>>([42_517], [15_000, 30_000])
+  var dive = dived(:twilight, totals).as_remembered(42, "")
+  expect dive.remembered == remembered_in(42, totals) and dive.go_deeper()
+  expect Dive.at_address(42, dive.depth, dive.remembered) == dive
+}
+
+test "only the address of the remembered dive's sea and next depth resumes it" {
   (seed, depth) =
     each<(Int?, Depth)>((7, :midnight), (none, :midnight), (42, :twilight), (42, :abyss))
-  expect Dive.at_address(seed, depth, mark(42, [42_517])) == Dive(depth)
-  expect Dive.at_address(42, :midnight, each(none, mark(42, [42_517, 30_000]))) == Dive(:midnight)
+  expect Dive.at_address(seed, depth, remembered_in(42, [42_517])) == Dive(depth)
+  expect Dive.at_address(42, :midnight, each(none, remembered_in(42, [42_517, 30_000])))
+    == Dive(:midnight)
 }
 
-test "a start with the dive's own bookmark is part of the dive, and with any other is practice" {
-  own = mark(42, [42_517])
+test "a start that took its own remembered dive is part of it, and with any other is practice" {
+  own = remembered_in(42, [42_517])
   waiting = Dive.resumed(own)
-  expect waiting.started(own).sum() == 42_517 and waiting.started(own).bookmark is none
+  expect waiting.started(own).sum() == 42_517 and waiting.started(own).remembered is none
 
-  other = each(none, mark(7, [42_517]), mark(42, [42_517, 30_000]), Bookmark { ..own, id: "twin" })
+  other = each(
+    none,
+    remembered_in(7, [42_517]),
+    remembered_in(42, [42_517, 30_000]),
+    RememberedDive { ..own, id: "twin" },
+  )
   expect waiting.has_lapsed(other) and waiting.started(other) == Dive(:midnight)
 }
 
-test "a dive that the browser couldn't keep goes on, whatever it remembers" {
+test "a dive that the browser couldn't save goes on, whatever it remembers" {
   var dive = dived(:twilight, [42_517])
-  expect dive.go_deeper() and dive.started(each(none, mark(7, [20_000]))) == dive
+  expect dive.go_deeper() and dive.started(each(none, remembered_in(7, [20_000]))) == dive
 }
 
-test "a dive that's over or complete leaves nothing to keep" {
+test "a dive that's over or complete leaves nothing to remember" {
   totals = each<List<Int>>([0], [42_517, 0], [42_517, 30_000, 0], [42_517, 30_000, 20_000])
-  expect dived(:twilight, totals).bookmarked(42, "").bookmark is none
+  expect dived(:twilight, totals).as_remembered(42, "").remembered is none
 }
 
-test "losing the Twilight with a passing total leaves nothing to keep" {
+test "losing the Twilight with a passing total leaves nothing to remember" {
   var dive = Dive(:twilight)
   dive.ring_bell(scoring(42_517, 50_000))
-  expect dive.bookmarked(42, "").bookmark is none
+  expect dive.as_remembered(42, "").remembered is none
 }
 
-test "practice is never kept" {
+test "practice is never remembered" {
   dive = dived(each(Depth.midnight, Depth.abyss), [each(0, 42_517)])
-  expect dive.bookmarked(42, "").bookmark is none
+  expect dive.as_remembered(42, "").remembered is none
 }

@@ -39,7 +39,7 @@ button { min-height: 3.25rem; font-size: 1.1rem }
   white-space: normal;
 }
 
-#kept { color: var(--cyan); font-size: 0.7em; overflow-wrap: anywhere }
+#remembered { color: var(--cyan); font-size: 0.7em; overflow-wrap: anywhere }
 
 ol { display: grid; gap: 0.75rem; margin: 0; padding-left: 1.5rem; color: var(--muted-foreground) }
 li::marker { color: var(--cyan); font-weight: 700 }

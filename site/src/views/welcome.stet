@@ -23,15 +23,15 @@ pub view Welcome() {
     if not diving.dive.legs().is_empty() {
       <p id="sum" class="hint">"Your sum so far is {words.points(diving.dive.sum())}."</p>
     }
-    if diving.to_resume is some(kept) {
+    if diving.to_resume is some(remembered) {
       <button
         id="resume"
         aria-label="Resume your dive"
-        aria-describedby="kept"
+        aria-describedby="remembered"
         on.click={session.resume_dive()}
       >
         "Resume your dive"
-        <span id="kept">{briefing.summary_of(kept)}</span>
+        <span id="remembered">{briefing.summary_of(remembered)}</span>
       </button>
     }
     if records.best_dive.value is some(best) {

@@ -4,24 +4,24 @@ import ./depth { Depth }
 import ./dive { target }
 import ./standings { highest_total }
 
-// What was kept may have been edited, so any other total makes it unreadable.
+// What was saved may have been edited, so any other total makes it unreadable.
 pub type PassingTotal = Int where target <= it <= highest_total
 
 // It has a total for each depth that was passed, from the Twilight down, and a depth still to play.
 // It's good for one try at that depth, so `id` tells it from another with the same sea and totals.
-pub data Bookmark { seed: Int, totals: List<PassingTotal>, id: Text = "" }
+pub data RememberedDive { seed: Int, totals: List<PassingTotal>, id: Text = "" }
   where 1 <= totals.size <= 2
 
-pub Bookmark is Json
+pub RememberedDive is Json
 
-pub fn Bookmark.next_depth(self) -> Depth {
+pub fn RememberedDive.next_depth(self) -> Depth {
   claim Int(result) == @totals.size
 
   Depth.all[@totals.size]
 }
 
-pub fn Bookmark.sum(self) -> Int { @totals.sum() }
+pub fn RememberedDive.sum(self) -> Int { @totals.sum() }
 
-pub proof fn reads_back(kept: Bookmark?) {
-  claim json.try_decode<Bookmark?>(json.encode(kept)) == some(kept)
+pub proof fn reads_back(remembered: RememberedDive?) {
+  claim json.try_decode<RememberedDive?>(json.encode(remembered)) == some(remembered)
 }

@@ -1,11 +1,0 @@
-test "a bookmark reads back, whatever its sea" {
-  kept = Bookmark { seed: each(42, 0, -7, Int.max_value()), totals: [15_000, 42_517], id: "a" }
-  expect json.try_decode<Bookmark>(json.encode(kept)) == kept
-  expect kept.next_depth() == :abyss and kept.sum() == 57_517
-}
-
-test "totals that no dive could have left can't be read" {
-  expect json.try_decode<Bookmark>(`{"seed":42,"totals":[42517]}`)?.next_depth() == :midnight
-  totals = each("", "14999", "42517,0", "42517.5", "42517,42517,42517", "{Int.max_value()},42517")
-  expect json.try_decode<Bookmark>("\{\"seed\":42,\"totals\":[{totals}]}") is none
-}
