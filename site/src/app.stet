@@ -34,7 +34,7 @@ view Page() {
   live water = colors.of_water(diving.dive.depth)
 
   <main class="dark" on.keydown={press_key(event)} on.keyup={release_key(event)}>
-    <div class="arena" style.background-color="rgb({@water.red} {@water.green} {@water.blue})">
+    <div class="arena" style.background-color="{@water.for_style()}">
       <Scoreboard/>
       <Stage/>
     </div>

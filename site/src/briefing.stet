@@ -10,9 +10,9 @@ pub table news_at(depth: Depth) -> Str {
   :abyss    => "The mimics have new tells, and your rivals charge after half as long a look. Be quick, or bait them with junk."
 }
 
-pub fn goal_of(descent: Dive) -> Text {
+pub fn goal_of(dive: Dive) -> Text {
   terms = "Finish first with at least {words.points(target)}"
-  match (descent.is_practice(), descent.depth) {
+  match (dive.is_practice(), dive.depth) {
     (false, :abyss) => "{terms} to complete the dive."
     (false, _) => "{terms} to dive deeper."
     (true, :abyss) => "This is practice. {terms} to pass."

@@ -1,4 +1,5 @@
 // The colors that the canvas and the panels share. Food is warm, and junk is cool.
+import colors as std_colors
 import ./rules/contestant { Contestant }
 import ./rules/depth { Depth }
 import ./rules/species { Species }
@@ -7,7 +8,10 @@ pub data Color { red: u8, green: u8, blue: u8 }
 
 pub fn Color.new(red: u8, green: u8, blue: u8) -> Color { Color { red, green, blue } }
 
+// This is for the canvas. A view's style refuses a Text, so give that `for_style`.
 pub fn Color.css(self, opacity: F64 = 1.0) -> Text { "rgb({@red} {@green} {@blue} / {opacity})" }
+
+pub fn Color.for_style(self) -> std_colors.Color { std_colors.rgb(@red, @green, @blue) }
 
 pub const deep = Color(3, 5, 20)
 pub const white = Color(255, 255, 255)

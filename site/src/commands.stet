@@ -3,6 +3,7 @@ import widgets/shortcuts { Command, Listener }
 import ./frames
 import ./input
 import ./lamp
+import ./rules/mimicry { button_filter }
 import ./rules/species { Species }
 import ./rules/vector { Vector }
 import ./session
@@ -54,7 +55,9 @@ fn repeats(chosen: Action) -> Bool { chosen is :zoom_in | :zoom_out | :look(_) |
 // The lamp is off limits until the start, since looking has to cost something.
 pub fn run(chosen: Action) {
   match chosen {
-    :tune(kind) => if session.screen is not :welcome { lamp.toggle(session.filter_for(kind)) }
+    :tune(kind) => if session.screen is not :welcome {
+      lamp.toggle(button_filter(kind, session.mimicry))
+    }
     :light_all => lamp.open_wide()
     :zoom_in => viewport.zoom_by(2.0)
     :zoom_out => viewport.zoom_by(0.5)

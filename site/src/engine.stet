@@ -33,8 +33,8 @@ export fn Engine.new(seed: Int, depth: Depth) -> Engine {
   claim result.contest.phase is :waiting and result.contest.sea.gulps.is_empty()
 
   // Every deep sea can be solved.
-  claim if Mimicry.of(seed, depth) is some(deep) {
-    deep.solves(result.contest.sea.animals.map(animal => animal.traits))
+  claim if Mimicry.of(seed, depth) is some(mimicry) {
+    mimicry.solves(result.contest.sea.animals.map(animal => animal.traits))
   }
 
   Engine { contest: Contest(Sea(shoals.stock(seed, 100_000, depth: depth)), depth: depth) }

@@ -37,11 +37,11 @@ pub fn verdict(gulps: [Gulp]) -> Text {
 }
 
 // What the contest that has just ended means for the dive.
-pub fn outcome(descent: Dive) -> Text {
-  finish = descent.finish() else panic("the results come after the bell")
+pub fn outcome(dive: Dive) -> Text {
+  finish = dive.finish() else panic("the results come after the bell")
   place = finish.depth.label.replace("The", "the")
-  match (finish.is_pass(), descent.is_practice()) {
-    (true, false) if descent.is_complete() => "Dive complete! You passed all three depths."
+  match (finish.is_pass(), dive.is_practice()) {
+    (true, false) if dive.is_complete() => "Dive complete! You passed all three depths."
     (true, false) => "You passed {place}."
     (true, true) => "You passed {place}, in practice."
     (false, false) => "You needed {lacked_in(finish)}. The dive is over."

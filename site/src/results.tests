@@ -38,9 +38,9 @@ test "the results say what was passed, or just what was lacking" {
     (Depth.midnight, 0, 0, "You needed 15,000. That was practice."),
     (Depth.abyss, 20_000, 0, "You passed the Abyss, in practice."),
   )
-  var descent = Dive(depth)
-  descent.ring_bell(scoring(yours, snaps))
-  expect outcome(descent) == said
+  var dive = Dive(depth)
+  dive.ring_bell(scoring(yours, snaps))
+  expect outcome(dive) == said
 }
 
 expect outcome(dived(:twilight, [42_517, 30_000])) == "You passed the Midnight."

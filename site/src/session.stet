@@ -6,9 +6,7 @@ import ./frames
 import ./input
 import ./lamp
 import ./rules/depth { Depth }
-import ./rules/filter { Filter }
-import ./rules/mimicry { Mimicry, filter_around }
-import ./rules/species { Species }
+import ./rules/mimicry { Mimicry }
 import ./speaker
 import ./viewport
 
@@ -28,10 +26,7 @@ pub live screen: Screen = if frames.now.is_frozen() {
   :welcome
 }
 
-pub live disguises = Mimicry.of(@round.seed, diving.dive.depth)
-
-// What a species' button lights in this sea.
-pub fn filter_for(kind: Species) -> Filter { filter_around(kind, @disguises) }
+pub live mimicry = Mimicry.of(@round.seed, diving.dive.depth)
 
 fn random_seed() -> Int { 1 + Random.below(99_999) }
 

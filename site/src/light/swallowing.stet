@@ -33,8 +33,8 @@ pub fn Swallow.place(self, id: Int, animal: Animal) -> Vector {
   sorted = animal.motion.position.toward(seat, progress * progress * (3.0 - 2.0 * progress))
 
   // It goes down by way of the throat.
-  descent = (meal.deflation() * 2.0 - lateness).clamp(0.0, 1.0)
-  sorted.toward(@eel.spine[0].toward(@place_in_belly(id), descent * descent), descent)
+  dive = (meal.deflation() * 2.0 - lateness).clamp(0.0, 1.0)
+  sorted.toward(@eel.spine[0].toward(@place_in_belly(id), dive * dive), dive)
 }
 
 // This goes from 0 while the catch is in the mouth to 1 when it's in the belly.

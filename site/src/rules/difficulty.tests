@@ -4,7 +4,7 @@ import ./contestant { Contestant }
 import ./depth { Depth }
 import ./eel { Grip, Orders }
 import ./filter { Filter }
-import ./mimicry { Mimicry, filter_around }
+import ./mimicry { Mimicry, button_filter }
 import ./samples { started_in }
 import ./sea { Sea }
 import ./shoals
@@ -22,7 +22,7 @@ fn passes(seed: Int, depth: Depth, lure: Lure, look_ms: Int) -> Bool {
   mimicry = Mimicry.of(seed, depth) else panic("the deep has mimics")
   for food in [Species.shrimp, Species.lanternfish, Species.krill] {
     filter = if lure is :buttons {
-      filter_around(food, mimicry)
+      button_filter(food, mimicry)
     } else {
       mimicry.clean_filter(food)
     }
@@ -86,7 +86,7 @@ test "in the Abyss, a junk's button baits a rival into a gulp that costs it poin
   (seed, junk) = (each(1, 2), each(Species.sparkle, Species.salp, Species.fireworm, Species.jelly))
   var contest = started_in(seed, depth: :abyss)
   while contest.sea.gulps.is_empty() {
-    contest.run(100, filter_around(junk, Mimicry.of(seed, :abyss)))
+    contest.run(100, button_filter(junk, Mimicry.of(seed, :abyss)))
   }
 
   bitten = contest.sea.gulps[0]

@@ -72,8 +72,10 @@ pub fn Dive.resumed(remembered: RememberedDive) -> Dive {
   claim not result.is_practice()
     and result.depth == remembered.next_depth()
     and result.finish() is none
-  claim result.remembered == remembered and result.legs().size == remembered.totals.size
-  claim every index, leg in result.legs() { leg.total == remembered.totals[index] }
+  claim result.remembered == remembered and result.counted_finishes().size == remembered.totals.size
+  claim every index, finish in result.counted_finishes() {
+    finish.total == remembered.totals[index]
+  }
 
   finishes = List.filled_by(remembered.totals.size, index => Finish {
     depth: Depth.all[index],
@@ -90,7 +92,7 @@ pub fn Dive.at_address(seed: Int?, depth: Depth, remembered: RememberedDive?) ->
   claim if remembered is some(dive) and seed == dive.seed and Int(depth) == dive.totals.size {
     result == Dive.resumed(dive)
   } else {
-    result.legs().is_empty() and result.is_practice() == (depth is not :twilight)
+    result.counted_finishes().is_empty() and result.is_practice() == (depth is not :twilight)
   }
 
   match remembered {
@@ -114,7 +116,7 @@ pub fn Dive.given_up(self) -> Dive { Dive(@depth) }
 pub fn Dive.started(self, taken: RememberedDive?) -> Dive {
   claim result.depth == @depth and result.remembered is none
   claim if @remembered is none or taken == @remembered {
-    result.is_practice() == @is_practice() and result.legs() == @legs()
+    result.is_practice() == @is_practice() and result.counted_finishes() == @counted_finishes()
   } else {
     result == Dive(@depth)
   }
@@ -163,56 +165,65 @@ pub fn Dive.go_deeper(edit self) -> Bool {
 }
 
 pub fn Dive.is_complete(self) -> Bool {
-  claim result == (@legs().size == 3 and @legs().all(leg => leg.is_pass()))
+  claim result
+    == (@counted_finishes().size == 3 and @counted_finishes().all(finish => finish.is_pass()))
 
   not @is_practice() and @depth is :abyss and @has_passed()
 }
 
-// The contests that count toward the sum. Practice has none.
-pub fn Dive.legs(self) -> List<Finish> {
+// The finishes that count toward the sum. Practice has none.
+pub fn Dive.counted_finishes(self) -> List<Finish> {
   claim result.size == if @is_practice() { 0 } else { Int(@depth) + Int(@finish() is not none) }
-  claim every index, leg in result { Int(leg.depth) == index }
-  claim every index, leg in result { index == result.size - 1 or leg.is_pass() }
-  claim if not @is_practice() and @finish() is some(finish) { result.last() == finish }
+  claim every index, finish in result { Int(finish.depth) == index }
+  claim every index, finish in result { index == result.size - 1 or finish.is_pass() }
+  claim if not @is_practice() and @finish() is some(latest) { result.last() == latest }
 
   if @is_practice() { [] } else { @finishes }
 }
 
-pub fn Dive.sum(self) -> Int { @legs().sum(leg => leg.total) }
+// Whether it has a total to lose, as it has from the Twilight's bell on. Practice never has.
+pub fn Dive.is_under_way(self) -> Bool { not @counted_finishes().is_empty() }
+
+pub fn Dive.sum(self) -> Int { @counted_finishes().sum(finish => finish.total) }
 
 // What the `best` dive becomes at a bell.
 pub fn Dive.best_with(self, best: Int?) -> Int? {
-  claim result == best or result == @legs().sum(leg => leg.total)
+  claim result == best or result == @counted_finishes().sum(finish => finish.total)
   claim if not @is_practice() and @finish() is not none {
-    result is some(after) and after >= @legs().sum(leg => leg.total)
+    result is some(after) and after >= @counted_finishes().sum(finish => finish.total)
   }
 
   // Practice never changes the best dive, and nothing ever lowers it.
   claim if @is_practice() { result == best }
   claim if best is some(before) { result is some(after) and after >= before }
 
-  if @legs().is_empty() { best } else { max(best else @sum(), @sum()) }
+  if @counted_finishes().is_empty() { best } else { max(best else @sum(), @sum()) }
 }
 
 // The same dive, with a copy for the browser to remember if it has just passed a depth in sea
 // `seed`.
 pub fn Dive.as_remembered(self, seed: Int, id: Str) -> Dive {
   claim never panics
-  claim result.depth == @depth and result.finish() == @finish() and result.legs() == @legs()
+  claim result.depth == @depth
+    and result.finish() == @finish()
+    and result.counted_finishes() == @counted_finishes()
 
   // Only a pass with a depth below it is remembered, and never one in practice.
   claim if not @is_practice() and @next_depth() is not none {
     result.remembered is some(own)
       and own.seed == seed
       and own.id == id
-      and own.totals.size == @legs().size
-      and (every index, leg in @legs() { own.totals[index] == leg.total })
+      and own.totals.size == @counted_finishes().size
+      and (every index, finish in @counted_finishes() { own.totals[index] == finish.total })
   } else {
     identical(result, self)
   }
 
   if @is_practice() or @next_depth() is none { return self }
-  Dive { ..self, remembered: RememberedDive { seed, totals: @finishes.map(leg => leg.total), id } }
+  Dive {
+    ..self,
+    remembered: RememberedDive { seed, totals: @finishes.map(finish => finish.total), id },
+  }
 }
 
 // Nothing is lost by leaving after a pass. The address of the same sea and the next depth opens a
@@ -223,7 +234,8 @@ pub proof fn resumes_as_it_was_left(left: Dive, seed: Int, id: Str, depth: Depth
   spec remembered = left.as_remembered(seed, id).remembered
   spec back = Dive.at_address(seed, depth, remembered)
   claim not back.is_practice() and back.depth == depth and back.finish() is none
-  claim back.legs() == left.legs() and back.started(remembered).legs() == left.legs()
+  claim back.counted_finishes() == left.counted_finishes()
+    and back.started(remembered).counted_finishes() == left.counted_finishes()
 }
 
 // No depth is tried twice. Once a remembered dive has gone from the browser, a page that was

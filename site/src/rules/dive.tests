@@ -30,13 +30,14 @@ test "it takes first place, alone or tied, and 15,000 to go deeper" {
 test "passing all three depths completes a dive, which then offers nothing deeper" {
   dive = dived(:twilight, [42_517, 30_000, 20_000])
   expect dive.is_complete() and dive.sum() == 92_517 and dive.next_depth() is none
-  expect dive.legs().map(leg => (leg.depth, leg.total))
+  expect dive.counted_finishes().map(finish => (finish.depth, finish.total))
     == [(:twilight, 42_517), (:midnight, 30_000), (:abyss, 20_000)]
 }
 
 test "a failed depth ends the dive and counts in its sum, but can't lower the best" {
   dive = dived(:twilight, [42_517, -3000, 20_000])
-  expect dive.legs().map(leg => leg.total) == [42_517, -3000] and dive.sum() == 39_517
+  expect dive.counted_finishes().map(finish => finish.total) == [42_517, -3000]
+    and dive.sum() == 39_517
   expect not dive.is_complete() and dive.next_depth() is none
   expect [dive.best_with(42_517), dive.best_with(100), dive.best_with(none)]
     == [42_517, 39_517, 39_517]
@@ -45,7 +46,7 @@ test "a failed depth ends the dive and counts in its sum, but can't lower the be
 test "practice can pass the Abyss, but completes no dive and sets no best" {
   dive = each(dived(:midnight, [50_000, 60_000]), dived(:abyss, [60_000]))
   expect dive.finish() == Finish { depth: :abyss, total: 60_000, is_first: true }
-  expect dive.is_practice() and not dive.is_complete() and dive.legs().is_empty()
+  expect dive.is_practice() and not dive.is_complete() and dive.counted_finishes().is_empty()
   expect dive.best_with(7) == 7 and dive.best_with(none) is none
 }
 
@@ -80,6 +81,11 @@ test "a start that took its own remembered dive is part of it, and with any othe
     RememberedDive { ..own, id: "twin" },
   )
   expect waiting.has_lapsed(other) and waiting.started(other) == Dive(:midnight)
+}
+
+test "a dive is under way once a contest has counted, and practice never is" {
+  expect not Dive(:twilight).is_under_way() and not dived(:midnight, [42_517]).is_under_way()
+  expect Dive.resumed(remembered_in(42, [42_517])).is_under_way()
 }
 
 test "a dive that the browser couldn't save goes on, whatever it remembers" {

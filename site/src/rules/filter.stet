@@ -19,8 +19,8 @@ pub fn Trait.of(self, traits: Traits) -> Level {
 // With no spans given, a filter is wide open.
 pub data Filter { size: Span = Span {}, glow: Span = Span {}, richness: Span = Span {} }
 
-// The narrowest filter that shows the whole of a species that's in no disguise. It shows any
-// lookalikes too.
+// The narrowest filter round a species' own traits, which are what it has unless it's a mimic. It
+// shows any lookalikes too.
 pub fn Filter.around(species: Species) -> Filter {
   Filter { size: species.size, glow: species.glow, richness: species.richness }
 }

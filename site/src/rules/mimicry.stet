@@ -62,13 +62,11 @@ pub fn Mimicry.clean_filter(self, food: Species) -> Filter {
   @split(food).clean
 }
 
-// The narrowest filter that shows the whole of a species, whether or not the sea has mimics.
-pub fn filter_around(species: Species, mimicry: Mimicry?) -> Filter {
-  if mimicry is some(deep) and food_copied_by(species) is some(food) {
-    deep.split(food).mimicked
-  } else {
-    Filter.around(species)
-  }
+// What a species' button lights: the narrowest filter that shows all of it in a sea with this
+// `mimicry`. A mimic has left its own traits for some of its food's.
+pub fn button_filter(species: Species, mimicry: Mimicry?) -> Filter {
+  food = food_copied_by(species) else return Filter.around(species)
+  mimicry?.split(food).mimicked else Filter.around(species)
 }
 
 // Each food's clean filter lights at least a third of that species, and no junk at all.

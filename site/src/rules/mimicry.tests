@@ -9,16 +9,16 @@ fn mimicry_in(seed: Int, depth: Depth) -> Mimicry {
 }
 
 expect Mimicry.of(42, :twilight) is none
-expect Species.all.all(species => filter_around(species, none) == Filter.around(species))
+expect Species.all.all(species => button_filter(species, none) == Filter.around(species))
 expect Species.all.filter_map(food_copied_by) == foods
 
 test "a mimic covers one end of its food's tell, and the clean filter has the rest" {
   dim = Mimicry { tells: [Tell { kind: :glow, end: :low }; 4] }
-  expect filter_around(:fireworm, dim) == Filter { ..Filter.around(:shrimp), glow: Span(10, 26) }
+  expect button_filter(:fireworm, dim) == Filter { ..Filter.around(:shrimp), glow: Span(10, 26) }
   expect dim.clean_filter(:shrimp) == Filter { ..Filter.around(:shrimp), glow: Span(27, 48) }
 
   big = Mimicry { tells: [Tell { kind: :size, end: :high }; 4] }
-  expect filter_around(:salp, big) == Filter { ..Filter.around(:krill), size: Span(32, 42) }
+  expect button_filter(:salp, big) == Filter { ..Filter.around(:krill), size: Span(32, 42) }
   expect big.clean_filter(:krill) == Filter { ..Filter.around(:krill), size: Span(18, 31) }
 }
 
@@ -46,7 +46,7 @@ test "in seas 1 to 20 a food's button is at most 60% food, and its clean filter 
     (Sea(shoals.stock(seed, 100_000, depth: depth)).animals, mimicry_in(seed, depth))
   for species in Species.all {
     all = animals.count(animal => animal.traits.species == species)
-    by_button = Census.of(animals, filter_around(species, mimicry))
+    by_button = Census.of(animals, button_filter(species, mimicry))
     expect all > 2000 and by_button.shown_of(species) == all
     if not species.is_food { continue }
 
@@ -63,7 +63,7 @@ test "however few the animals, each is lit by its button, and each clean filter 
   depth = each(deep_levels)
   (animals, mimicry) =
     (Sea(shoals.stock(seed, population, depth: depth)).animals, mimicry_in(seed, depth))
-  expect animals.all(animal => filter_around(animal.traits.species, mimicry).shows(animal.traits))
+  expect animals.all(animal => button_filter(animal.traits.species, mimicry).shows(animal.traits))
   for food in foods {
     clean = Census.of(animals, mimicry.clean_filter(food))
     expect food_beyond(clean, 100) == 0

@@ -5,7 +5,7 @@ import random { Rng }
 import ./animal { Motion, Traits }
 import ./depth { Depth }
 import ./filter { Filter }
-import ./mimicry { Mimicry, filter_around, foods }
+import ./mimicry { Mimicry, button_filter, foods }
 import ./species { Level, Span, Species }
 import ./vector { Vector }
 
@@ -20,7 +20,9 @@ type Shoal { shape: Shape, center: Vector, radius: F64, tilt: F64 }
 
 pub fn stock(seed: Int, population: Size, depth: Depth = :twilight) -> List<(Traits, Motion)> {
   claim result.size == population
-  claim if Mimicry.of(seed, depth) is some(deep) { deep.solves(result.map(animal => animal.0)) }
+  claim if Mimicry.of(seed, depth) is some(mimicry) {
+    mimicry.solves(result.map(animal => animal.0))
+  }
 
   var rng = random.stream(seed, Int(depth))
   shoals = lay_out_shoals(edit rng)
@@ -38,7 +40,7 @@ pub fn stock(seed: Int, population: Size, depth: Depth = :twilight) -> List<(Tra
     ((traits, motion)) => ((motion.position.y / 50.0).to_int_clamped(), Int(traits.species))
   )
   if Mimicry.of(seed, depth) is some(mimicry) {
-    disguise(edit rng, animals, mimicry)
+    add_mimics(edit rng, animals, mimicry)
   } else {
     animals
   }
@@ -46,18 +48,18 @@ pub fn stock(seed: Int, population: Size, depth: Depth = :twilight) -> List<(Tra
 
 // Gives each animal its traits for a deep sea. Chance would nearly always leave each food a clean
 // filter, and this makes sure of it.
-fn disguise(
+fn add_mimics(
   edit rng: Rng,
   animals: [(Traits, Motion)],
   mimicry: Mimicry,
 ) -> List<(Traits, Motion)> {
   claim result.size == animals.size and mimicry.solves(result.map(animal => animal.0))
 
-  var disguised = List<(Traits, Motion)>(), lit = [0; 4], dealt = [0; 4]
+  var stocked = List<(Traits, Motion)>(), lit = [0; 4], dealt = [0; 4]
   for done, (plain, motion) in animals {
-    spec so_far = disguised.map(animal => animal.0)
+    spec so_far = stocked.map(animal => animal.0)
 
-    invariant disguised.size == done
+    invariant stocked.size == done
     invariant every kind: Species {
       if kind.is_food {
         dealt[Int(kind)] == so_far.count(traits => traits.species == kind)
@@ -72,7 +74,7 @@ fn disguise(
 
     species = plain.species
     if not species.is_food {
-      disguised.push((pick_mimic(edit rng, species, mimicry), motion))
+      stocked.push((pick_mimic(edit rng, species, mimicry), motion))
       continue
     }
 
@@ -80,10 +82,10 @@ fn disguise(
     dealt[food] += 1
     traits = if lit[food] * 3 < dealt[food] { pick_clean(edit rng, species, clean) } else { plain }
     lit[food] += Int(clean.shows(traits))
-    disguised.push((traits, motion))
+    stocked.push((traits, motion))
   }
 
-  disguised
+  stocked
 }
 
 // The foods' spans overlap a little, so a mimic could stray into another food's clean filter.
@@ -91,7 +93,7 @@ fn pick_mimic(edit rng: Rng, species: Species, mimicry: Mimicry) -> Traits {
   claim result.species == species and mimicry.is_filtered_out(result)
 
   loop {
-    traits = pick_traits(edit rng, species, filter_around(species, mimicry))
+    traits = pick_traits(edit rng, species, button_filter(species, mimicry))
     if not foods.any(food => mimicry.clean_filter(food).shows(traits)) { return traits }
   }
 }

@@ -13,7 +13,7 @@ pub view Celebration() {
       <i
         style.left="{across * 100.0}%"
         style.width="{8 + bubble % 5 * 4}px"
-        style.color="rgb({color.red} {color.green} {color.blue})"
+        style.color="{color.for_style()}"
         style.animation-delay="{lateness * 3.0 - 1.0}s"
       ></i>
     }

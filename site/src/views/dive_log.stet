@@ -12,8 +12,8 @@ pub view DiveLog() {
     <p id="outcome" class.complete={diving.dive.is_complete()}>{results.outcome(diving.dive)}</p>
     if diving.dive.is_complete() { <Celebration/> }
     <dl>
-      for leg in diving.dive.legs() key leg.depth {
-        <Figure name={leg.depth.label} points={leg.total}/>
+      for finish in diving.dive.counted_finishes() key finish.depth {
+        <Figure name={finish.depth.label} points={finish.total}/>
       }
       if not diving.dive.is_practice() { <Figure name="Sum" points={diving.dive.sum()}/> }
       if records.best_dive.value is some(best) { <Figure name="Best dive" points={best}/> }

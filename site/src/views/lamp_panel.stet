@@ -3,6 +3,7 @@ import ../frames
 import ../lamp
 import ../light/bodies
 import ../rules/filter { Filter, Trait }
+import ../rules/mimicry { button_filter }
 import ../rules/species { Species }
 import ../rules/swimming
 import ../session
@@ -44,15 +45,16 @@ view SpeciesRow(title: Str, is_food: Bool) {
 
 view SpeciesButton(kind: Species) {
   live count = frames.counts.shown_of(kind)
+  live filter = button_filter(kind, session.mimicry)
   color = colors.of_species(kind)
 
   <button
     id="tune-{kind.name}"
     class="plain kind"
     class.unlit={@count == 0}
-    style.color="rgb({color.red} {color.green} {color.blue})"
-    aria-pressed={lamp.setting == session.filter_for(kind)}
-    on.click={lamp.toggle(session.filter_for(kind))}
+    style.color="{color.for_style()}"
+    aria-pressed={lamp.setting == @filter}
+    on.click={lamp.toggle(@filter)}
   >
     <svg viewBox="-0.7 -0.42 1.4 0.84" aria-hidden="true"><path d={outline_of(kind)}/></svg>
     <span>{kind.label}</span>

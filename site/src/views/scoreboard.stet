@@ -37,7 +37,7 @@ view Score(who: Contestant) {
   live left = frames.now.gulps_left(who)
   color = colors.of_eel(who)
 
-  <li class="score" style.color="rgb({color.red} {color.green} {color.blue})">
+  <li class="score" style.color="{color.for_style()}">
     <span>{who.label}</span>
     <span class="pips" role="img" aria-label="{@left.with_noun("gulp", "gulps")} left">
       for pip in 0..gulps_each { <i class.spent={pip >= @left}></i> }

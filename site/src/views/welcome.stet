@@ -16,11 +16,11 @@ pub view Welcome() {
     }
     <p class="lead">{briefing.news_at(@depth)}</p>
     <p id="target">{briefing.goal_of(diving.dive)}</p>
-    if not diving.dive.legs().is_empty() {
+    if diving.dive.is_under_way() {
       <p id="warning">"You get one try. Leaving during the contest ends the dive."</p>
     }
     <button class="primary" autofocus on.click={session.start()}>"Start the contest"</button>
-    if not diving.dive.legs().is_empty() {
+    if diving.dive.is_under_way() {
       <p id="sum" class="hint">"Your sum so far is {words.points(diving.dive.sum())}."</p>
     }
     if diving.to_resume is some(remembered) {
