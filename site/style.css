@@ -42,8 +42,6 @@ aside {
   background: var(--panel);
 }
 
-.shield { position: fixed; inset: 0; z-index: 10 }
-
 /* The histograms share whatever height the rest of the panel leaves. */
 aside:has(#hunt) { --rest-of-panel: 44rem }
 aside:has(#hunt):has([aria-label="Clean filters"]) { --rest-of-panel: 47rem }

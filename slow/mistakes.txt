@@ -21,7 +21,7 @@ site/src/input.stet
 stet test site/src/draw/picture.tests --only pans
 
 keys: W swims down
-site/src/input.stet
+site/src/keys.stet
 - "KeyW"    => :up
 + "KeyW"    => :down
 stet test site/src/draw/picture.tests --only corner

@@ -7,6 +7,7 @@ import ./rules/mimicry { button_filter }
 import ./rules/species { Species }
 import ./rules/vector { Vector }
 import ./session
+import ./tag
 import ./viewport
 
 pub type Action =
@@ -45,12 +46,8 @@ fn tuning(kind: Species) -> Command<Action> {
 }
 
 pub fn chosen_by(edit listener: Listener, event: KeyEvent) -> Action? {
-  chosen = try listener.press(event, heard)
-  if event.repeat and not repeats(chosen) { none } else { chosen }
+  listener.press(event, heard)
 }
-
-// Only the camera follows a held key's repeats. A switch that did would make the sea flash.
-fn repeats(chosen: Action) -> Bool { chosen is :zoom_in | :zoom_out | :look(_) | :find_eel }
 
 // The lamp is off limits until the start, since looking has to cost something.
 pub fn run(chosen: Action) {
@@ -62,7 +59,7 @@ pub fn run(chosen: Action) {
     :zoom_in => viewport.zoom_by(2.0)
     :zoom_out => viewport.zoom_by(0.5)
     :look(way) => viewport.pan(way)
-    :read_tag => input.toggle_hover()
+    :read_tag => tag.toggle_in_middle()
     :find_eel => viewport.center_on(frames.now.player().position)
     :cancel_gulp => input.cancel()
     :pause => session.pause()

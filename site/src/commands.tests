@@ -1,4 +1,5 @@
 import test_tabs { wait }
+import ./keys
 import ./playing { gulps_left, start_contest, text_of }
 
 with test_tabs
@@ -96,7 +97,7 @@ const places = List.filled_by(10, digit => "Digit{digit}") + [
 test "+, = and - zoom from wherever a layout has them, unless Ctrl or Command is down" {
   (key, zoom) = each(("+", Action.zoom_in), ("=", Action.zoom_in), ("-", Action.zoom_out))
   event = KeyEvent { key, code: each(places), shift: each(false, true) }
-  expect input.lever_of(event.code) is none and choice_for(event) == zoom
+  expect keys.lever_of(event.code) is none and choice_for(event) == zoom
   expect choice_for(KeyEvent { ..event, ctrl: true }) is none
   expect choice_for(KeyEvent { ..event, meta: true }) is none
 }

@@ -14,6 +14,7 @@ import ./rules/filter { Filter }
 import ./scene { Scene }
 import ./session
 import ./speaker
+import ./tag
 import ./viewport
 
 // A hidden tab gets no frames, so a longer gap than this counts as a pause.
@@ -126,5 +127,5 @@ fn draw(edit picture: Picture, engine: Engine, filter: Filter, ms: Size) {
   picture.draw_scene(@now, camera, diving.dive.depth)
   if explorer.tried is some(tried) { picture.draw_hindsight(@now, tried, camera) }
   if input.destination is some(point) { picture.draw_destination(@now, point, camera) }
-  if input.hover is some(pixel) { picture.draw_tag(engine, filter, pixel, camera) }
+  if tag.pixel is some(pixel) { picture.draw_tag(engine, filter, pixel, camera) }
 }

@@ -1,18 +1,15 @@
-// Shares the pointer and the keys between the eel and the camera.
+// Has the helm, and shares the pointers between the eel, the camera and the tag.
 import extra/gestures
 import ./helm { Helm, Lever }
 import ./rules/eel { Orders }
 import ./rules/vector { Vector }
+import ./tag
 import ./viewport
-
-const double_tap_time = 350ms
 
 var hands = Helm()
 var pointers = gestures.Pointers.new()
 var button_pointers = Set<Int>()
 
-// The pixel that a mouse is resting on, or that a finger or the keys have chosen.
-pub var hover: Vector? = none
 pub live destination = @hands.target
 
 // `ms_left` is what will be left of the contest after this frame.
@@ -55,7 +52,7 @@ task cancel_on_leaving {
 // A second finger begins a pinch, which shouldn't cost a gulp.
 pub fn press_pointer(event: PointerEvent) {
   if event.button != 0 { return }
-  if event.touch { @hover = none }
+  tag.press(event)
   @pointers.press(event)
   if @pointers.count() == 1 {
     @hands.press_sea(Vector(event.x, event.y), whole_ms(event.time_stamp))
@@ -65,7 +62,7 @@ pub fn press_pointer(event: PointerEvent) {
 }
 
 pub fn move_pointer(event: PointerEvent) {
-  @hover = if @pointers.count() == 0 { Vector(event.x, event.y) } else { none }
+  tag.move(event, @pointers.count() > 0)
   motion = @pointers.move(event) else return
   @hands.move_press(Vector(event.x, event.y), whole_ms(event.time_stamp))
   if not @hands.is_holding_sea() { viewport.follow(motion) }
@@ -75,17 +72,7 @@ pub fn lift_pointer(event: PointerEvent) {
   @pointers.lift(event)
   if @pointers.count() > 0 { return }
   is_tap = @hands.lift_press(viewport.shown, whole_ms(event.time_stamp))
-  if is_tap and event.touch and viewport.shown.is_up_close() { @hover = Vector(event.x, event.y) }
-}
-
-// A finger leaves whenever it's lifted, and its tag has to outlast that.
-pub fn leave_sea(event: PointerEvent) {
-  if not event.touch { @hover = none }
-}
-
-pub fn toggle_hover() {
-  middle = viewport.shown.frame / 2.0
-  @hover = if @hover == middle { none } else { middle }
+  if is_tap { tag.tap(event) }
 }
 
 pub fn cancel_pointer(event: PointerEvent) {
@@ -102,37 +89,4 @@ pub fn press_button(event: PointerEvent) {
 pub fn lift_button(event: PointerEvent) {
   @button_pointers.swap_remove(event.id)
   if @button_pointers.is_empty() { let_go(:gulp_button, event.time_stamp) }
-}
-
-// Call this when a button gives way to something else, which a double tap would otherwise hit.
-pub action ignore_second_tap() {
-  restart if running
-
-  await sleep(double_tap_time)
-}
-
-pub live is_ignoring_taps = ignore_second_tap.running
-
-// Call this round a slider, whose arrow keys would otherwise steer.
-pub fn keep_arrows(event: KeyEvent) {
-  if event.key.starts_with("Arrow") { event.stop_propagation() }
-}
-
-// Call this round a button that takes the focus by itself. Space may be down when it does.
-pub fn ignore_held_space(event: KeyEvent) {
-  if event.repeat and event.code == "Space" { event.prevent_default() }
-}
-
-// Call this round a button that takes the focus from one that Enter may just have pressed.
-pub fn ignore_held_enter(event: KeyEvent) {
-  if event.repeat and event.key == "Enter" { event.prevent_default() }
-}
-
-pub table lever_of(key_code: Str) -> Lever? {
-  "ArrowLeft" or "KeyA"  => :left
-  "ArrowRight" or "KeyD" => :right
-  "ArrowUp" or "KeyW"    => :up
-  "ArrowDown" or "KeyS"  => :down
-  "Space"                => :gulp_key
-  else                   => none
 }

@@ -1,6 +1,7 @@
 // Which screen the page shows, and what the buttons that lead to another one do.
 import ./address
 import ./diving
+import ./double_tap
 import ./explorer
 import ./frames
 import ./input
@@ -39,7 +40,7 @@ fn reset_controls() {
 pub fn start() {
   diving.use_try()
   reset_controls()
-  input.ignore_second_tap()
+  double_tap.ignore_second_tap()
   speaker.wake()
   address.replace(@round.seed, diving.dive.depth)
   @round.is_started = true
@@ -51,7 +52,7 @@ pub fn pause() {
 }
 
 pub fn carry_on() {
-  input.ignore_second_tap()
+  double_tap.ignore_second_tap()
   @is_paused = false
 }
 

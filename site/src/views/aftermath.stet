@@ -1,5 +1,5 @@
 import ../diving
-import ../input
+import ../double_tap
 import ../session
 import ./clean_filters { CleanFilters }
 import ./ghost_panel { GhostPanel }
@@ -11,7 +11,7 @@ pub view Aftermath() {
   live can_dive = diving.dive.next_depth() is not none
 
   fn explore() {
-    input.ignore_second_tap()
+    double_tap.ignore_second_tap()
     @shows_results = false
   }
 

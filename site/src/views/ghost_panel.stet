@@ -1,6 +1,6 @@
 import ../chart { Part }
 import ../explorer
-import ../input
+import ../keys
 import ../results
 import ../rules/mouth { largest_radius, smallest_radius }
 import ../words
@@ -21,7 +21,7 @@ pub view GhostPanel() {
       }
       <div><dt>"Total"</dt><dd>{words.change(haul.score())}</dd></div>
     </dl>
-    <div class="tools" on.keydown={input.keep_arrows(event)}>
+    <div class="tools" on.keydown={keys.keep_arrows(event)}>
       <label>
         "Mouth"
         <input

@@ -2,7 +2,7 @@ import extra/data_table { column }
 import widgets/dialog
 import ../diving
 import ../frames
-import ../input
+import ../keys
 import ../records
 import ../results
 import ../session
@@ -43,7 +43,7 @@ pub view ResultsDialog(on.close) {
         "That was sea {session.round.seed}. Your best total in any sea is {words.points(best)}."
       </p>
     }
-    <footer on.keydown={input.ignore_held_space(event)}>
+    <footer on.keydown={keys.spare_buttons(event, :results)}>
       if @can_dive {
         <button class="primary" on.click={session.dive_deeper()}>"Dive deeper"</button>
       }

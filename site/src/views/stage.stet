@@ -5,6 +5,7 @@ import ../camera { closest_zoom }
 import ../frames
 import ../input
 import ../session
+import ../tag
 import ../viewport
 
 pub view Stage() {
@@ -17,7 +18,7 @@ pub view Stage() {
         on.pointerdown={input.press_pointer(event)}
         on.pointermove={input.move_pointer(event)}
         on.pointerup={input.lift_pointer(event)}
-        on.pointerleave={input.leave_sea(event)}
+        on.pointerleave={tag.leave(event)}
         on.pointercancel={input.cancel_pointer(event)}
         on.contextmenu.prevent={}
         on.wheel.prevent={viewport.follow(gestures.wheel(event, always_zooms: true))}

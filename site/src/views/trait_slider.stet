@@ -1,5 +1,5 @@
 import ../frames
-import ../input
+import ../keys
 import ../lamp
 import ../rules/census { Bar, levels_per_bar }
 import ../rules/filter { Trait }
@@ -8,7 +8,7 @@ import ../rules/species { Span, top_level }
 pub view TraitSlider(kind: Trait) {
   live span = lamp.setting.span(kind)
 
-  <div id="trait-{kind.name}" class="trait" on.keydown={input.keep_arrows(event)}>
+  <div id="trait-{kind.name}" class="trait" on.keydown={keys.keep_arrows(event)}>
     <h3>{kind.label}</h3>
     <output>"{@span.low}–{@span.high}"</output>
     <div class="track">

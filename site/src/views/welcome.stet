@@ -1,6 +1,6 @@
 import ../briefing
 import ../diving
-import ../input
+import ../keys
 import ../records
 import ../session
 import ../words
@@ -8,7 +8,7 @@ import ../words
 pub view Welcome() {
   live depth = diving.dive.depth
 
-  <section on.keydown={input.ignore_held_enter(event)}>
+  <section on.keydown={keys.spare_buttons(event, :welcome)}>
     if @depth is :twilight {
       <h1><small>"The "</small>"Big Gulp"<small>" Contest"</small></h1>
     } else {

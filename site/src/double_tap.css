@@ -1,0 +1,1 @@
+.shield { position: fixed; inset: 0; z-index: 10 }
