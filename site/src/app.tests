@@ -1,5 +1,5 @@
 import test_tabs { css, wait }
-import ./playing { canvas, click_and_settle, finish_contest, open_sea, text_of }
+import ./playing { canvas, click_and_settle, finish_contest, open_sea, start_contest, text_of }
 
 with test_tabs
 
@@ -46,5 +46,5 @@ test "muting outlasts a reload" {
 
 test "the page survives someone who presses things at random" {
   set_time_limit(240s)
-  playing.start_contest().run_random_steps(30)
+  start_contest().run_random_steps(30)
 }

@@ -1,8 +1,8 @@
 // The depths and the dive, as the page shows them.
 import test_tabs { BrowserTab, css, open_blank_tab, wait }
 import ./playing {
-  click_and_settle, dive_log, finish_contest, gulps_left, my_total, number, open_sea, play_clean,
-  start_contest, text_of, wait_for_results, gulp_in_sea_42,
+  click_and_settle, dive_deeper, dive_log, finish_contest, gulp_in_sea_42, gulps_left, my_total,
+  number, open_sea, play_clean, start_contest, text_of, wait_for_results,
 }
 import ./rules/depth { Depth }
 import ./rules/filter { Trait }
@@ -125,7 +125,7 @@ test "a win goes deeper, a failure ends the dive, and Same sea is then only prac
   expect dive_log(tab) == "You passed the Midnight, in practice. | Best dive | 42,517"
   expect text_of(tab, "#record").ends_with("in any sea is {my_total(tab)}.")
 
-  tab.click(css("dialog button", text: "Dive deeper"))
+  dive_deeper(tab)
   expect text_of(tab, "#depth p > *") == "The Abyss | Practice · Target: win with 15,000"
   tab.reload()
   expect text_of(tab, "h1") == "The Abyss"
@@ -139,7 +139,7 @@ test "passing every depth completes the dive, with a celebration" {
   var totals: List<Text> = [my_total(tab)]
   for (depth, look) in [(Depth.midnight, 7s), (Depth.abyss, 5s)] {
     expect tab.count(css(".celebration")) == 0
-    tab.click(css("dialog button", text: "Dive deeper"))
+    dive_deeper(tab)
     tab.click("Start the contest")
     play_clean(tab, 42, depth, look)
     totals.push(my_total(tab))

@@ -1,5 +1,7 @@
 import test_tabs { css, wait }
-import ./playing { canvas, finish_contest, number, start_contest, text_of }
+import ./playing {
+  canvas, click_and_settle, finish_contest, number, start_contest, text_of, wait_for_results,
+}
 
 with test_tabs
 
@@ -49,8 +51,8 @@ test "the ghost mouth tries mouthfuls without eating them, and can be shown the 
 test "the widest ghost costs 10,000 in seawater, and Play a new sea leaves practice for a dive" {
   set_time_limit(240s)
   tab = start_contest(address: "/?sea=42&depth=2")
-  playing.wait_for_results(tab)
-  playing.click_and_settle(tab, "Explore the frozen sea")
+  wait_for_results(tab)
+  click_and_settle(tab, "Explore the frozen sea")
   tab.type("Mouth", "200")
   wait(250ms)
   expect text_of(tab, ".water dd") == "−10,000"

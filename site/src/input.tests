@@ -1,5 +1,5 @@
 import test_tabs { css, wait }
-import ./playing { canvas, gulp, gulps_left, start_contest, text_of }
+import ./playing { canvas, gulp, gulps_left, open_sea, start_contest, text_of }
 
 with test_tabs
 
@@ -118,7 +118,7 @@ test "a hold lasts until its own finger or key is lifted, whatever else is" {
 test "a hold that begins 100 ms before the bell spends no gulp, and one that begins 600 before does" {
   set_time_limit(240s)
   (lead, left) = each((100ms, "3 gulps left"), (600ms, "2 gulps left"))
-  tab = playing.open_sea()
+  tab = open_sea()
 
   // This makes a 250 ms frame end 100 ms before the bell.
   wait(100ms)

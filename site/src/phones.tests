@@ -1,34 +1,23 @@
 // The layout on small phones.
-import test_tabs { BoundingBox, BrowserTab, TestColor, css, open_blank_tab, role, wait }
-import ./playing { canvas, click_and_settle, finish_contest, gulp, play_clean, text_of }
+import test_tabs { BoundingBox, BrowserTab, TestColor, css, role, wait }
+import ./fitting { is_in_view, is_inside, open_on_phone, phone_sizes, window_of }
+import ./playing {
+  canvas, click_and_settle, finish_contest, gulp, gulp_in_sea_42, gulps_left, open_sea, play_clean,
+  remember_dive, start_contest, text_of, wait_for_results,
+}
 import ./rules/depth { Depth }
 
 with test_tabs
 
 // Two seconds after a gulp of shrimp, when the chart is in close-up.
 fn swallowing_on_phone(width: Int, height: Int) -> BrowserTab {
-  tab = open_blank_tab()
-  tab.add_touch_screen()
-  tab.resize(width, height)
-  tab.set_frame_rate(4)
-  tab.visit("/?sea=42")
+  tab = open_on_phone(width, height)
   click_and_settle(tab, "Start the contest")
   tab.click(css("#tune-shrimp"))
   wait(7s)
   gulp(tab, 1100ms)
   wait(1750ms)
   tab
-}
-
-fn is_inside(inner: BoundingBox, outer: BoundingBox) -> Bool {
-  outer.x <= inner.x
-    and inner.x + inner.width <= outer.x + outer.width + 0.01
-    and outer.y <= inner.y
-    and inner.y + inner.height <= outer.y + outer.height + 0.01
-}
-
-fn window_of(width: Int, height: Int) -> BoundingBox {
-  BoundingBox { x: 0.0, y: 0.0, width: F64(width), height: F64(height) }
 }
 
 fn shows_winner(tab: BrowserTab, window: BoundingBox) -> Bool {
@@ -58,28 +47,19 @@ test "on a small phone the results open showing who won" {
   set_time_limit(240s)
   (width, height) = each((568, 320), (320, 568), (667, 375), (390, 800))
   tab = swallowing_on_phone(width, height)
-  wait(54s)
+  wait_for_results(tab)
   expect tab.texts(css("dialog h2")) == ["You win!"]
   expect shows_winner(tab, window_of(width, height))
-}
-
-// Whether all of `part` can be seen without scrolling `holder`.
-fn is_in_view(tab: BrowserTab, part: Str, holder: Str, window: BoundingBox) -> Bool {
-  boxes = tab.bounding_boxes(css("{holder} {part}"))
-  not boxes.is_empty()
-    and boxes.all(box => is_inside(box, window) and is_inside(box, tab.bounding_box(css(holder))))
 }
 
 test "on the smallest phone, a win of 42,517 opens the results at the winner and Dive deeper" {
   set_time_limit(300s)
   (width, height) = each((568, 320), (320, 568))
-  (tab, window) = (open_blank_tab(), window_of(width, height))
-  tab.add_touch_screen()
-  tab.resize(width, height)
-  playing.gulp_in_sea_42(tab)
+  (tab, window) = (open_on_phone(width, height), window_of(width, height))
+  gulp_in_sea_42(tab)
   expect text_of(tab, "#depth b") == "The Twilight" and faults_in(tab, window) == []
 
-  playing.wait_for_results(tab)
+  wait_for_results(tab)
   expect text_of(tab, "dialog h2, dialog .primary") == "You win! | Dive deeper"
   expect tab.texts(css(".score strong"))[0] == "42,517"
   expect shows_winner(tab, window) and is_in_view(tab, ".primary", "dialog", window)
@@ -88,7 +68,7 @@ test "on the smallest phone, a win of 42,517 opens the results at the winner and
 test "each screen of a whole dive fits the smallest phone, whichever way up it is" {
   set_time_limit(600s)
   (width, height) = each((568, 320), (320, 568))
-  (tab, window) = (playing.open_sea(address: "/?sea=42"), window_of(width, height))
+  (tab, window) = (open_sea(address: "/?sea=42"), window_of(width, height))
   tab.resize(width, height)
   for depth in Depth.all {
     wait(250ms)
@@ -116,49 +96,42 @@ test "each screen of a whole dive fits the smallest phone, whichever way up it i
 test "on any phone, every opening screen shows Start the contest and Resume your dive apart" {
   set_time_limit(240s)
   (seed, totals) = each<(Int, List<Int>)>((42, [42_517]), (99_999, [100_000]))
-  tab = playing.open_sea()
+  tab = open_sea()
   for address in ["/?sea=7&depth=2", "/?sea=7&depth=3", "/?sea=7", "/?sea=8&depth=2"] {
     // At the last address a dive was waiting, until another replaced it.
-    playing.remember_dive(tab, 8, [20_000])
+    remember_dive(tab, 8, [20_000])
     tab.visit(address)
-    playing.remember_dive(tab, seed, totals)
-    for (short, long) in phones {
-      for (width, height) in [(short, long), (long, short)] {
-        tab.resize(width, height)
-        shown = is_in_view(tab, ":is(.lead, #sum, button)", "aside", window_of(width, height))
-        expect (address, width, height, shown) == (address, width, height, true)
-        expect not tab.bounding_box("Start the contest")
-          .overlaps(tab.bounding_box("Resume your dive"))
-        expect not tab.overflows_horizontally(css("html, aside, #resume"))
-      }
+    remember_dive(tab, seed, totals)
+    for (width, height) in phone_sizes {
+      tab.resize(width, height)
+      shown = is_in_view(tab, ":is(.lead, #sum, button)", "aside", window_of(width, height))
+      expect (address, width, height, shown) == (address, width, height, true)
+      expect not tab.bounding_box("Start the contest")
+        .overlaps(tab.bounding_box("Resume your dive"))
+      expect not tab.overflows_horizontally(css("html, aside, #resume"))
     }
   }
 }
 
 test "on any phone, a double tap on Resume your dive stops at the warning, with Start in view" {
   set_time_limit(240s)
-  (tab, totals) = (playing.open_sea(), each<List<Int>>([42_517], [42_517, 30_000]))
-  playing.remember_dive(tab, 42, totals)
-  for (short, long) in phones {
-    for (width, height) in [(short, long), (long, short)] {
-      tab.resize(width, height)
-      tab.visit("/?sea=7")
-      tap_button(tab, "Resume your dive", 150ms)
-      wait(500ms)
-      shown = is_in_view(tab, ":is(#warning, #sum, button)", "aside", window_of(width, height))
-      expect (width, height, tab.count(css("#warning")), shown) == (width, height, 1, true)
-    }
+  (tab, totals) = (open_sea(), each<List<Int>>([42_517], [42_517, 30_000]))
+  remember_dive(tab, 42, totals)
+  for (width, height) in phone_sizes {
+    tab.resize(width, height)
+    tab.visit("/?sea=7")
+    tap_button(tab, "Resume your dive", 150ms)
+    wait(500ms)
+    shown = is_in_view(tab, ":is(#warning, #sum, button)", "aside", window_of(width, height))
+    expect (width, height, tab.count(css("#warning")), shown) == (width, height, 1, true)
   }
 }
 
 test "on the smallest phone Carry on is always in view, and all the help scrolls clear of it" {
   set_time_limit(120s)
   (width, height) = each((568, 320), (320, 568))
-  (tab, window) = (open_blank_tab(), window_of(width, height))
-  if each(false, true) { tab.add_touch_screen() }
-  tab.resize(width, height)
-  tab.set_frame_rate(4)
-  tab.visit("/?sea=7&depth=2")
+  tab = open_on_phone(width, height, address: "/?sea=7&depth=2", has_touch: each(false, true))
+  window = window_of(width, height)
   click_and_settle(tab, "Start the contest")
   tab.click("Pause and help")
   wait(500ms)
@@ -185,7 +158,7 @@ test "on the smallest phone Carry on is always in view, and all the help scrolls
 
 test "practice's longer line has room on any screen, and takes none that the sea needs" {
   set_time_limit(120s)
-  tab = playing.start_contest(address: "/?sea=42&depth=2")
+  tab = start_contest(address: "/?sea=42&depth=2")
   for (width, height) in [
     (568, 320), (320, 568), (900, 600), (1199, 800), (1200, 800), (1279, 800), (1280, 800),
   ] {
@@ -226,40 +199,32 @@ fn faults_in(tab: BrowserTab, window: BoundingBox) -> List<Text> {
   faults
 }
 
-const phones = [
-  (320, 568), (320, 640), (360, 640), (375, 667), (360, 740), (390, 664), (390, 800), (430, 932),
-]
-
 test "no part of a phone's screen covers another, whichever way up it is" {
   set_time_limit(120s)
   tab = swallowing_on_phone(390, 800)
-  for (short, long) in phones {
-    for (width, height) in [(short, long), (long, short)] {
-      tab.resize(width, height)
-      expect tab.has_text(css("#remark"), "You swallowed")
-      expect (width, height, faults_in(tab, window_of(width, height))) == (width, height, [])
+  for (width, height) in phone_sizes {
+    tab.resize(width, height)
+    expect tab.has_text(css("#remark"), "You swallowed")
+    expect (width, height, faults_in(tab, window_of(width, height))) == (width, height, [])
 
-      // A tag needs 270 pixels, and the chart and its legend 200.
-      sea = tab.bounding_box(canvas)
-      expect (width, height, sea.width >= 270.0 and sea.height >= 200.0) == (width, height, true)
-    }
+    // A tag needs 270 pixels, and the chart and its legend 200.
+    sea = tab.bounding_box(canvas)
+    expect (width, height, sea.width >= 270.0 and sea.height >= 200.0) == (width, height, true)
   }
 }
 
 test "on any phone the results show the winner, and the frozen sea's panel is wide enough" {
   set_time_limit(240s)
   tab = swallowing_on_phone(390, 800)
-  wait(54s)
-  for (short, long) in phones {
-    for (width, height) in [(short, long), (long, short)] {
-      click_and_settle(tab, "Explore the frozen sea")
-      tab.resize(width, height)
-      expect (width, tab.overflows_horizontally(css("html, aside, .score"))) == (width, false)
-      tab.click(role(:button, "Results"))
-      wait(250ms)
-      expect (width, height, shows_winner(tab, window_of(width, height))) == (width, height, true)
-      expect is_in_view(tab, ".primary", "dialog", window_of(width, height))
-    }
+  wait_for_results(tab)
+  for (width, height) in phone_sizes {
+    click_and_settle(tab, "Explore the frozen sea")
+    tab.resize(width, height)
+    expect (width, tab.overflows_horizontally(css("html, aside, .score"))) == (width, false)
+    tab.click(role(:button, "Results"))
+    wait(250ms)
+    expect (width, height, shows_winner(tab, window_of(width, height))) == (width, height, true)
+    expect is_in_view(tab, ".primary", "dialog", window_of(width, height))
   }
 }
 
@@ -275,23 +240,13 @@ fn tap_button(tab: BrowserTab, button: Str, gap: Duration, is_double: Bool = tru
 
 const wide_open = "0–99 | 0–99 | 0–99"
 
-fn open_on_phone(width: Int, height: Int) -> BrowserTab {
-  tab = open_blank_tab()
-  tab.add_touch_screen()
-  tab.resize(width, height)
-  tab.set_frame_rate(4)
-  tab.visit("/?sea=42")
-  wait(500ms)
-  tab
-}
-
 test "a double tap on Start the contest leaves the lamp wide open, and a later tap works" {
   set_time_limit(120s)
   (width, height) = each((390, 664), (320, 568), (568, 320))
   tab = open_on_phone(width, height)
   tap_button(tab, "Start the contest", 150ms)
   wait(each(350ms, 1s))
-  expect text_of(tab, ".trait output") == wide_open and playing.gulps_left(tab) == "3 gulps left"
+  expect text_of(tab, ".trait output") == wide_open and gulps_left(tab) == "3 gulps left"
   expect text_of(tab, "#reading b:first-child") == "100,000"
 
   tab.tap(css("#tune-shrimp"))
@@ -316,7 +271,7 @@ fn tap_through(tab: BrowserTab, is_double: Bool) -> List<(Text, List<TestColor>)
   started = after_tap(tab, "Start the contest", is_double)
   tab.press("p")
   carried_on = after_tap(tab, "Carry on", is_double)
-  wait(63s)
+  wait_for_results(tab)
   explored = after_tap(tab, "Explore the frozen sea", is_double)
   tab.click(role(:button, "Results"))
   wait(1s)

@@ -1,4 +1,5 @@
-// Steps that the page tests share.
+// Steps that the page tests share. Those for phones are in fitting.tests, and those that look at
+// the canvas are in draw/reading.tests.
 import test_tabs { BrowserTab, becomes_true, css, open_blank_tab, wait }
 import ./rules/depth { Depth }
 import ./rules/filter { Trait }
@@ -106,4 +107,64 @@ pub fn play_clean(tab: BrowserTab, seed: Int, depth: Depth, look: Duration) {
 
   tab.click("Skip to the bell")
   wait_for_results(tab)
+}
+
+// Lets a contest run out, and explores what's left. Nobody has eaten the middle of the sea.
+pub fn open_frozen_sea() -> BrowserTab {
+  tab = start_contest()
+  wait_for_results(tab)
+  click_and_settle(tab, "Explore the frozen sea")
+  tab
+}
+
+pub fn go_to_close_up(tab: BrowserTab) {
+  tab.click("Show all")
+  for _ in 0..4 { tab.press("e") }
+  wait(250ms)
+}
+
+// A fresh browser, at the results of passing the Twilight of sea 42.
+pub fn after_pass() -> BrowserTab {
+  tab = open_blank_tab()
+  gulp_in_sea_42(tab)
+  wait_for_results(tab)
+  expect my_total(tab) == "42,517" and text_of(tab, "#outcome") == "You passed the Twilight."
+  tab.set_frame_rate(4)
+  tab
+}
+
+pub fn dive_deeper(tab: BrowserTab) { tab.click(css("dialog button", text: "Dive deeper")) }
+
+pub fn do_nothing(tab: BrowserTab) {
+  tab.click("Start the contest")
+  wait_for_results(tab)
+}
+
+// Whether the scoreboard says that this is practice. An opening screen has to agree with it.
+pub fn says_practice(tab: BrowserTab) -> Bool {
+  is_said = text_of(tab, "#depth span").starts_with("Practice")
+  if tab.is_visible("Start the contest") {
+    expect text_of(tab, "#target").starts_with("This is practice.") == is_said
+    expect not is_said or tab.count(css("#sum, #warning")) == 0
+  }
+
+  is_said
+}
+
+// What Resume your dive names, or nothing if it isn't offered.
+pub fn offer(tab: BrowserTab) -> Text {
+  expect tab.is_visible("Start the contest")
+  text_of(tab, "#resume #remembered")
+}
+
+pub const offer_of_sea_42 = "Sea 42 · The Midnight · Sum 42,517"
+
+pub fn expect_midnight_of_sea_42(tab: BrowserTab) {
+  wait(2s)
+  expect tab.address() == "/?sea=42&depth=2" and text_of(tab, "[role=timer]") == "60"
+  expect text_of(tab, "h1, #target, #sum")
+    == "The Midnight | Finish first with at least 15,000 to dive deeper. | Your sum so far is 42,517."
+  expect text_of(tab, "#warning") == "You get one try. Leaving during the contest ends the dive."
+  expect text_of(tab, "#depth p > *") == "The Midnight | Target: win with 15,000"
+  expect text_of(tab, "aside button") == "Start the contest" and tab.is_focused("Start the contest")
 }

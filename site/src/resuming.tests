@@ -1,51 +1,13 @@
 // A dive outlasts the page.
-import test_tabs { BrowserTab, css, open_blank_tab, wait }
+import test_tabs { css, wait }
 import ./playing {
-  click_and_settle, dive_log, gulp_in_sea_42, my_total, number, play_clean, text_of,
-  wait_for_results,
+  after_pass, click_and_settle, dive_deeper, dive_log, do_nothing, expect_midnight_of_sea_42,
+  finish_contest, gulp, my_total, number, offer, offer_of_sea_42, open_sea, play_clean,
+  remember_dive, says_practice, start_contest, text_of, wait_for_results,
 }
 import ./rules/depth { Depth }
 
 with test_tabs
-
-// A fresh browser, at the results of passing the Twilight of sea 42.
-pub fn after_pass() -> BrowserTab {
-  tab = open_blank_tab()
-  gulp_in_sea_42(tab)
-  wait_for_results(tab)
-  expect my_total(tab) == "42,517" and text_of(tab, "#outcome") == "You passed the Twilight."
-  tab.set_frame_rate(4)
-  tab
-}
-
-pub fn dive_deeper(tab: BrowserTab) { tab.click(css("dialog button", text: "Dive deeper")) }
-
-pub fn do_nothing(tab: BrowserTab) {
-  tab.click("Start the contest")
-  wait_for_results(tab)
-}
-
-pub fn is_practice(tab: BrowserTab) -> Bool {
-  text_of(tab, "#target").starts_with("This is practice.") and tab.count(css("#sum, #warning")) == 0
-}
-
-// What Resume your dive names, or nothing if it isn't offered.
-pub fn offer(tab: BrowserTab) -> Text {
-  expect tab.is_visible("Start the contest")
-  text_of(tab, "#resume #remembered")
-}
-
-const offer_of_sea_42 = "Sea 42 · The Midnight · Sum 42,517"
-
-pub fn expect_midnight_of_sea_42(tab: BrowserTab) {
-  wait(2s)
-  expect tab.address() == "/?sea=42&depth=2" and text_of(tab, "[role=timer]") == "60"
-  expect text_of(tab, "h1, #target, #sum")
-    == "The Midnight | Finish first with at least 15,000 to dive deeper. | Your sum so far is 42,517."
-  expect text_of(tab, "#warning") == "You get one try. Leaving during the contest ends the dive."
-  expect text_of(tab, "#depth p > *") == "The Midnight | Target: win with 15,000"
-  expect text_of(tab, "aside button") == "Start the contest" and tab.is_focused("Start the contest")
-}
 
 test "a reload after Dive deeper keeps the dive, until it's over" {
   set_time_limit(600s)
@@ -60,7 +22,7 @@ test "a reload after Dive deeper keeps the dive, until it's over" {
   expect text_of(tab, "dialog dt") == "The Twilight | The Midnight | Sum | Best dive"
   expect text_of(tab, "dialog dd") == "42,517 | 0 | 42,517 | 42,517"
   tab.reload()
-  expect is_practice(tab)
+  expect says_practice(tab) and offer(tab) == ""
   tab.visit("/?sea=7")
   expect offer(tab) == ""
 }
@@ -72,7 +34,7 @@ test "a remembered dive that can't be read leaves the deep as practice" {
   for nonsense in [`{"seed":42,"totals":[]}`, `{"seed":42,"totals":[3]}`, "[42]", "", "kelp"] {
     tab.store(:local, "dive", nonsense)
     tab.visit("/?sea=42&depth=2")
-    expect is_practice(tab) and text_of(tab, "aside button") == "Start the contest"
+    expect says_practice(tab) and text_of(tab, "aside button") == "Start the contest"
   }
 
   do_nothing(tab)
@@ -82,10 +44,10 @@ test "a remembered dive that can't be read leaves the deep as practice" {
 
 test "a dive is remembered from the bell, and a reload in its next contest ends it" {
   set_time_limit(240s)
-  tab = playing.start_contest(address: "/?sea=42")
+  tab = start_contest(address: "/?sea=42")
   tab.click(css("#tune-shrimp"))
   wait(7s)
-  playing.gulp(tab, 1100ms)
+  gulp(tab, 1100ms)
   wait(50s)
   tab.key_down("space")
   wait(1s)
@@ -101,7 +63,7 @@ test "a dive is remembered from the bell, and a reload in its next contest ends 
   tab.click("Start the contest")
   wait(3s)
   tab.reload()
-  expect text_of(tab, "[role=timer]") == "60" and is_practice(tab)
+  expect text_of(tab, "[role=timer]") == "60" and says_practice(tab) and offer(tab) == ""
 }
 
 test "a reload at the results offers the dive, and the keys resume it without starting it" {
@@ -157,13 +119,13 @@ test "another dive's failure and a pass in practice leave the remembered dive an
   expect text_of(tab, "#outcome").ends_with("The dive is over.")
 
   tab.visit("/?sea=7&depth=2")
-  expect is_practice(tab)
+  expect says_practice(tab)
   tab.click("Start the contest")
   play_clean(tab, 7, :midnight, 7s)
   expect text_of(tab, "#outcome") == "You passed the Midnight, in practice."
   expect number(my_total(tab)) > 42_517
   tab.reload()
-  expect is_practice(tab) and offer(tab) == offer_of_sea_42
+  expect says_practice(tab) and offer(tab) == offer_of_sea_42
   expect text_of(tab, "#best-dive") == "Your best dive is 42,517."
 }
 
@@ -172,23 +134,23 @@ test "a pass in another sea replaces the remembered dive" {
   tab = after_pass()
   tab.visit("/?sea=7")
   click_and_settle(tab, "Start the contest")
-  playing.finish_contest(tab)
+  finish_contest(tab)
   total = my_total(tab)
   expect text_of(tab, "#outcome") == "You passed the Twilight."
   tab.visit("/?sea=42&depth=2")
-  expect is_practice(tab) and offer(tab) == "Sea 7 · The Midnight · Sum {total}"
+  expect says_practice(tab) and offer(tab) == "Sea 7 · The Midnight · Sum {total}"
 }
 
 test "a resumed dive has the animals of its own sea and depth, whichever were on the page" {
   set_time_limit(120s)
   seed = each(42, Int.max_value())
-  tab = playing.start_contest(address: "/?sea={seed}&depth=3")
+  tab = start_contest(address: "/?sea={seed}&depth=3")
   expected = text_of(tab, ".kind")
   for address in ["/?sea={seed}&depth=2", "/?depth=3"] {
-    playing.remember_dive(tab, seed, [42_517, 30_000])
+    remember_dive(tab, seed, [42_517, 30_000])
     tab.visit(address)
     wait(500ms)
-    expect is_practice(tab) and offer(tab) == "Sea {seed} · The Abyss · Sum 72,517"
+    expect says_practice(tab) and offer(tab) == "Sea {seed} · The Abyss · Sum 72,517"
     tab.click("Resume your dive")
     tab.click("Start the contest")
     wait(500ms)
@@ -198,8 +160,8 @@ test "a resumed dive has the animals of its own sea and depth, whichever were on
 
 test "Same sea in the deep is practice, even where the remembered dive is waiting" {
   set_time_limit(300s)
-  tab = playing.start_contest(address: "/?sea=42&depth=2")
-  playing.remember_dive(tab, 42, [42_517])
+  tab = start_contest(address: "/?sea=42&depth=2")
+  remember_dive(tab, 42, [42_517])
   wait_for_results(tab)
   tab.click("Same sea")
   expect text_of(tab, "#depth p > *") == "The Midnight | Practice · Target: win with 15,000"
@@ -210,12 +172,12 @@ test "Same sea in the deep is practice, even where the remembered dive is waitin
 
 test "a dive that ends doesn't forget one that another tab passed meanwhile" {
   set_time_limit(600s)
-  tab = playing.open_sea()
-  playing.remember_dive(tab, 42, [42_517])
+  tab = open_sea()
+  remember_dive(tab, 42, [42_517])
   tab.click("Resume your dive")
-  other = playing.start_contest(address: "/?sea=7")
+  other = start_contest(address: "/?sea=7")
   tab.click("Start the contest")
-  playing.finish_contest(other)
+  finish_contest(other)
   offered = "Sea 7 · The Midnight · Sum {my_total(other)}"
   other.reload()
   expect offer(other) == offered and tab.is_visible("Hold to gulp")
@@ -227,10 +189,10 @@ test "a dive that ends doesn't forget one that another tab passed meanwhile" {
 
 test "a browser that can't keep a dive still goes deeper, and offers none to resume" {
   set_time_limit(300s)
-  tab = playing.open_sea(address: "/?sea=42")
+  tab = open_sea(address: "/?sea=42")
   tab.set_storage_full(true)
   click_and_settle(tab, "Start the contest")
-  playing.finish_contest(tab)
+  finish_contest(tab)
   total = my_total(tab)
   dive_deeper(tab)
   expect text_of(tab, "#sum") == "Your sum so far is {total}." and offer(tab) == ""
@@ -240,9 +202,9 @@ test "a browser that can't keep a dive still goes deeper, and offers none to res
   tab.click("Same sea")
   play_clean(tab, 42, :midnight, 7s)
   dive_deeper(tab)
-  expect is_practice(tab) and offer(tab) == ""
+  expect says_practice(tab) and offer(tab) == ""
   tab.reload()
-  expect is_practice(tab) and offer(tab) == ""
+  expect says_practice(tab) and offer(tab) == ""
 }
 
 test "if storage fills up in the Midnight, the Abyss waits on the page, and the Midnight never does" {
@@ -260,27 +222,27 @@ test "if storage fills up in the Midnight, the Abyss waits on the page, and the 
   expect text_of(tab, "h1, #sum") == "The Abyss | Your sum so far is {so_far}."
 
   tab.reload()
-  expect is_practice(tab) and offer(tab) == ""
+  expect says_practice(tab) and offer(tab) == ""
   tab.visit("/?sea=42&depth=2")
-  expect is_practice(tab) and offer(tab) == ""
+  expect says_practice(tab) and offer(tab) == ""
 }
 
 test "after any pass, every tab is offered that dive or none, whatever was remembered before" {
   set_time_limit(600s)
   (depth, older_sea, is_full) =
     (each(Depth.twilight, Depth.midnight), each(42, 7), each(true, false))
-  tab = playing.open_sea(address: "/?sea=42")
+  tab = open_sea(address: "/?sea=42")
   if depth is :midnight {
-    playing.remember_dive(tab, 42, [42_517])
+    remember_dive(tab, 42, [42_517])
     tab.click("Resume your dive")
   }
 
   click_and_settle(tab, "Start the contest")
-  playing.remember_dive(tab, older_sea, [20_000, 20_000])
+  remember_dive(tab, older_sea, [20_000, 20_000])
   tab.set_storage_full(is_full)
-  if depth is :twilight { playing.finish_contest(tab) } else { play_clean(tab, 42, depth, 7s) }
+  if depth is :twilight { finish_contest(tab) } else { play_clean(tab, 42, depth, 7s) }
 
   sum = tab.texts(css("dialog dd"))[depth.number]
   passed = "Sea 42 · {Depth.all[depth.number].label} · Sum {sum}"
-  expect offer(playing.open_sea()) == if is_full { "" } else { passed }
+  expect offer(open_sea()) == if is_full { "" } else { passed }
 }

@@ -1,5 +1,8 @@
 import test_tabs { BrowserTab, becomes_true, css, role, wait }
-import ./playing { canvas, finish_contest, gulps_left, start_contest, text_of }
+import ./playing {
+  canvas, dive_log, finish_contest, gulp, gulps_left, number, open_sea, start_contest, text_of,
+  wait_for_results,
+}
 
 with test_tabs
 
@@ -13,8 +16,7 @@ test "a contest ends with results and a frozen sea, and the next one starts afre
   winner = tab.texts(css("dialog tbody tr:first-child > *"))
   [place, eel, food, junk, water, total] = winner else panic("the row isn't six cells")
   expect [place, eel, total] == ["1", "You", totals[0]]
-  expect playing.number(food) + playing.number(junk) + playing.number(water)
-    == playing.number(total)
+  expect number(food) + number(junk) + number(water) == number(total)
   expect water == "−7,956"  // That's three mouths, each with a radius of 103.
   expect text_of(tab, "#record") == "That was sea 1. Your best total in any sea is {totals[0]}."
 
@@ -51,13 +53,13 @@ test "a worse total leaves the best one alone, and a new sea is another sea" {
 
 test "records that can't be read count as none" {
   set_time_limit(240s)
-  tab = playing.open_sea()
+  tab = open_sea()
   for key in ["best-total", "best-dive"] { tab.store(:local, key, "kelp") }
   tab.visit("/?sea=42")
   expect tab.is_visible("Start the contest") and text_of(tab, "#best-dive") == ""
   tab.click("Start the contest")
-  playing.wait_for_results(tab)
-  expect playing.dive_log(tab).ends_with("| Best dive | 0")
+  wait_for_results(tab)
+  expect dive_log(tab).ends_with("| Best dive | 0")
   expect text_of(tab, "#record") == "That was sea 42. Your best total in any sea is 0."
 }
 
@@ -86,7 +88,7 @@ test "each button that takes the focus by itself ignores a held Space, and obeys
   tab = start_contest()
   for _ in 0..3 {
     expect becomes_true(5s, () => text_of(tab, "#gulp") == "Hold to gulp")
-    playing.gulp(tab, 250ms)
+    gulp(tab, 250ms)
   }
 
   hold_space_until_visible(tab, "Skip to the bell")

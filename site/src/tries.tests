@@ -2,15 +2,13 @@
 import random
 import test_tabs { BrowserTab, wait }
 import ./playing {
-  click_and_settle, dive_log, gulp, my_total, number, open_sea, play_clean, text_of,
-  wait_for_results,
+  after_pass, click_and_settle, dive_deeper, dive_log, expect_midnight_of_sea_42, gulp, gulps_left,
+  my_total, number, offer, offer_of_sea_42, open_sea, play_clean, remember_dive, says_practice,
+  text_of, wait_for_results,
 }
-import ./resuming { after_pass, dive_deeper, expect_midnight_of_sea_42, is_practice, offer }
 import ./rules/depth { Depth }
 
 with test_tabs
-
-fn says_practice(tab: BrowserTab) -> Bool { text_of(tab, "#depth span").starts_with("Practice") }
 
 fn expect_nothing_to_resume(tab: BrowserTab) {
   tab.visit("/?sea=7")
@@ -27,9 +25,9 @@ test "a reload between the start and the bell ends the dive" {
     wait(4s)
   }
 
-  expect playing.gulps_left(tab) == "0 gulps left"
+  expect gulps_left(tab) == "0 gulps left"
   tab.reload()
-  expect is_practice(tab) and offer(tab) == ""
+  expect says_practice(tab) and offer(tab) == ""
   click_and_settle(tab, "Start the contest")
   play_clean(tab, 42, :midnight, 7s)
   expect dive_log(tab) == "You passed the Midnight, in practice. | Best dive | 42,517"
@@ -39,13 +37,13 @@ test "a reload between the start and the bell ends the dive" {
 test "the Twilight has no warning, and leaving its contest leaves the remembered dive alone" {
   set_time_limit(120s)
   tab = open_sea()
-  playing.remember_dive(tab, 42, [42_517])
+  remember_dive(tab, 42, [42_517])
   tab.visit("/?sea=7")
-  expect offer(tab) == "Sea 42 · The Midnight · Sum 42,517" and text_of(tab, "#warning") == ""
+  expect offer(tab) == offer_of_sea_42 and text_of(tab, "#warning") == ""
   tab.click("Start the contest")
   wait(10s)
   tab.reload()
-  expect offer(tab) == "Sea 42 · The Midnight · Sum 42,517"
+  expect offer(tab) == offer_of_sea_42
 }
 
 test "reloading before the start, pausing and hiding the tab lose nothing" {
@@ -77,14 +75,14 @@ test "the second tab to start the Midnight is practice, however either contest g
   (first_passes, is_first_over, second_passes) =
     each((true, true, false), (false, true, true), (true, false, true), (false, false, false))
   first = open_sea()
-  playing.remember_dive(first, 42, [42_517])
+  remember_dive(first, 42, [42_517])
   first.store(:local, "best-dive", "42517")
   first.visit("/?sea=42&depth=2")
   second = open_sea(address: "/?sea=42&depth=2")
   expect not says_practice(first) and not says_practice(second)
 
   click_and_settle(first, "Start the contest")
-  expect is_practice(second) and not says_practice(first)
+  expect says_practice(second) and offer(second) == "" and not says_practice(first)
   second.hide()
   if is_first_over { play_midnight(first, first_passes) }
   first.hide()
@@ -114,7 +112,7 @@ test "a waiting dive is practice once another has replaced it, even with the sam
   tab.show()
   if not is_waiting { dive_deeper(tab) }
   wait(250ms)
-  expect is_practice(tab) and offer(tab) == "Sea 42 · The Midnight · Sum 42,517"
+  expect says_practice(tab) and offer(tab) == offer_of_sea_42
 
   click_and_settle(tab, "Start the contest")
   dive_deeper(other)
@@ -125,7 +123,7 @@ test "a waiting dive is practice once another has replaced it, even with the sam
 test "a tab that didn't hear that its try was used finds out at the start" {
   set_time_limit(120s)
   tab = open_sea()
-  playing.remember_dive(tab, 42, [42_517])
+  remember_dive(tab, 42, [42_517])
   tab.click("Resume your dive")
   later = each<Str?>(none, `{"seed":42,"totals":[42517,30000]}`)
   tab.store(:local, "dive", later, is_heard: false)
@@ -176,7 +174,7 @@ fn make_move(move: Move, turn: Int, edit seat: Seat, edit good: Ticket?) {
       }
     }
     :replace => {
-      playing.remember_dive(tab, 42, [20_000 + turn])
+      remember_dive(tab, 42, [20_000 + turn])
       good = Ticket { turn, depth: :midnight, sum: 20_000 + turn }
     }
   }

@@ -1,5 +1,5 @@
-import test_tabs { css, open_blank_tab, wait }
-import ../playing { canvas, text_of }
+import test_tabs { open_blank_tab }
+import ../playing { canvas, gulp_in_sea_42, text_of }
 import ../rules/mouth { Mouth, Radius }
 import ./reading { seems_to_say }
 
@@ -54,17 +54,7 @@ test "the canvas has my score in the middle of the chart, and its parts in the l
   set_time_limit(300s)
   tab = open_blank_tab()
   tab.resize(900, 600, pixel_ratio: 2.0)
-  tab.set_frame_rate(10)
-  tab.visit("/?sea=42")
-  wait(1s)
-  tab.click("Start the contest")
-  wait(500ms)
-  tab.click(css("#tune-shrimp"))
-  wait(7s)
-  tab.key_down("space")
-  wait(1100ms)
-  tab.key_up("space")
-  wait(2s)
+  gulp_in_sea_42(tab)
   expect text_of(tab, ".score strong") == "42,517 | 0 | 0 | 0"
 
   box = tab.bounding_box(canvas)

@@ -1,27 +1,14 @@
-import math { tau }
 import test_tabs { BrowserTab, TestColor, css, wait }
 import ../colors
-import ../playing { canvas, click_and_settle, finish_contest, gulp, start_contest, text_of }
+import ../playing {
+  canvas, click_and_settle, finish_contest, go_to_close_up, gulp, open_frozen_sea, open_sea,
+  start_contest, text_of,
+}
+import ./reading { colors_round, glance, middle_of }
 
 with test_tabs
 
 const players_pink = TestColor { r: 255, g: 165, b: 215, a: 255 }
-
-// The colors round a circle, clockwise from its top.
-fn colors_round(tab: BrowserTab, center: Vector, radius: F64, count: Size) -> List<TestColor> {
-  var found = List<TestColor>()
-  for step in 0..count {
-    at = center + Vector.at_angle(((F64(step) + 0.5) / F64(count) - 0.25) * tau) * radius
-    found.push(tab.color_at(canvas, at.x, at.y))
-  }
-
-  found
-}
-
-fn middle_of(tab: BrowserTab) -> Vector {
-  box = tab.bounding_box(canvas)
-  Vector(box.width, box.height) / 2.0
-}
 
 test "the canvas shows only what the filter does" {
   tab = start_contest()
@@ -120,7 +107,7 @@ fn is_shade_of(seen: TestColor, color: colors.Color) -> Bool {
 
 test "a long search draws an arrow in each rival's color" {
   set_time_limit(120s)
-  tab = playing.open_sea()
+  tab = open_sea()
   tab.click("Start the contest")
   wait(250ms)
   tab.press("3")
@@ -152,7 +139,7 @@ test "the keys pan the sea, and leave the eel where it was" {
 
 test "F brings an eel that's out of view back to the middle" {
   set_time_limit(120s)
-  tab = playing.open_sea(address: "/?sea=42")
+  tab = open_sea(address: "/?sea=42")
   tab.resize(1280, 800)
   click_and_settle(tab, "Start the contest")
   tab.key_down("d")
@@ -175,12 +162,6 @@ test "F brings an eel that's out of view back to the middle" {
   expect text_of(tab, "#remark") == "Let go to snap. A bigger mouth takes in more seawater."
 }
 
-// This ring crosses the tag of an animal that's in the middle.
-fn glance(tab: BrowserTab) -> List<TestColor> {
-  wait(250ms)
-  colors_round(tab, middle_of(tab) - Vector(0.0, 50.0), 30.0, 16)
-}
-
 type Look = zoom_in | zoom_out | drag(Vector) | tag
 
 fn look_by_mouse(tab: BrowserTab, look: Look) {
@@ -197,17 +178,9 @@ fn look_by_mouse(tab: BrowserTab, look: Look) {
   }
 }
 
-fn go_to_close_up(tab: BrowserTab) {
-  tab.click("Show all")
-  for _ in 0..4 { tab.press("e") }
-  wait(250ms)
-}
-
 test "each way that a mouse can look at the frozen sea has a key that shows the same" {
   set_time_limit(240s)
-  tab = start_contest()
-  wait(64s)  // Gulps would leave nothing in the middle to look at.
-  tab.click("Explore the frozen sea")
+  tab = open_frozen_sea()
   for _ in 0..4 { tab.press("e") }
   close_up = glance(tab)
   for (key, look) in [
@@ -229,9 +202,7 @@ test "each way that a mouse can look at the frozen sea has a key that shows the 
 
 test "up close, holding T shows a tag that stays" {
   set_time_limit(240s)
-  tab = start_contest()
-  wait(64s)
-  tab.click("Explore the frozen sea")
+  tab = open_frozen_sea()
   for _ in 0..4 { tab.press("e") }
   untagged = glance(tab)
   tab.key_down("t")
@@ -251,9 +222,7 @@ const keyboard =
 
 test "a key's repeats go on zooming or panning, and change nothing else that shows" {
   set_time_limit(600s)
-  tab = start_contest()
-  wait(64s)  // The frozen sea keeps still, so whatever changes is the key's doing.
-  click_and_settle(tab, "Explore the frozen sea")
+  tab = open_frozen_sea()  // It keeps still, so whatever changes is the key's doing.
   var repeating = List<Text>()
   for key in keyboard.split(' ') {
     go_to_close_up(tab)
@@ -278,9 +247,7 @@ const a_sparkle = Vector(466.0, 297.0)
 const empty_water = Vector(780.0, 400.0)
 
 fn frozen_close_up() -> BrowserTab {
-  tab = start_contest()
-  wait(64s)
-  click_and_settle(tab, "Explore the frozen sea")
+  tab = open_frozen_sea()
   tab.click(css("#tune-sparkle"))
   tab.type("Mouth", "20")
   for _ in 0..6 { tab.press("e") }

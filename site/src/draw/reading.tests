@@ -1,11 +1,34 @@
-// Reads words off a canvas, as far as that can be done without knowing the font: by how many glyphs
-// they have, and how many loops there are in each.
-import test_tabs { BrowserTab }
+// Reads colors and words off the canvas, for the page tests.
+import math { tau }
+import test_tabs { BrowserTab, TestColor, wait }
 import ../playing { canvas }
 import ../rules/vector { Vector }
 
-// Whether the canvas has what looks like `text` round `middle`, in a font of this `size`. Small
-// words need a pixel ratio of 2.
+pub fn middle_of(tab: BrowserTab) -> Vector {
+  box = tab.bounding_box(canvas)
+  Vector(box.width, box.height) / 2.0
+}
+
+// The colors round a circle, clockwise from its top.
+pub fn colors_round(tab: BrowserTab, center: Vector, radius: F64, count: Size) -> List<TestColor> {
+  var found = List<TestColor>()
+  for step in 0..count {
+    at = center + Vector.at_angle(((F64(step) + 0.5) / F64(count) - 0.25) * tau) * radius
+    found.push(tab.color_at(canvas, at.x, at.y))
+  }
+
+  found
+}
+
+// This ring crosses the tag of an animal that's in the middle.
+pub fn glance(tab: BrowserTab) -> List<TestColor> {
+  wait(250ms)
+  colors_round(tab, middle_of(tab) - Vector(0.0, 50.0), 30.0, 16)
+}
+
+// Whether the canvas has what looks like `text` round `middle`, in a font of this `size`. It
+// doesn't know the font, so it goes by how many glyphs there are, and how many loops there are in
+// each. Small words need a pixel ratio of 2.
 pub fn seems_to_say(tab: BrowserTab, text: Str, middle: Vector, size: F64) -> Bool {
   reach = Vector(0.36 * F64(text.char_count()) + 0.2, 0.65) * size
   loops_at(tab, middle, reach, size / 18.0) == loops_in(text)
