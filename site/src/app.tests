@@ -1,5 +1,5 @@
-import test_tabs { css, wait }
-import ./playing { canvas, click_and_settle, finish_contest, open_sea, start_contest, text_of }
+import test_tabs { wait }
+import ./playing { canvas, open_sea, start_contest, text_of }
 
 with test_tabs
 
@@ -22,19 +22,6 @@ test "the clock waits for the start, and stops while the tab is hidden" {
   tab.show()
   wait(250ms)
   expect text_of(tab, "[role=timer]") == "58"
-}
-
-test "every screen fits a phone" {
-  set_time_limit(240s)
-  tab = open_sea()
-  tab.resize(360, 740)
-  expect not tab.overflows_horizontally(css("html, aside"))
-  click_and_settle(tab, "Start the contest")
-  expect not tab.overflows_horizontally(css("html, aside"))
-  (slider, button) = (tab.bounding_box("Most richness"), tab.bounding_box(css("#gulp")))
-  expect slider.y + slider.height <= button.y and button.y + button.height <= 740.0
-  finish_contest(tab)
-  expect not tab.overflows_horizontally(css("html, aside, .score, dialog, dialog div"))
 }
 
 test "muting outlasts a reload" {

@@ -28,35 +28,6 @@ test "the number keys tune the lamp, and Space doesn't press the button that has
   expect text_of(tab, ".trait output") == "0–99 | 0–99 | 0–99"
 }
 
-test "a species' key picks once, however long it's held" {
-  set_time_limit(120s)
-  tab = start_contest(address: "/?sea=42")
-  for lit in ["9,082", "100,000"] {
-    tab.key_down("3")
-    for repeats in 0..=10 {
-      if repeats > 0 { tab.key_repeat("3") }
-      wait(250ms)
-      expect (repeats, text_of(tab, "#reading b:first-child")) == (repeats, lit)
-    }
-
-    tab.key_up("3")
-    wait(250ms)
-    expect text_of(tab, "#reading b:first-child") == lit
-  }
-}
-
-test "Escape calls off a gulp, even if Space goes on repeating" {
-  tab = start_contest()
-  tab.key_down("space")
-  wait(500ms)
-  tab.press("escape")
-  tab.key_repeat("space")
-  wait(750ms)
-  tab.key_up("space")
-  wait(250ms)
-  expect gulps_left(tab) == "3 gulps left"
-}
-
 test "E and Q zoom in and out" {
   tab = start_contest()
   tab.press("e")

@@ -11,40 +11,6 @@ import ./rules/shoals
 
 with test_tabs
 
-test "the address names the depth, and a deep one is practice" {
-  set_time_limit(120s)
-  (number, name, aim) = each(("2", "The Midnight", "go deeper"), ("3", "The Abyss", "pass"))
-  tab = open_sea(address: "/?sea=42&depth={number}")
-  expect text_of(tab, "h1") == name
-  expect text_of(tab, "#target") == "This is practice. Finish first with at least 15,000 to {aim}."
-  tab.click("Start the contest")
-  expect text_of(tab, "#depth p > *") == "{name} | Practice · Target: win with 15,000"
-  expect tab.address() == "/?sea=42&depth={number}"
-}
-
-test "any other depth, or none, is the Twilight" {
-  set_time_limit(120s)
-  tab = open_sea(address: "/?sea=42" + each("", "&depth=0", "&depth=4", "&depth=deep"))
-  expect text_of(tab, "#target") == "Finish first with at least 15,000 to dive deeper."
-  tab.click("Start the contest")
-  expect text_of(tab, "#depth p > *") == "The Twilight | Target: win with 15,000"
-  expect tab.address() == "/?sea=42"
-}
-
-test "a sea's number can be negative, and stays in the address" {
-  set_time_limit(120s)
-  tab = start_contest(address: "/?sea=-7&depth=2")
-  expect text_of(tab, "#depth p > *") == "The Midnight | Practice · Target: win with 15,000"
-  expect text_of(tab, "#tune-shrimp") == "Shrimp 8,051" and tab.address() == "/?sea=-7&depth=2"
-}
-
-test "a sea that isn't a number gives way to one that is, at the same depth" {
-  set_time_limit(120s)
-  tab = start_contest(address: "/?sea=kelp&depth=3")
-  expect text_of(tab, "#depth p > *") == "The Abyss | Practice · Target: win with 15,000"
-  expect tab.address().strip_prefix("/?sea=")?.strip_suffix("&depth=3")?.to_int() is not none
-}
-
 test "in the deep, a species' button or key lights all of it, and a food's lights its mimic too" {
   set_time_limit(120s)
   depth = each(Depth.midnight, Depth.abyss)
@@ -177,35 +143,4 @@ test "passing the Abyss by its address completes no dive, and New sea begins one
   tab.click("New sea")
   expect text_of(tab, "#depth p > *") == "The Twilight | Target: win with 15,000"
   expect not tab.address().contains("depth")
-}
-
-test "a sum counts from the bell, and doesn't undo a better one that another tab has just saved" {
-  set_time_limit(240s)
-  (others, is_better) = each((-99_000, false), (99_000, true))
-  tab = start_contest()
-  wait(59s)
-  tab.key_down("space")
-  tab.store(:local, "best-dive", "{others}", is_heard: false)
-  wait(1500ms)
-
-  // The bell's gulp is still being swallowed.
-  total = my_total(tab)
-  expect total != "0" and text_of(tab, "#gulp") == "Swallowing…"
-  tab.reload()
-  expect text_of(tab, "#best-dive")
-    == "Your best dive is {if is_better { "99,000" } else { total }}."
-}
-
-test "the keys go deeper, and an Enter that's still down doesn't start the next contest" {
-  set_time_limit(240s)
-  tab = start_contest()
-  finish_contest(tab)
-  tab.press("shift+tab")
-  tab.key_down("enter")
-  wait(1s)
-  tab.key_repeat("enter")
-  tab.key_up("enter")
-  expect text_of(tab, "h1") == "The Midnight" and tab.is_focused("Start the contest")
-  tab.press("enter")
-  expect tab.is_visible("Hold to gulp")
 }

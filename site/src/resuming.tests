@@ -1,4 +1,4 @@
-// A dive outlasts the page.
+// A dive outlasts the page. tries.tests has what uses up its try.
 import test_tabs { css, wait }
 import ./playing {
   after_pass, click_and_settle, dive_deeper, dive_log, do_nothing, expect_midnight_of_sea_42,
@@ -8,24 +8,6 @@ import ./playing {
 import ./rules/depth { Depth }
 
 with test_tabs
-
-test "a reload after Dive deeper keeps the dive, until it's over" {
-  set_time_limit(600s)
-  tab = after_pass()
-  dive_deeper(tab)
-  expect_midnight_of_sea_42(tab)
-  tab.reload()
-  expect_midnight_of_sea_42(tab)
-
-  do_nothing(tab)
-  expect text_of(tab, "#outcome") == "You needed first place and 15,000. The dive is over."
-  expect text_of(tab, "dialog dt") == "The Twilight | The Midnight | Sum | Best dive"
-  expect text_of(tab, "dialog dd") == "42,517 | 0 | 42,517 | 42,517"
-  tab.reload()
-  expect says_practice(tab) and offer(tab) == ""
-  tab.visit("/?sea=7")
-  expect offer(tab) == ""
-}
 
 test "a remembered dive that can't be read leaves the deep as practice" {
   set_time_limit(600s)
@@ -42,7 +24,7 @@ test "a remembered dive that can't be read leaves the deep as practice" {
     == "You needed first place and 15,000. That was practice. | Best dive | 42,517"
 }
 
-test "a dive is remembered from the bell, and a reload in its next contest ends it" {
+test "a dive is remembered from the bell, while the last gulp is still being swallowed" {
   set_time_limit(240s)
   tab = start_contest(address: "/?sea=42")
   tab.click(css("#tune-shrimp"))
@@ -60,10 +42,6 @@ test "a dive is remembered from the bell, and a reload in its next contest ends 
   tab.key_up("space")
   tab.visit("/?sea=42&depth=2")
   expect text_of(tab, "#sum") == "Your sum so far is {total}."
-  tab.click("Start the contest")
-  wait(3s)
-  tab.reload()
-  expect text_of(tab, "[role=timer]") == "60" and says_practice(tab) and offer(tab) == ""
 }
 
 test "a reload at the results offers the dive, and the keys resume it without starting it" {
@@ -156,18 +134,6 @@ test "a resumed dive has the animals of its own sea and depth, whichever were on
     wait(500ms)
     expect text_of(tab, ".kind") == expected and tab.address() == "/?sea={seed}&depth=3"
   }
-}
-
-test "Same sea in the deep is practice, even where the remembered dive is waiting" {
-  set_time_limit(300s)
-  tab = start_contest(address: "/?sea=42&depth=2")
-  remember_dive(tab, 42, [42_517])
-  wait_for_results(tab)
-  tab.click("Same sea")
-  expect text_of(tab, "#depth p > *") == "The Midnight | Practice · Target: win with 15,000"
-  wait_for_results(tab)
-  tab.reload()
-  expect_midnight_of_sea_42(tab)
 }
 
 test "a dive that ends doesn't forget one that another tab passed meanwhile" {

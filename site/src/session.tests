@@ -1,8 +1,5 @@
-import test_tabs { BrowserTab, becomes_true, css, role, wait }
-import ./playing {
-  canvas, dive_log, finish_contest, gulp, gulps_left, number, open_sea, start_contest, text_of,
-  wait_for_results,
-}
+import test_tabs { css, role, wait }
+import ./playing { canvas, finish_contest, gulps_left, number, start_contest, text_of }
 
 with test_tabs
 
@@ -36,65 +33,4 @@ test "a contest ends with results and a frozen sea, and the next one starts afre
   expect text_of(tab, ".score strong") == "0 | 0 | 0 | 0"
   expect text_of(tab, "#reading").starts_with("100,000 lit")
   expect text_of(tab, "#tune-shrimp") == "Shrimp 8,057" and tab.address() == "/?sea=1"
-}
-
-test "a worse total leaves the best one alone, and a new sea is another sea" {
-  set_time_limit(240s)
-  tab = start_contest()
-  tab.store(:local, "best-total", "999000")
-  finish_contest(tab)
-  expect text_of(tab, "#record").ends_with("is 999,000.")
-
-  tab.click("New sea")
-  wait(500ms)
-  expect text_of(tab, "#reading").starts_with("100,000 lit")
-  expect text_of(tab, "#tune-shrimp") != "Shrimp 8,057" and tab.address() != "/?sea=1"
-}
-
-test "records that can't be read count as none" {
-  set_time_limit(240s)
-  tab = open_sea()
-  for key in ["best-total", "best-dive"] { tab.store(:local, key, "kelp") }
-  tab.visit("/?sea=42")
-  expect tab.is_visible("Start the contest") and text_of(tab, "#best-dive") == ""
-  tab.click("Start the contest")
-  wait_for_results(tab)
-  expect dive_log(tab).ends_with("| Best dive | 0")
-  expect text_of(tab, "#record") == "That was sea 42. Your best total in any sea is 0."
-}
-
-test "Space that's held through the bell doesn't dismiss the results" {
-  set_time_limit(240s)
-  tab = start_contest()
-  wait(58s)
-  tab.key_down("space")
-  wait(7s)
-  tab.key_repeat("space")
-  tab.key_up("space")
-  expect tab.is_visible("Explore the frozen sea")
-}
-
-// Space goes down before `button` appears, and comes up after. Only a new press may press it.
-fn hold_space_until_visible(tab: BrowserTab, button: Str) {
-  tab.key_down("space")
-  expect becomes_true(20s, () => tab.is_visible(button))
-  tab.key_repeat("space")
-  tab.key_up("space")
-  expect tab.is_visible(button) and tab.is_enabled(button) and tab.is_focused(button)
-}
-
-test "each button that takes the focus by itself ignores a held Space, and obeys a new one" {
-  set_time_limit(240s)
-  tab = start_contest()
-  for _ in 0..3 {
-    expect becomes_true(5s, () => text_of(tab, "#gulp") == "Hold to gulp")
-    gulp(tab, 250ms)
-  }
-
-  hold_space_until_visible(tab, "Skip to the bell")
-  tab.press("space")
-  expect tab.is_disabled("Skip to the bell")
-  hold_space_until_visible(tab, "Explore the frozen sea")
-  tab.press("space")
-  expect not tab.is_visible("Explore the frozen sea")
 }

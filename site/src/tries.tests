@@ -2,9 +2,9 @@
 import random
 import test_tabs { BrowserTab, wait }
 import ./playing {
-  after_pass, click_and_settle, dive_deeper, dive_log, expect_midnight_of_sea_42, gulp, gulps_left,
-  my_total, number, offer, offer_of_sea_42, open_sea, play_clean, remember_dive, says_practice,
-  text_of, wait_for_results,
+  after_pass, click_and_settle, dive_deeper, dive_log, do_nothing, expect_midnight_of_sea_42, gulp,
+  gulps_left, my_total, number, offer, offer_of_sea_42, open_sea, play_clean, remember_dive,
+  says_practice, start_contest, text_of, wait_for_results,
 }
 import ./rules/depth { Depth }
 
@@ -32,6 +32,18 @@ test "a reload between the start and the bell ends the dive" {
   play_clean(tab, 42, :midnight, 7s)
   expect dive_log(tab) == "You passed the Midnight, in practice. | Best dive | 42,517"
   expect_nothing_to_resume(tab)
+}
+
+test "so does a reload early in the contest of a dive that was resumed by its address" {
+  set_time_limit(120s)
+  tab = open_sea()
+  remember_dive(tab, 42, [42_517])
+  tab.visit("/?sea=42&depth=2")
+  expect text_of(tab, "#sum") == "Your sum so far is 42,517."
+  tab.click("Start the contest")
+  wait(3s)
+  tab.reload()
+  expect text_of(tab, "[role=timer]") == "60" and says_practice(tab) and offer(tab) == ""
 }
 
 test "the Twilight has no warning, and leaving its contest leaves the remembered dive alone" {
@@ -63,6 +75,36 @@ test "reloading before the start, pausing and hiding the tab lose nothing" {
   dive_deeper(tab)
   tab.reload()
   expect text_of(tab, "h1, #sum") == "The Abyss | Your sum so far is {so_far}."
+}
+
+test "a reload after Dive deeper keeps the dive, until it's over" {
+  set_time_limit(600s)
+  tab = after_pass()
+  dive_deeper(tab)
+  expect_midnight_of_sea_42(tab)
+  tab.reload()
+  expect_midnight_of_sea_42(tab)
+
+  do_nothing(tab)
+  expect text_of(tab, "#outcome") == "You needed first place and 15,000. The dive is over."
+  expect text_of(tab, "dialog dt") == "The Twilight | The Midnight | Sum | Best dive"
+  expect text_of(tab, "dialog dd") == "42,517 | 0 | 42,517 | 42,517"
+  tab.reload()
+  expect says_practice(tab) and offer(tab) == ""
+  tab.visit("/?sea=7")
+  expect offer(tab) == ""
+}
+
+test "Same sea in the deep is practice, even where the remembered dive is waiting" {
+  set_time_limit(300s)
+  tab = start_contest(address: "/?sea=42&depth=2")
+  remember_dive(tab, 42, [42_517])
+  wait_for_results(tab)
+  tab.click("Same sea")
+  expect text_of(tab, "#depth p > *") == "The Midnight | Practice · Target: win with 15,000"
+  wait_for_results(tab)
+  tab.reload()
+  expect_midnight_of_sea_42(tab)
 }
 
 fn play_midnight(tab: BrowserTab, passes: Bool) {

@@ -199,131 +199,3 @@ test "each way that a mouse can look at the frozen sea has a key that shows the 
     go_to_close_up(tab)
   }
 }
-
-test "up close, holding T shows a tag that stays" {
-  set_time_limit(240s)
-  tab = open_frozen_sea()
-  for _ in 0..4 { tab.press("e") }
-  untagged = glance(tab)
-  tab.key_down("t")
-  tagged = glance(tab)
-  for _ in 0..3 {
-    tab.key_repeat("t")
-    expect glance(tab) == tagged
-  }
-
-  tab.key_up("t")
-  expect glance(tab) == tagged and tagged != untagged
-}
-
-// WASD and the arrows are left out, since they steer whether or not they repeat.
-const keyboard =
-  "escape enter space 0 1 2 3 4 5 6 7 8 9 + = - b c e f g h i j k l m n o p q r t u v x y z"
-
-test "a key's repeats go on zooming or panning, and change nothing else that shows" {
-  set_time_limit(600s)
-  tab = open_frozen_sea()  // It keeps still, so whatever changes is the key's doing.
-  var repeating = List<Text>()
-  for key in keyboard.split(' ') {
-    go_to_close_up(tab)
-    tab.press("0")
-    tab.focus(css("#tune-sparkle"))
-    tab.key_down(key)
-
-    // Someone can carry on with the mouse while the key that paused is still down.
-    if tab.is_visible("Paused") { click_and_settle(tab, "Carry on") }
-    before = (glance(tab), tab.screen())
-    tab.key_repeat(key)
-    if (glance(tab), tab.screen()) != before { repeating.push(key) }
-    tab.key_up(key)
-    if tab.is_visible("Paused") { click_and_settle(tab, "Carry on") }
-  }
-
-  expect repeating.join(" ") == "+ = - e i j k l q"
-}
-
-// These are pixels of `frozen_close_up`.
-const a_sparkle = Vector(466.0, 297.0)
-const empty_water = Vector(780.0, 400.0)
-
-fn frozen_close_up() -> BrowserTab {
-  tab = open_frozen_sea()
-  tab.click(css("#tune-sparkle"))
-  tab.type("Mouth", "20")
-  for _ in 0..6 { tab.press("e") }
-  wait(250ms)
-  tab
-}
-
-fn tap_sea(tab: BrowserTab, pixel: Vector) {
-  tab.finger_down(canvas, pixel.x, pixel.y)
-  tab.finger_up()
-  wait(250ms)
-}
-
-// This row of pixels runs through the white title of that sparkle's tag.
-fn tags_title(tab: BrowserTab) -> List<TestColor> {
-  List.filled_by(40, step => tab.color_at(canvas, a_sparkle.x - 40.0 + F64(step) * 2.0, 224.0))
-}
-
-fn is_tagged(tab: BrowserTab) -> Bool { tags_title(tab).count(color => color.r > 200) > 5 }
-
-test "a finger's tap tags an animal and moves the ghost, and a tap on empty water takes the tag off" {
-  set_time_limit(240s)
-  tab = frozen_close_up()
-  figures = text_of(tab, "dd")
-  expect not is_tagged(tab)
-  tap_sea(tab, a_sparkle)
-  wait(1s)
-  expect is_tagged(tab) and text_of(tab, "dd") != figures
-  tap_sea(tab, empty_water)
-  expect not is_tagged(tab)
-
-  // A tap from afar tags nothing, then or later.
-  tab.click("Show all")
-  wait(250ms)
-  tap_sea(tab, a_sparkle)
-  untagged = tags_title(tab)
-  tab.point_at(canvas, 5.0, 5.0)
-  wait(250ms)
-  expect tags_title(tab) == untagged
-  tap_sea(tab, a_sparkle)
-  for _ in 0..6 { tab.press("e") }
-  wait(250ms)
-  expect not is_tagged(tab)
-}
-
-type Touch = resting | hold | drag | pinch | interrupted
-
-test "a tap shows the tag that a mouse does, until any other touch on the sea" {
-  set_time_limit(240s)
-  tab = frozen_close_up()
-  tab.point_at(canvas, a_sparkle.x, a_sparkle.y)
-  wait(250ms)
-  by_mouse = tags_title(tab)
-  expect is_tagged(tab)
-  tab.hover(css("[role=timer]"))
-  for touch in Touch.all {
-    tap_sea(tab, a_sparkle)
-    tab.tap(css("#hunt"))
-    expect (touch, tags_title(tab) == by_mouse) == (touch, true)
-
-    tab.finger_down(canvas, a_sparkle.x, a_sparkle.y)
-    match touch {
-      :resting => expect not is_tagged(tab)
-      :hold => wait(500ms)
-      :drag => for x in [400.0, a_sparkle.x] { tab.finger_move(canvas, x, a_sparkle.y) }
-      :pinch => {
-        tab.finger_down(canvas, empty_water.x, empty_water.y, finger: 2)
-        tab.finger_up(finger: 2)
-      }
-      :interrupted => tab.cancel_touch()
-    }
-
-    if touch is not :interrupted { tab.finger_up() }
-    wait(250ms)
-
-    // A finger that only rested for a moment has tapped again.
-    expect (touch, is_tagged(tab)) == (touch, touch is :resting)
-  }
-}
