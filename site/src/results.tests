@@ -1,21 +1,13 @@
 import ./rules/depth { Depth }
 import ./rules/dive { dived }
-import ./rules/mouth { Haul, Mouth }
-import ./rules/samples { scoring }
-import ./rules/vector { Vector }
-
-fn gulp_by(eater: Contestant, food: Int, junk: Int) -> Gulp {
-  Gulp {
-    eater,
-    mouth: Mouth { center: Vector {}, radius: 20 },
-    haul: Haul { food, junk, water: 100 },
-  }
-}
+import ./rules/samples { gulp_by, scoring }
 
 test "eels are ranked by their totals, and those that tie share a place" {
   gulps = [
-    gulp_by(:you, 50, 10), gulp_by(:barrel, 300, 20), gulp_by(:morag, 900, 600),
-    gulp_by(:barrel, 150, 30),
+    gulp_by(:you, food: 50, junk: 10),
+    gulp_by(:barrel, food: 300, junk: 20),
+    gulp_by(:morag, food: 900, junk: 600),
+    gulp_by(:barrel, food: 150, junk: 30),
   ]
   expect rows_of(gulps) == [
     Row { place: 1, eel: "Morag", food: 900, junk: -600, water: -100, total: 200 },
@@ -26,8 +18,8 @@ test "eels are ranked by their totals, and those that tie share a place" {
   expect verdict(gulps) == "Morag and Barrel tie"
 }
 
-expect verdict([gulp_by(:you, 101, 0)]) == "You win!"
-expect verdict([gulp_by(:you, 101, 0), gulp_by(:snap, 102, 0)]) == "Snap wins"
+expect verdict([gulp_by(:you, food: 101)]) == "You win!"
+expect verdict([gulp_by(:you, food: 101), gulp_by(:snap, food: 102)]) == "Snap wins"
 
 test "the results say what was passed, or just what was lacking" {
   (depth, yours, snaps, said) = each(

@@ -3,8 +3,8 @@ import ../rules/contest { Contest }
 import ../rules/eel { Orders }
 import ../rules/filter { Filter }
 import ../rules/hindsight
-import ../rules/mouth { Haul, Mouth, Radius }
-import ../rules/samples { salp }
+import ../rules/mouth { Mouth, Radius }
+import ../rules/samples { Across, Down, gulp_by, salp }
 import ../rules/sea { Sea }
 import ../rules/shoals
 import ../rules/standings
@@ -20,25 +20,18 @@ test "an animal's tag has its number, its worth and its traits" {
 
 const phone = Camera { frame: Vector(280.0, 210.0) }
 
-fn gulp_of(radius: Radius) -> Gulp {
-  Gulp { eater: :you, mouth: Mouth { center: Vector {}, radius }, haul: Haul { water: 1 } }
-}
-
 test "a name isn't drawn under the legend of the player's chart" {
-  (gulp, eel) = (gulp_of(100), Eel(Vector(0.0, -400.0), 0.0, 100.0))
+  (gulp, eel) = (gulp_by(:you, radius: 100), Eel(Vector(0.0, -400.0), 0.0, 100.0))
   expect place_of_name(phone.framing(gulp.mouth), eel, none) == Vector(140.0, 38.0)
   expect place_of_name(phone.framing(gulp.mouth), eel, gulp) is none
 }
-
-type Across = Int where -720 <= it <= 720
-type Down = Int where -540 <= it <= 540
 
 test "every name is whole, and clear of the chart and its legend" (
   x: Across,
   y: Down,
   radius: Radius,
 ) {
-  (gulp, eel) = (gulp_of(radius), Eel(Vector(F64(x), F64(y)), 0.0, 100.0))
+  (gulp, eel) = (gulp_by(:you, radius: radius), Eel(Vector(F64(x), F64(y)), 0.0, 100.0))
   (camera, shown) = each<(Camera, Gulp?)>((phone, none), (phone.framing(gulp.mouth), gulp))
   at = place_of_name(camera, eel, shown) else {
     expect shown is not none
@@ -124,7 +117,7 @@ test "a name that has room stays put, and one that steps aside keeps off the cha
   place: (Across, Down),
   radius: Radius,
 ) {
-  (gulp, entrants) = (gulp_of(radius), entrants_at([place; 4]))
+  (gulp, entrants) = (gulp_by(:you, radius: radius), entrants_at([place; 4]))
   camera = phone.framing(gulp.mouth)
   names = place_names(camera, entrants, gulp)
   expect names[0]?.at == place_of_name(camera, entrants[0].eel, gulp)

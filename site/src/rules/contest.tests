@@ -1,4 +1,4 @@
-import ./samples { placed, salp, shrimp, started_in }
+import ./samples { placed, play_for, salp, shrimp, started_in }
 import ./shoals
 import ./species { Span }
 
@@ -8,25 +8,21 @@ fn started(take sea: Sea) -> Contest {
   contest
 }
 
-fn Contest.run(edit self, ms: Int, grip: Grip = :released, filter: Filter = Filter {}) {
-  for _ in 0..ms / 100 { @advance(Orders { grip }, filter, 100) }
-}
-
 fn Contest.players_gulps(self) -> List<Gulp> { @sea.gulps.filter(gulp => gulp.eater is :you) }
 
 test "a gulp takes what the filter hid" {
   var contest = started(Sea([placed(shrimp, 10.0, 40.0), placed(salp, -10.0, 40.0)]))
-  contest.run(1000, grip: :held, filter: Filter.around(:shrimp))
-  contest.run(100, filter: Filter.around(:shrimp))
+  play_for(edit contest, 1000, grip: :held, filter: Filter.around(:shrimp))
+  play_for(edit contest, 100, filter: Filter.around(:shrimp))
   expect contest.players_gulps().map(gulp => (gulp.haul.food, gulp.haul.junk)) == [(11, 4)]
 }
 
 test "a fourth hold doesn't open the mouth" {
   var contest = started(Sea([]))
   for attempt in 1..=4 {
-    contest.run(500, grip: :held)
+    play_for(edit contest, 500, grip: :held)
     expect (contest.entrants[0].eel.open_mouth() is none) == (attempt == 4)
-    contest.run(4000)
+    play_for(edit contest, 4000)
   }
 
   expect contest.players_gulps().size == 3
@@ -34,16 +30,16 @@ test "a fourth hold doesn't open the mouth" {
 
 test "nothing counts before the start" {
   var contest = Contest(Sea([placed(shrimp, 0.0, 40.0)]))
-  contest.run(1000, grip: :held)
-  contest.run(100)
+  play_for(edit contest, 1000, grip: :held)
+  play_for(edit contest, 100)
   expect contest.played_ms == 0 and contest.sea.gulps.is_empty()
 }
 
 test "the bell snaps an open mouth shut" {
   var contest = started(Sea([]))
-  contest.run(59_900, grip: :held)
+  play_for(edit contest, 59_900, grip: :held)
   expect contest.phase is :playing and contest.players_gulps().is_empty()
-  contest.run(100, grip: :held)
+  play_for(edit contest, 100, grip: :held)
   expect contest.phase is :over and contest.players_gulps().map(gulp => gulp.mouth.radius) == [200]
 }
 
@@ -99,7 +95,7 @@ test "a lit animal follows the player's eel, and leaves the rival that it began 
 test "rivals feed themselves, and suspect nothing if the filter stays wide open" {
   var contest = started(Sea(shoals.stock(3, 300)))
   for _ in 0..60 {
-    contest.run(1000)
+    play_for(edit contest, 1000)
     expect contest.entrants.all(entrant => (entrant.rival?.suspicion else 0.0) == 0.0)
   }
 
@@ -108,7 +104,7 @@ test "rivals feed themselves, and suspect nothing if the filter stays wide open"
 
 test "a long search brings a rival to the player's crowd, even if it's all junk" {
   var contest = started(Sea(shoals.stock(3, 600)))
-  contest.run(25_000, filter: Filter.around(each(:shrimp, :jelly)))
+  play_for(edit contest, 25_000, filter: Filter.around(each(:shrimp, :jelly)))
   player = contest.entrants[0].eel.position
   expect contest.sea.gulps.any(gulp => gulp.mouth.center.distance_to(player) < 60.0)
 }

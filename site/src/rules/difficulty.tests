@@ -2,18 +2,14 @@
 import ./contest { Contest }
 import ./contestant { Contestant }
 import ./depth { Depth }
-import ./eel { Grip, Orders }
+import ./eel { Orders }
 import ./filter { Filter }
 import ./mimicry { Mimicry, button_filter }
-import ./samples { started_in }
+import ./samples { play_for, started_in }
 import ./sea { Sea }
 import ./shoals
 import ./species { Species }
 import ./standings
-
-fn Contest.run(edit self, ms: Int, filter: Filter, grip: Grip = :released) {
-  for _ in 0..ms / 100 { @advance(Orders { grip }, filter, 100) }
-}
 
 type Lure = buttons | clean_filters
 
@@ -27,9 +23,9 @@ fn passes(seed: Int, depth: Depth, lure: Lure, look_ms: Int) -> Bool {
       mimicry.clean_filter(food)
     }
 
-    contest.run(look_ms, filter)
-    contest.run(1100, filter, grip: :held)
-    contest.run(4000, Filter {})
+    play_for(edit contest, look_ms, filter: filter)
+    play_for(edit contest, 1100, grip: :held, filter: filter)
+    play_for(edit contest, 4000)
   }
 
   // The player has no gulp left, and skips to the bell.
@@ -67,7 +63,7 @@ fn ms_until_charge(who: Contestant, depth: Depth) -> Int {
   var contest = Contest(Sea(shoals.stock(3, 2500)), depth: depth)
   contest.start()
   while contest.phase is :playing {
-    contest.run(100, Filter.around(:shrimp))
+    play_for(edit contest, 100, filter: Filter.around(:shrimp))
     if contest.entrants[Int(who)].rival?.is_charging == true { break }
   }
 
@@ -86,7 +82,7 @@ test "in the Abyss, a junk's button baits a rival into a gulp that costs it poin
   (seed, junk) = (each(1, 2), each(Species.sparkle, Species.salp, Species.fireworm, Species.jelly))
   var contest = started_in(seed, depth: :abyss)
   while contest.sea.gulps.is_empty() {
-    contest.run(100, button_filter(junk, Mimicry.of(seed, :abyss)))
+    play_for(edit contest, 100, filter: button_filter(junk, Mimicry.of(seed, :abyss)))
   }
 
   bitten = contest.sea.gulps[0]

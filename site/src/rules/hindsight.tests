@@ -1,5 +1,5 @@
 import ./animal { Fate, Motion, Traits }
-import ./samples { salp, shrimp }
+import ./samples { Across, Down, salp, shrimp }
 
 fn ring(
   traits: Traits,
@@ -36,8 +36,6 @@ test "a crowd in the sea's corner beats a smaller one in its middle" {
   expect best.haul.food == 4400
 }
 
-type Across = Int where -720 <= it <= 720
-type Down = Int where -540 <= it <= 540
 type Crowd { x: Across, y: Down, radius: Radius }
 
 fn Crowd.mouth(self) -> Mouth { Mouth { center: Vector(F64(@x), F64(@y)), radius: @radius } }

@@ -1,12 +1,4 @@
-import ./samples { shrimp }
-
-fn hurrying_to(focus: Vector, count: Size) -> List<Motion> {
-  List.filled_by(count, i => {
-    // They're all on one side, so their middle is nowhere near the focus.
-    outward = Vector.at_angle(2.0 * F64(i) / F64(count))
-    Motion { position: focus + outward * 300.0, velocity: outward * -20.0 }
-  })
-}
+import ./samples { hurrying_to, shrimp }
 
 fn idling(x: F64, y: F64, speed: F64, count: Size) -> List<Motion> {
   List.filled(count, Motion { position: Vector(x, y), velocity: Vector(speed, 0.0) })
@@ -14,7 +6,10 @@ fn idling(x: F64, y: F64, speed: F64, count: Size) -> List<Motion> {
 
 test "a stream points at the place that it's hurrying to" {
   focus = Vector(200.0, -100.0)
-  stream = find_stream(hurrying_to(focus, 15) + idling(0.0, 0.0, 5.0, 985)) else panic("no stream")
+
+  // They're all on one side, so their middle is nowhere near the focus.
+  hurrying = hurrying_to(focus, 15, radians_apart: 2.0 / 15.0)
+  stream = find_stream(hurrying + idling(0.0, 0.0, 5.0, 985)) else panic("no stream")
   expect stream.focus.distance_to(focus) < 0.001
   expect stream.clarity.is_near(0.5, 0.001) and not stream.has_gathered
 }

@@ -1,3 +1,5 @@
+import ./samples { hurrying_to }
+
 const dinner = Vector(300.0, 100.0)
 
 const situation = Situation {
@@ -12,13 +14,6 @@ fn fresh_rival() -> Rival {
   Rival { temper: Temper { home: Vector {}, patience: 8.0, bite: 100, hunger_ms: 20_000 } }
 }
 
-fn stream_to(focus: Vector) -> List<Motion> {
-  List.filled_by(20, i => {
-    outward = Vector.at_angle(F64(i))
-    Motion { position: focus + outward * 300.0, velocity: outward * -20.0 }
-  })
-}
-
 fn watch(edit rival: Rival, sightings: [Motion], seconds: Int) -> Orders {
   var orders = Orders {}
   for _ in 0..seconds * 4 { orders = rival.decide(situation, sightings) }
@@ -27,17 +22,17 @@ fn watch(edit rival: Rival, sightings: [Motion], seconds: Int) -> Orders {
 
 test "a short search makes a rival suspicious, and a long one makes it charge" {
   var rival = fresh_rival()
-  _ = watch(edit rival, stream_to(dinner), 4)
+  _ = watch(edit rival, hurrying_to(dinner, 20), 4)
   expect rival.suspicion == 0.5 and not rival.is_charging
 
-  target = watch(edit rival, stream_to(dinner), 4).target else panic("it has no target")
+  target = watch(edit rival, hurrying_to(dinner, 20), 4).target else panic("it has no target")
   expect rival.is_charging and target.distance_to(dinner) < 0.001
 }
 
 test "a rival calls off its charge if the stream stops or moves away" {
   var rival = fresh_rival()
-  _ = watch(edit rival, stream_to(dinner), 8)
-  _ = watch(edit rival, each(List<Motion>(), stream_to(Vector(-400.0, 0.0))), 2)
+  _ = watch(edit rival, hurrying_to(dinner, 20), 8)
+  _ = watch(edit rival, each(List<Motion>(), hurrying_to(Vector(-400.0, 0.0), 20)), 2)
   expect rival.suspicion < 0.7 and not rival.is_charging
 }
 
