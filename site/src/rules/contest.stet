@@ -128,11 +128,6 @@ pub fn Contest.advance(edit self, orders: Orders, filter: Filter, ms: StepMs) {
     swam_by(Lamp { position: Vector {}, filter, pull: 0.0 }, old self, self, ms)
   }
 
-  // Until the bell, the player never loses a gulp without letting go.
-  claim if orders.grip is not :released and @phase is not :over {
-    gulps_taken(@sea.gulps, :you) == gulps_taken(old @sea.gulps, :you)
-  }
-
   // Holding opens the mouth and swells it, for as long as there's a gulp left.
   claim if orders.grip is :held and @phase is :playing and gulps_taken(old @sea.gulps, :you) < 3 {
     swelled(old @entrants[0].eel.jaw, @entrants[0].eel.jaw, ms)

@@ -35,7 +35,6 @@ pub fn total_of(gulps: [Gulp], who: Contestant) -> Int {
 
 // Eels that tie share a place.
 pub fn place_of(gulps: [Gulp], who: Contestant) -> Int {
-  claim (result == 1) == (every other: Contestant { earned(gulps, other) <= earned(gulps, who) })
   claim result == 1 + Contestant.all.count(other => earned(gulps, other) > earned(gulps, who))
 
   1 + Contestant.all.count(other => total_of(gulps, other) > total_of(gulps, who))
