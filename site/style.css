@@ -1,5 +1,12 @@
 @import "stet/look";
 
+/* Tailwind is here only so that the layouts can have names. Its theme would change the look's
+   spacing and shadows, so that's emptied. */
+@import "tailwindcss/theme";
+@import "./layouts.css";
+
+@theme { --*: initial }
+
 @palette { color: #6f7dff }
 
 :root {
@@ -23,7 +30,7 @@ main {
   background: var(--deep);
 }
 
-/* On a phone, the rail is the strip of buttons beside the sea. */
+/* The rail is the strip of buttons beside a small sea. */
 .arena {
   --rail: 2.5rem;
   display: grid;
@@ -62,6 +69,7 @@ button.primary:disabled { filter: grayscale(1) }
 .junk { color: var(--junk) }
 .water { color: var(--water) }
 
+/* The help and the results share these. */
 dialog {
   --background: var(--panel);
   --popover: var(--panel);
@@ -83,8 +91,6 @@ dialog h2 {
   text-shadow: 0 0 0.15em var(--pink), 0 0 0.7em var(--pink);
 }
 
-#results :is(th, td, th *) { min-width: 0; font-size: clamp(0.7rem, 2.8vw, 0.9rem) }
-#results :is(th, td) { padding-inline: clamp(0.2rem, 1vw, 0.75rem); background: var(--panel) }
 dialog > p { text-align: center }
 
 dialog footer {
@@ -95,7 +101,7 @@ dialog footer {
   margin-top: 1rem;
 }
 
-@media (width < 760px) and (orientation: portrait) {
+@variant upright-phone {
   main {
     grid-template: "arena" minmax(0, 1fr) "panel" min(22.5rem, 50dvh) / minmax(0, 1fr);
     height: 100dvh;
@@ -104,30 +110,10 @@ dialog footer {
   aside { gap: 0.5rem; padding: 0.6rem 0.75rem; border-top: 1px solid var(--line); border-right: 0 }
 }
 
-@media (width < 760px) and (orientation: landscape) {
+@variant sideways-phone {
   main { grid-template-columns: clamp(16rem, 45vw, 21.5rem) minmax(0, 1fr) }
 }
 
-/* The smallest phones still have to show all three sliders and the gulp button. */
-@media (height < 370px) or ((width < 760px) and (height < 700px)) {
+@variant smallest-phone {
   aside { gap: 0.25rem; padding: 0.35rem }
-}
-
-/* The results have to fit, or focusing their first button would scroll the winner out of sight. */
-@media (height < 700px) {
-  #results { max-height: calc(100dvh - 0.5rem); padding: 0.5rem }
-  #results h2 { margin: 0 0 0.25rem; font-size: 1.5rem }
-  #results :is(th, td) { height: auto; padding-block: 0.2rem }
-  #results th * { min-height: 0 }
-  #results > p { margin: 0.25rem 0; font-size: 0.8rem }
-  #results footer { margin-top: 0.5rem }
-}
-
-@media (height < 450px) {
-  #results { font-size: 0.75rem; line-height: 1.25 }
-  #results h2 { margin: 0; font-size: 1.25rem }
-  #results :is(th, td, th *) { padding-block: 0.05rem; font-size: 0.75rem }
-  #results > p { font-size: 0.75rem }
-  #results footer { gap: 0.4rem; margin-top: 0.25rem }
-  #results footer button { padding-inline: 0.75rem; font-size: 0.8rem }
 }

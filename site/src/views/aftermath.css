@@ -9,7 +9,7 @@ footer {
   box-shadow: 0 0.5rem 0 0.75rem var(--panel);
 }
 
-@media (width < 760px) and (orientation: landscape) {
+@variant sideways-phone {
   button { padding-inline: 0.6rem; font-size: 0.85rem }
 }
 

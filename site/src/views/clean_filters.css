@@ -21,7 +21,7 @@ button[aria-pressed="true"] {
 
 span { color: white }
 
-@media (width >= 760px) {
+@variant wider-than-phone {
   section { grid-template-columns: min-content repeat(4, auto); align-items: center }
   h3 { grid-column: auto; font-size: 0.7rem; line-height: 1.1 }
 }

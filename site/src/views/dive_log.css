@@ -15,6 +15,6 @@ dl {
 dt { color: var(--muted-foreground); font-size: 0.85em }
 dd { margin: 0; font-weight: 700 }
 
-@media (height < 700px) {
+@variant short-dialog {
   section { gap: 0.15rem; margin-block: 0.25rem; font-size: 0.78rem }
 }

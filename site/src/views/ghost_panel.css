@@ -24,7 +24,7 @@ dd { margin: 0; font-size: 0.82rem; font-weight: 700 }
 .tools, label { display: flex; align-items: center; gap: 0.6rem }
 label, input { flex: 1; min-width: 0 }
 
-@media (width < 760px) and (orientation: landscape) {
+@variant sideways-phone {
   h2 { font-size: 1rem }
   dd, label { font-size: 0.72rem }
 }

@@ -11,6 +11,6 @@ button {
   -webkit-user-select: none;
 }
 
-@media (height < 370px) or ((width < 760px) and (height < 700px)) {
+@variant smallest-phone {
   button { min-height: 2.75rem }
 }

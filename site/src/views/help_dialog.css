@@ -21,7 +21,7 @@ footer {
   .help :global(.shortcuts) { display: none }
 }
 
-@media (height < 450px) {
+@variant shortest-dialog {
   :global(dialog) h2 { margin: 0 0 0.25rem; font-size: 1.25rem }
   .help { gap: 0.5rem }
 }

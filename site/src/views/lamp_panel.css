@@ -55,7 +55,7 @@ b { color: white }
 svg { width: 3.2rem; height: 2rem; filter: drop-shadow(0 0 4px) }
 path { fill: none; stroke: currentColor; stroke-width: 0.03; stroke-linecap: round }
 
-@media (width < 760px) or (height < 620px) {
+@variant compact-lamp {
   section { gap: 0.3rem }
   header { grid-template: "reading reset" / 1fr auto; font-size: 0.78rem }
   h2, .kind small { display: none }
@@ -63,7 +63,7 @@ path { fill: none; stroke: currentColor; stroke-width: 0.03; stroke-linecap: rou
   svg { height: 1.25rem }
 }
 
-@media (height < 370px) or ((width < 760px) and (height < 700px)) {
+@variant smallest-phone {
   section, .kinds { gap: 0.15rem }
   section { flex: 1 0 auto; align-content: space-evenly }
   header { gap: 0; font-size: 0.7rem }

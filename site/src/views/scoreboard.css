@@ -49,15 +49,13 @@ i { width: 0.6em; height: 0.6em; border: 1px solid; border-radius: 50%; backgrou
 
 #depth { --depth-flow: column; --depth-size: 1.3em; font-size: 0.75rem; line-height: 1.3 }
 
-/* Where the row has no room for the depth, it gets a line of its own. These widths are in rem, since
-   the panel and the words grow with the browser's font. */
-@media (width < 80rem) or (height < 500px) {
+@variant depth-above-scores {
   header { flex-wrap: wrap; row-gap: 0.1rem }
   #depth { --depth-flow: row; --depth-size: 1em; flex-basis: 100%; order: -1 }
 }
 
-/* There's no room in the row on a phone, so the buttons hang below it, beside the sea. */
-@media (width < 56.25rem) or (height < 500px) {
+/* The buttons hang below the row, in the rail. */
+@variant small-sea {
   header { position: relative; gap: 0.1rem 0.25rem; padding: 0.1rem 0.25rem }
   #depth { font-size: 0.68rem; line-height: 1.1 }
   [role="timer"] { font-size: clamp(1.3rem, 3.5vw, 2rem) }

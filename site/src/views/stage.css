@@ -32,12 +32,11 @@ canvas {
   font-weight: 700;
 }
 
-@media (width < 62.5rem) {
+@variant narrow-sea {
   #remark { inset: auto 8.5rem 0.5rem 0.5rem; margin: 0; font-size: 0.72rem; text-align: left }
 }
 
-/* A small sea has no room to spare, so the buttons go beside it and the remark below it. */
-@media (width < 56.25rem) or (height < 500px) {
+@variant small-sea {
   canvas { width: calc(100% - var(--rail)) }
   .sea :global(.zoomable-buttons) { inset: auto 0.25rem 0.25rem auto; flex-direction: column }
 

@@ -27,7 +27,7 @@ svg {
 .junk { fill: var(--junk) }
 .outside { opacity: 0.22 }
 
-@media (width < 760px) or (height < 620px) {
+@variant compact-lamp {
   .trait { grid-template: "name track" "span track" / 4.5rem minmax(0, 1fr); margin: 0 }
   h3 { font-size: 0.8rem }
   output { font-size: 0.7rem }
@@ -35,7 +35,7 @@ svg {
   svg { height: 1.1rem }
 }
 
-@media (height < 370px) or ((width < 760px) and (height < 700px)) {
+@variant smallest-phone {
   .trait { grid-template-columns: 4rem minmax(0, 1fr) }
   h3 { font-size: 0.72rem }
   svg { height: 0.8rem }

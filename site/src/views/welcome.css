@@ -45,7 +45,7 @@ ol { display: grid; gap: 0.75rem; margin: 0; padding-left: 1.5rem; color: var(--
 li::marker { color: var(--cyan); font-weight: 700 }
 b { color: white }
 
-@media (width < 760px) or (height < 500px) {
+@variant compact-welcome {
   section { gap: 0.6rem; padding: 0.3rem 0 0 }
   h1 { font-size: 2rem }
   .deep { font-size: 1.6rem }
@@ -54,7 +54,6 @@ b { color: white }
   #resume { padding: 0.1rem 0.5rem; font-size: 0.95rem; line-height: 1.1 }
 }
 
-/* The smallest phones have to show both buttons. */
-@media (height < 370px) or ((width < 760px) and (height < 700px)) {
+@variant smallest-phone {
   section:has(#resume) { gap: 0.35rem }
 }
