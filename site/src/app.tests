@@ -1,5 +1,5 @@
 import test_tabs { wait }
-import ./playing { canvas, open_sea, start_contest, text_of }
+import ./playing { canvas, offer, offer_of_sea_42, open_sea, remember_dive, start_contest, text_of }
 
 with test_tabs
 
@@ -24,11 +24,12 @@ test "the clock waits for the start, and stops while the tab is hidden" {
   expect text_of(tab, "[role=timer]") == "58"
 }
 
-test "muting outlasts a reload" {
+test "muting outlasts a reload, and leaves the remembered dive alone" {
   tab = open_sea()
+  remember_dive(tab, 42, [42_517])
   tab.click("Mute")
   tab.reload()
-  expect tab.is_visible("Unmute")
+  expect tab.is_visible("Unmute") and offer(tab) == offer_of_sea_42
 }
 
 test "the page survives someone who presses things at random" {
